@@ -1,0 +1,62 @@
+// Reads the over and under crossings of a stretch of the body, as the visitor sees them.
+import ./point { Point }
+
+// A place where the body lies across itself. `earlier` and `later` say how far along the body its
+// two strands are, in beads.
+pub data Crossing { earlier: F64, later: F64, earlier_is_over: Bool }
+
+// Someone who traces the body from the tail passes each crossing twice, once over and once under.
+// Crossings are numbered from 1, in the order in which they're first met.
+pub type Pass = over(Int) | under(Int)
+
+// The crossings among the beads `from..to`, in the order in which they're first met.
+pub fn find(beads: [Point], from: Int, to: Int) -> List<Crossing> {
+  var found = List<Crossing>()
+  for first in max(from, 0)..min(to, beads.size) - 1 {
+    for second in first + 2..min(to, beads.size) - 1 {
+      if crossing_of(beads, first, second) is some(crossing) { found.push(crossing) }
+    }
+  }
+
+  found.sort_with((a, b) => a.earlier < b.earlier)
+  found
+}
+
+// The list of overs and unders along the beads `from..to`.
+pub fn passes(beads: [Point], from: Int, to: Int) -> List<Pass> {
+  var met = List<(F64, Pass)>()
+  for index, crossing in find(beads, from, to) {
+    (over, under) = (Pass.over(index + 1), Pass.under(index + 1))
+    met.push((crossing.earlier, if crossing.earlier_is_over { over } else { under }))
+    met.push((crossing.later, if crossing.earlier_is_over { under } else { over }))
+  }
+
+  met.sort_with((a, b) => a.0 < b.0)
+  met.map(((_, pass)) => pass)
+}
+
+// Where the links that start at these two beads cross, if they do.
+fn crossing_of(beads: [Point], first: Int, second: Int) -> Crossing? {
+  (a, b, c, d) = (beads[first], beads[first + 1], beads[second], beads[second + 1])
+  first_share = try share_before_line(a, b, c, d)
+  second_share = try share_before_line(c, d, a, b)
+  Crossing {
+    earlier: F64(first) + first_share,
+    later: F64(second) + second_share,
+    earlier_is_over: depth_at(a, b, first_share) > depth_at(c, d, second_share),
+  }
+}
+
+// How much of the way from a to b comes before the line through c and d, if it gets there at all.
+// A bead that's exactly on the line counts as on one side, so that only one of its links crosses.
+fn share_before_line(a: Point, b: Point, c: Point, d: Point) -> F64? {
+  (start, end) = (offset_from_line(a, c, d), offset_from_line(b, c, d))
+  if (start > 0) == (end > 0) { return none }
+  F64(start) / F64(start - end)
+}
+
+fn offset_from_line(p: Point, c: Point, d: Point) -> Int {
+  (d.x - c.x) * (p.y - c.y) - (d.y - c.y) * (p.x - c.x)
+}
+
+fn depth_at(a: Point, b: Point, share: F64) -> F64 { F64(a.z) + F64(b.z - a.z) * share }
