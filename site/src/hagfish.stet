@@ -1,0 +1,157 @@
+// What the hagfish, its knot and the hands that hold it may do. The physics and the animal's own
+// instincts only propose changes, and this file accepts or refuses them.
+import ./body { Bead, Body, bead_count }
+import ./crossings
+import ./knots { Kind, Knot }
+import ./point { Point }
+
+pub const hand_count = 2
+pub type Hand = Int where 0 <= it < hand_count
+
+// The bead that each hand holds, if it holds one.
+pub type Grips = [Bead?; hand_count]
+
+pub table Way | step: Int {
+  headward    | 1
+  tailward    | -1
+}
+
+pub type Hagfish {
+  pub readonly body: Body,
+  pub readonly knot: Knot? = none,
+  pub readonly grips: Grips = [none; hand_count],
+}
+  // From when it's tied until it starts to slip off an end, a knot keeps its list of crossings.
+  claim if @knot is some(knot) and knot.is_whole() {
+    crossings.passes(@body.beads, knot.start, knot.end()) == knot.kind.passes()
+  }
+  // A knot never rolls over a hand. It can only push the hand along.
+  claim every hand in 0..hand_count {
+    if @knot is some(knot) and @grips[hand] is some(bead) { not knot.covers(bead) }
+  }
+
+pub fn Hagfish.new(take body: Body) -> Hagfish { Hagfish { body } }
+
+fn holds_its_shape(body: Body, knot: Knot) -> Bool {
+  not knot.is_whole() or crossings.passes(body.beads, knot.start, knot.end()) == knot.kind.passes()
+}
+
+pub fn Hagfish.is_held(self) -> Bool { @grips.any(grip => grip is not none) }
+
+// The number of beads between the tip of the tail and the first hand.
+pub fn Hagfish.free_tail(self) -> Int {
+  claim every hand in 0..hand_count {
+    if @grips[hand] is some(bead) { result <= bead }
+  }
+
+  claim result == bead_count or any hand in 0..hand_count { @grips[hand] == result }
+
+  min(@grips[0] else bead_count, @grips[1] else bead_count)
+}
+
+// Fingers can't hold the knot itself, so they skid to its nearer side.
+pub fn Hagfish.grab(edit self, hand: Hand, bead: Bead) {
+  claim @grips[hand] is not none
+  claim if not (@knot is some(knot) and knot.covers(bead)) { @grips[hand] == bead }
+  claim @body == old @body and @knot == old @knot
+
+  @grips[hand] = if @knot is some(knot) and knot.covers(bead) { beside(knot, bead) } else { bead }
+}
+
+fn beside(knot: Knot, bead: Bead) -> Bead {
+  is_nearer_tail = bead - knot.start < knot.end() - bead
+  if knot.end() >= bead_count or (knot.start > 0 and is_nearer_tail) {
+    knot.start - 1
+  } else {
+    knot.end()
+  }
+}
+
+pub fn Hagfish.release(edit self, hand: Hand) {
+  claim @grips[hand] is none and @body == old @body and @knot == old @knot
+
+  @grips[hand] = none
+}
+
+// Lets one bead slip backward through a hand, which is left empty if that was the head.
+pub fn Hagfish.slip_through(edit self, hand: Hand) {
+  claim @body == old @body and @knot == old @knot
+
+  bead = @grips[hand] else return
+  if @knot is some(knot) and knot.covers(bead + 1) { return }
+  @grips[hand] = Bead.of(bead + 1)
+}
+
+// Starts a knot at the tip of the tail, if there's room for it, and returns whether there was.
+pub fn Hagfish.start_knot(edit self, kind: Kind) -> Bool {
+  spec has_room = every hand in 0..hand_count {
+    if (old @grips)[hand] is some(bead) { bead >= kind.size }
+  }
+
+  claim result == (old @knot is none and has_room)
+  claim @knot == if result { some(Knot { kind, start: 1 - kind.size }) } else { old @knot }
+  claim @body == old @body and @grips == old @grips
+
+  if @knot is not none or @free_tail() < kind.size { return false }
+  @knot = Knot { kind, start: 1 - kind.size }
+  true
+}
+
+// Slides the knot along by a bead, and pushes any hand that it meets ahead of it. It returns false
+// if the body there isn't yet in the knot's shape.
+pub fn Hagfish.slide_knot(edit self, way: Way) -> Bool {
+  claim @body == old @body
+  claim if not result { identical(self, old self) }
+  claim if result and old @knot is some(before) {
+    match @knot {
+      some(after) => after.kind == before.kind and after.start == before.start + way.step
+      none => if way == :headward { before.start == bead_count - 1 } else { before.end() == 1 }
+    }
+  }
+
+  claim if old @knot is none { not result }
+
+  knot = @knot else return false
+  start = knot.start + way.step
+  if start == bead_count or start == -knot.kind.size {
+    @knot = none
+    return true
+  }
+
+  moved = Knot { kind: knot.kind, start }
+  if not holds_its_shape(@body, moved) { return false }
+  @grips = [pushed(@grips[0], moved, way), pushed(@grips[1], moved, way)]
+  @knot = moved
+  true
+}
+
+fn pushed(grip: Bead?, knot: Knot, way: Way) -> Bead? {
+  bead = try grip
+  if not knot.covers(bead) { return bead }
+  Bead.of(if way == :headward { knot.end() } else { knot.start - 1 })
+}
+
+// Moves each bead to where it's wanted, unless that would break a rule.
+pub fn Hagfish.move(edit self, wanted: [Point; bead_count]) {
+  claim @knot == old @knot and @grips == old @grips
+
+  // Reading the crossings is slow, so first try reading them just once, after every bead has moved.
+  var moved = copy @body
+  for bead in 0..bead_count { moved.stride(bead, wanted[bead]) }
+  if @adopt(moved) { return }
+
+  for bead in 0..bead_count {
+    invariant @knot == old @knot and @grips == old @grips
+
+    var nudged = copy @body
+    if nudged.stride(bead, wanted[bead]) { _ = @adopt(nudged) }
+  }
+}
+
+fn Hagfish.adopt(edit self, body: Body) -> Bool {
+  claim @knot == old @knot and @grips == old @grips
+
+  if @knot is some(knot) and not holds_its_shape(body, knot) { return false }
+  @body = body
+  true
+}
