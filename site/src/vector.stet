@@ -16,7 +16,9 @@ fn nearest_grain(units: F64) -> point.Coordinate {
   (units * F64(grains_per_unit)).round().to_int_clamped(-farthest, farthest)
 }
 
-pub fn Vector.length(self) -> F64 { (@x * @x + @y * @y + @z * @z).sqrt() }
+pub fn Vector.dot(self, other: Vector) -> F64 { @x * other.x + @y * other.y + @z * other.z }
+
+pub fn Vector.length(self) -> F64 { @dot(self).sqrt() }
 
 // The same direction at another length. A vector of zero has no direction, and stays zero.
 pub fn Vector.with_length(self, length: F64) -> Vector {
@@ -32,6 +34,11 @@ pub fn Vector.toward(self, other: Vector, share: F64) -> Vector { self + (other 
 
 // As the visitor sees it, through the glass.
 pub fn Vector.flat(self) -> Vector { Vector { x: @x, y: @y } }
+
+// A quarter turn clockwise, in the picture.
+pub fn Vector.across(self) -> Vector { Vector { x: -@y, y: @x } }
+
+pub fn Vector.at_angle(angle: F64) -> Vector { Vector { x: angle.cos(), y: angle.sin() } }
 
 // Reads a line of points between them, so that 2.5 is halfway from the third to the fourth.
 pub fn along(line: [Vector], position: F64) -> Vector {

@@ -1,0 +1,24 @@
+import ./physics { body_radius }
+
+fn laptop() -> Aquarium { Aquarium(Tank.shaped(1.9)) }
+
+test "a limp hagfish sinks, and comes to rest draped over the rocks" {
+  var aquarium = laptop()
+  aquarium.advance(7.0)
+  places = aquarium.physics.places
+  expect places.any(place => place.y < -200.0) and places.any(place => place.y > -20.0)
+  expect aquarium.physics.velocities.all(velocity => velocity.length() < 5.0)
+  for place in places {
+    expect (aquarium.tank.nearest_water(place, body_radius) - place).length() < 1.0
+  }
+}
+
+test "the hagfish starts in open water, whatever the shape of the tank" {
+  for aspect in [0.3, 0.6, 1.0, 1.9, 5.0] {
+    aquarium = Aquarium(Tank.shaped(aspect))
+    expect (aquarium.tank.width / (aquarium.tank.depth + tank.sand_height)).is_near(aspect, 0.001)
+    for place in aquarium.physics.places {
+      expect aquarium.tank.nearest_water(place, body_radius) == place
+    }
+  }
+}

@@ -1,0 +1,122 @@
+// How a soft body moves in water. Each tick lets the beads coast, nudges them until the body hangs
+// together, and then asks the rules whether they may go there.
+import ./body { Body, bead_count, longest_stride }
+import ./hagfish { Hagfish }
+import ./point { grains_per_unit }
+import ./tank { Tank }
+import ./vector { Vector }
+
+// In seconds. Many short ticks keep the body firm, and keep its strides within the rules.
+pub const tick = 1.0 / 360.0
+
+pub const link_length = 13.0
+pub const body_radius = 13.5
+
+// This is a little under the rules' limit, to leave room for rounding.
+const longest_step = 0.95 * F64(longest_stride) / F64(grains_per_unit)
+
+const gravity = 620.0
+const friction = 0.9
+
+// These are the shares of an error that are put right in a tick.
+const stiffness = 0.03
+const flattening = 0.0002
+
+// Water slows a long body more when it moves sideways than when it slides along its length.
+const sideways_drag = 5.0
+const lengthways_drag = 2.0
+
+pub data Physics { places: List<Vector>, velocities: List<Vector> }
+
+pub fn Physics.new(body: Body) -> Physics {
+  Physics { places: body.beads.map(Vector.of), velocities: List.filled(bead_count, Vector {}) }
+}
+
+pub fn Physics.advance(edit self, edit fish: Hagfish, tank: Tank) {
+  var next = @coast()
+  straighten(edit next)
+  for _ in 0..3 { keep_links(edit next) }
+  keep_apart(edit next)
+  @keep_in_water(edit next, tank)
+  @commit(edit fish, next)
+}
+
+// The direction of the head, at this bead.
+pub fn heading(places: [Vector], bead: Int) -> Vector {
+  (places[min(bead + 1, places.size - 1)] - places[max(bead - 1, 0)]).with_length(1.0)
+}
+
+fn Physics.coast(self) -> List<Vector> {
+  List.filled_by(bead_count, bead => {
+    velocity = @velocities[bead]
+    forward = heading(@places, bead)
+    lengthways = forward * velocity.dot(forward)
+    drag = lengthways * lengthways_drag + (velocity - lengthways) * sideways_drag
+    var place = @places[bead] + (velocity + (Vector { y: gravity } - drag) * tick) * tick
+    place.z *= 1.0 - flattening
+    place
+  })
+}
+
+fn straighten(edit places: [Vector]) {
+  for bead in 1..bead_count - 1 {
+    bend = (places[bead - 1] + places[bead + 1] - places[bead] * 2.0) * stiffness
+    places[bead] += bend
+    places[bead - 1] -= bend * 0.5
+    places[bead + 1] -= bend * 0.5
+  }
+}
+
+// Odd and even links take turns, so that neither end of the body is favored.
+fn keep_links(edit places: [Vector]) {
+  for first in 0..2 {
+    for bead in first..bead_count - 1 by 2 { space(edit places, bead, bead + 1, link_length) }
+  }
+}
+
+fn keep_apart(edit places: [Vector]) {
+  for a in 0..bead_count {
+    var b = a + 2
+    while b < bead_count {
+      // Beads that share a neighbor may come closer, which is what lets the body bend.
+      least = if b == a + 2 { 1.85 * link_length } else { 2.0 * body_radius }
+      room = (places[b] - places[a]).length() - least
+      if room < 0.0 { space(edit places, a, b, least) }
+
+      // If this bead is far away, so are the next few.
+      b += (room / (1.5 * link_length)).to_int_clamped(1, bead_count)
+    }
+  }
+}
+
+fn space(edit places: [Vector], a: Int, b: Int, distance: F64) {
+  between = places[b] - places[a]
+  shift = (between - between.with_length(distance)) * 0.5
+  places[a] += shift
+  places[b] -= shift
+}
+
+fn Physics.keep_in_water(self, edit next: [Vector], tank: Tank) {
+  for bead in 0..bead_count {
+    push = tank.nearest_water(next[bead], body_radius) - next[bead]
+    pressure = push.length()
+    if pressure == 0.0 { continue }
+    travel = next[bead] - @places[bead]
+    slide = travel - push * (travel.dot(push) / (pressure * pressure))
+    next[bead] += push - slide.limited_to(friction * pressure)
+  }
+}
+
+fn Physics.commit(edit self, edit fish: Hagfish, next: [Vector]) {
+  var wanted = copy fish.body.beads
+  for bead, place in @places {
+    wanted[bead] = (place + (next[bead] - place).limited_to(longest_step)).nearest_point()
+  }
+
+  fish.move(wanted)
+  for bead in 0..bead_count {
+    place = Vector.of(fish.body.beads[bead])
+    @velocities[bead] = (place - @places[bead]) / tick
+    @places[bead] = place
+  }
+}
