@@ -1,0 +1,64 @@
+// Small helpers that let the canvas take Vectors.
+import browser
+import math { tau }
+import ../tank { Tank }
+import ../vector { Vector }
+
+pub type Pen = CanvasRenderingContext2D
+
+// Wipes the canvas, and sets its pen to draw in the tank's units.
+pub fn begin(pen: Pen, tank: Tank) {
+  scale = F64(pen.canvas.width) / tank.width
+  pen.reset_transform()
+  pen.clear_rect(0, 0, pen.canvas.width, pen.canvas.height)
+  pen.set_transform(scale, 0, 0, scale, scale * tank.width / 2.0, scale * tank.depth)
+  pen.line_cap = :round
+  pen.line_join = :round
+}
+
+pub fn outline(pen: Pen, corners: [Vector]) {
+  pen.begin_path()
+  for corner in corners { pen.line_to(corner.x, corner.y) }
+}
+
+// Adds a smooth curve to the path, from the first point to the last and close by the others.
+pub fn curve(pen: Pen, points: [Vector]) {
+  [first, .., last] = points else return
+  pen.move_to(first.x, first.y)
+  for index in 1..points.size - 1 {
+    halfway = points[index].toward(points[index + 1], 0.5)
+    pen.quadratic_curve_to(points[index].x, points[index].y, halfway.x, halfway.y)
+  }
+
+  pen.line_to(last.x, last.y)
+}
+
+pub fn stroke_curve(pen: Pen, points: [Vector], width: F64, color: Str) {
+  pen.begin_path()
+  curve(pen, points)
+  pen.line_width = width
+  pen.stroke_style = color
+  pen.stroke()
+}
+
+pub fn dot(pen: Pen, center: Vector, radius: F64, color: Str) {
+  pen.begin_path()
+  pen.arc(center.x, center.y, radius, 0, tau)
+  pen.fill_style = color
+  pen.fill()
+}
+
+pub fn gradient(pen: Pen, from: Vector, to: Vector, stops: [(F64, Str)]) -> CanvasGradient {
+  blend = pen.create_linear_gradient(from.x, from.y, to.x, to.y)
+  for (offset, color) in stops { blend.add_color_stop(offset, color) }
+  blend
+}
+
+// A round patch of color that fades out toward its edge. `rgb` is like "255 240 200".
+pub fn glow(pen: Pen, center: Vector, radius: F64, rgb: Str, opacity: F64) {
+  fade = pen.create_radial_gradient(center.x, center.y, 0, center.x, center.y, radius)
+  fade.add_color_stop(0, "rgb({rgb} / {opacity.to_fixed(3)})")
+  fade.add_color_stop(1, "rgb({rgb} / 0)")
+  pen.fill_style = fade
+  pen.fill_rect(center.x - radius, center.y - radius, 2.0 * radius, 2.0 * radius)
+}

@@ -1,0 +1,31 @@
+// Everything that moves, painted afresh for each frame.
+import browser
+import ../aquarium { Aquarium }
+import ../tank { Tank }
+import ../vector { Vector }
+import ./animal
+import ./pen { Pen, begin, dot }
+
+pub fn paint(pen: Pen, aquarium: Aquarium) {
+  begin(pen, aquarium.tank)
+  paint_marine_snow(pen, aquarium.tank, aquarium.seconds)
+  animal.paint(pen, aquarium.physics.places, aquarium.seconds)
+}
+
+// Each fleck's place follows from its number and the time, so there's nothing to remember.
+fn paint_marine_snow(pen: Pen, tank: Tank, seconds: F64) {
+  for fleck in 0..70 {
+    number = F64(fleck)
+    nearness = (number * 0.371).floor_mod(1.0)
+    x = number * 0.618 * tank.width
+      + 7.0 * seconds * nearness
+      + 9.0 * (0.4 * seconds + number).sin()
+    y = number * number * 41.3 + seconds * (4.0 + 8.0 * nearness)
+    place = Vector {
+      x: x.floor_mod(tank.width) - tank.width / 2.0,
+      y: y.floor_mod(tank.depth) - tank.depth,
+    }
+
+    dot(pen, place, 0.6 + 1.2 * nearness, "rgb(205 235 235 / 0.22)")
+  }
+}
