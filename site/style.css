@@ -24,6 +24,10 @@ main {
   height: 100%;
 }
 
+#tank { touch-action: none; user-select: none }
+#tank.can-grab { cursor: grab }
+#tank.dragging { cursor: grabbing }
+
 .stage header {
   position: absolute;
   inset: 1.25rem 1.75rem auto;

@@ -1,15 +1,23 @@
 // Everything in the tank, and how it moves on in time. This knows nothing about the page.
-import ./body { Body, bead_count }
-import ./hagfish { Hagfish }
-import ./physics { Physics, link_length, tick }
+import ./body { Bead, Body, bead_count }
+import ./hagfish { Hagfish, Hand, hand_count }
+import ./hands { Glove }
+import ./physics { Physics, body_radius, link_length, tick }
 import ./point { Point }
 import ./tank { Tank }
 import ./vector { Vector }
+
+// A press this near to the middle of the body takes hold of it.
+const grab_reach = 48.0
+
+// A hand holds the body this far toward the visitor, so that it can be laid across itself.
+const held_depth = 26.0
 
 pub data Aquarium {
   tank: Tank,
   fish: Hagfish,
   physics: Physics,
+  gloves: [Glove; hand_count] = [Glove {}; hand_count],
   seconds: F64 = 0.0,
   // Time that has passed, but is too short for a tick.
   spare_seconds: F64 = 0.0,
@@ -40,6 +48,58 @@ pub fn Aquarium.advance(edit self, seconds: F64) {
   while @spare_seconds >= tick {
     @spare_seconds -= tick
     @seconds += tick
-    @physics.advance(edit @fish, @tank)
+    @advance_one_tick()
   }
 }
+
+fn Aquarium.advance_one_tick(edit self) {
+  grips = copy @fish.grips
+  for hand in 0..hand_count { @gloves[hand].follow(grips[hand], @physics.places) }
+  @physics.advance(edit @fish, @tank, (edit next) => {
+    for hand in 0..hand_count {
+      if grips[hand] is not none { @gloves[hand].pull(edit next) }
+    }
+  })
+}
+
+// The bead that a press here would take. Where strands cross, that's the one on top.
+pub fn Aquarium.bead_at(self, place: Vector) -> Bead? {
+  var best: Bead? = none, best_score = F64.infinity()
+  for bead in 0..bead_count {
+    center = @physics.places[bead]
+    distance = (center - place).flat().length()
+    score = if distance < body_radius { distance - center.z - 100.0 } else { distance }
+    if distance < grab_reach and score < best_score { (best, best_score) = (some(bead), score) }
+  }
+
+  best
+}
+
+// The hand that's holding on here, by its pinch or by the rest of its glove.
+pub fn Aquarium.hand_at(self, place: Vector) -> Hand? {
+  for hand in 0..hand_count {
+    if @fish.grips[hand] is not none and @gloves[hand].covers(hand, place) { return hand }
+  }
+
+  none
+}
+
+pub fn Aquarium.grab(edit self, hand: Hand, bead: Bead) {
+  @fish.grab(hand, bead)
+  held = @fish.grips[hand] else panic("a grab always takes hold")
+  place = @physics.places[held]
+  @gloves[hand] = Glove { place, position: F64(held) }
+  @aim(hand, place)
+}
+
+pub fn Aquarium.aim(edit self, hand: Hand, target: Vector) {
+  @gloves[hand].target = @tank.nearest_water(Vector { ..target, z: held_depth }, body_radius)
+}
+
+// Lifts what a hand holds clear of the rocks, where a knot is easy to see.
+pub fn Aquarium.hold_up(edit self, hand: Hand) {
+  place = @gloves[hand].place
+  @aim(hand, Vector { x: place.x, y: min(place.y, -0.62 * @tank.depth) })
+}
+
+pub fn Aquarium.release(edit self, hand: Hand) { @fish.release(hand) }

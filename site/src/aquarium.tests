@@ -22,3 +22,14 @@ test "the hagfish starts in open water, whatever the shape of the tank" {
     }
   }
 }
+
+test "two hands can stretch the body a little, and no further" {
+  var aquarium = laptop()
+  aquarium.grab(0, 45)
+  aquarium.grab(1, 75)
+  aquarium.aim(0, Vector { x: -600.0, y: -450.0 })
+  aquarium.aim(1, Vector { x: 600.0, y: -450.0 })
+  aquarium.advance(0.9)
+  span = (aquarium.physics.places[75] - aquarium.physics.places[45]).length()
+  expect 1.04 < span / (30.0 * link_length) < 1.25
+}

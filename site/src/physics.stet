@@ -32,8 +32,10 @@ pub fn Physics.new(body: Body) -> Physics {
   Physics { places: body.beads.map(Vector.of), velocities: List.filled(bead_count, Vector {}) }
 }
 
-pub fn Physics.advance(edit self, edit fish: Hagfish, tank: Tank) {
+// `exert` is given the places that the beads are coasting to, for hands and muscles to change.
+pub fn Physics.advance(edit self, edit fish: Hagfish, tank: Tank, exert: fn(edit [Vector])) {
   var next = @coast()
+  exert(edit next)
   straighten(edit next)
   for _ in 0..3 { keep_links(edit next) }
   keep_apart(edit next)

@@ -13,6 +13,12 @@ pub view Stage() {
     id="tank"
     role="img"
     aria-label="A hagfish in a tank"
+    class.can-grab={exhibit.can_grab}
+    class.dragging={exhibit.is_dragging}
+    on.pointerdown={exhibit.press(event)}
+    on.pointermove={exhibit.move(event)}
+    on.pointerup={exhibit.lift(event)}
+    on.pointercancel={exhibit.cancel(event)}
     on.mount={await animate(element)}
   ></canvas>
 }

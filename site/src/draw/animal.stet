@@ -51,7 +51,7 @@ fn radius_at(position: F64) -> F64 {
 
 fn paint_skin(pen: Pen, rear: Ring, front: Ring) {
   // Slices overlap a little, or the water would show between them.
-  (back, on) = (rear.forward * -0.45, front.forward * 0.45)
+  (back, on) = (rear.forward * -0.8, front.forward * 0.8)
   outline(pen, [rear.at(-1.0) + back, front.at(-1.0) + on, front.at(1.0) + on, rear.at(1.0) + back])
 
   // The belly is paler than the back, and a strand is dimmer the further away it is.

@@ -1,15 +1,24 @@
 // Everything that moves, painted afresh for each frame.
 import browser
 import ../aquarium { Aquarium }
+import ../hagfish { hand_count }
 import ../tank { Tank }
 import ../vector { Vector }
 import ./animal
+import ./glove
 import ./pen { Pen, begin, dot }
 
 pub fn paint(pen: Pen, aquarium: Aquarium) {
   begin(pen, aquarium.tank)
   paint_marine_snow(pen, aquarium.tank, aquarium.seconds)
+  for hand in 0..hand_count {
+    glove.paint_fingers(pen, hand, aquarium.gloves[hand], aquarium.fish.grips[hand] is none)
+  }
+
   animal.paint(pen, aquarium.physics.places, aquarium.seconds)
+  for hand in 0..hand_count {
+    glove.paint_thumb(pen, hand, aquarium.gloves[hand], aquarium.fish.grips[hand] is none)
+  }
 }
 
 // Each fleck's place follows from its number and the time, so there's nothing to remember.

@@ -1,0 +1,61 @@
+import ./tank { Tank }
+
+fn laptop() -> Aquarium { Aquarium(Tank.shaped(1.9)) }
+
+fn tap(edit gestures: Gestures, edit aquarium: Aquarium, place: Vector) {
+  expect gestures.press(edit aquarium, 1, place, 0.0)
+  gestures.lift(edit aquarium, 1, 80.0)
+}
+
+test "a drag carries the hagfish, and lets go at its end" {
+  var aquarium = laptop(), gestures = Gestures()
+  expect gestures.press(edit aquarium, 1, aquarium.physics.places[60], 0.0)
+  expect aquarium.fish.grips == [none, some(60)]
+  goal = Vector { x: 100.0, y: -560.0 }
+  gestures.move(edit aquarium, 1, goal)
+  aquarium.advance(0.8)
+  expect (aquarium.physics.places[60] - goal).flat().length() < 8.0
+  gestures.lift(edit aquarium, 1, 100.0)
+  expect not aquarium.fish.is_held()
+}
+
+test "a tap leaves a hand holding on, even after it's dragged, until it's tapped again" {
+  var aquarium = laptop(), gestures = Gestures()
+  tap(edit gestures, edit aquarium, aquarium.physics.places[20])
+  expect aquarium.fish.grips == [some(20), none]
+  expect gestures.press(edit aquarium, 1, aquarium.gloves[0].place, 0.0)
+  gestures.move(edit aquarium, 1, Vector { y: -500.0 })
+  gestures.lift(edit aquarium, 1, 100.0)
+  expect aquarium.fish.grips == [some(20), none]
+  tap(edit gestures, edit aquarium, aquarium.gloves[0].place)
+  expect not aquarium.fish.is_held()
+}
+
+test "a long press and an interrupted one both let go" {
+  var aquarium = laptop(), gestures = Gestures()
+  expect gestures.press(edit aquarium, 1, aquarium.physics.places[20], 0.0)
+  expect gestures.press(edit aquarium, 2, aquarium.physics.places[60], 0.0)
+  gestures.lift(edit aquarium, 1, 900.0)
+  expect aquarium.fish.grips == [none, some(60)]
+  gestures.cancel(edit aquarium, 2)
+  expect not aquarium.fish.is_held() and not gestures.is_dragging()
+}
+
+test "open water and a third finger both take hold of nothing" {
+  var aquarium = laptop(), gestures = Gestures()
+  expect not gestures.press(edit aquarium, 1, Vector { y: -20.0 }, 0.0)
+  expect gestures.press(edit aquarium, 1, aquarium.physics.places[10], 0.0)
+  expect gestures.press(edit aquarium, 2, aquarium.physics.places[70], 0.0)
+  expect not gestures.press(edit aquarium, 3, aquarium.physics.places[40], 0.0)
+  gestures.lift(edit aquarium, 3, 900.0)
+  expect aquarium.fish.grips == [some(10), some(70)]
+}
+
+test "a third tap moves the hand on that side" {
+  var aquarium = laptop(), gestures = Gestures()
+  for bead in [10, 75, 50] {
+    tap(edit gestures, edit aquarium, aquarium.physics.places[bead])
+  }
+
+  expect aquarium.fish.grips == [some(10), some(50)]
+}

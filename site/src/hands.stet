@@ -1,0 +1,56 @@
+// How the visitor's gloved hands move. Which bead each one holds is up to the rules.
+import ./body { Bead }
+import ./hagfish { Hand }
+import ./physics { tick }
+import ./vector { Vector, along }
+
+// In units a second.
+const top_speed = 900.0
+
+// How far a hand can move its bead in a tick. This is enough to stretch the body, but not to tear
+// it.
+const strength = 2.2
+
+// In beads a second.
+const slip_speed = 22.0
+
+pub data Glove {
+  // Where the visitor wants the hand to be, and where it is.
+  target: Vector = Vector {},
+  place: Vector = Vector {},
+  // Where it is along the body. This glides after the bead that's held, which changes in jumps.
+  position: F64 = 0.0,
+  // This fades from 1 to 0 once the hand is empty.
+  presence: F64 = 0.0,
+}
+
+// Hand 0 reaches in from the left, and hand 1 from the right.
+pub fn side_of(hand: Hand) -> F64 {
+  if hand == 0 { -1.0 } else { 1.0 }
+}
+
+pub fn Glove.covers(self, hand: Hand, place: Vector) -> Bool {
+  offset = (place - @place).flat()
+  offset.length() < 36.0 or (offset - Vector { x: 15.0 * side_of(hand), y: -100.0 }).length() < 70.0
+}
+
+pub fn Glove.follow(edit self, grip: Bead?, places: [Vector]) {
+  if grip is some(bead) {
+    @position += (F64(bead) - @position).clamp(-slip_speed * tick, slip_speed * tick)
+    @place = along(places, @position)
+    @presence = min(@presence + 10.0 * tick, 1.0)
+  } else if @presence > 0.0 {
+    @place.y -= 70.0 * tick
+    @presence = max(@presence - 1.8 * tick, 0.0)
+  }
+}
+
+// Draws the held spot toward the target. `next` has the places that the beads are coasting to.
+pub fn Glove.pull(self, edit next: [Vector]) {
+  wanted = @place + ((@target - @place) * 14.0).limited_to(top_speed) * tick
+  tug = ((wanted - along(next, @position)) * 2.0).limited_to(strength)
+  bead = @position.floor().to_int_clamped(0, next.size - 2)
+  share = @position - F64(bead)
+  next[bead] += tug * (1.0 - share)
+  next[bead + 1] += tug * share
+}
