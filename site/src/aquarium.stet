@@ -2,6 +2,7 @@
 import ./body { Bead, Body, bead_count }
 import ./hagfish { Hagfish, Hand, hand_count }
 import ./hands { Glove }
+import ./instinct { Activity, Instinct }
 import ./physics { Physics, body_radius, link_length, tick }
 import ./point { Point }
 import ./tank { Tank }
@@ -17,6 +18,8 @@ pub data Aquarium {
   tank: Tank,
   fish: Hagfish,
   physics: Physics,
+  instinct: Instinct = Instinct(),
+  escapes: Int = 0,
   gloves: [Glove; hand_count] = [Glove {}; hand_count],
   seconds: F64 = 0.0,
   // Time that has passed, but is too short for a tick.
@@ -43,6 +46,13 @@ fn wavy_body(tank: Tank) -> Body {
   Body.of(beads) else panic("the first pose breaks the body's rules")
 }
 
+// The hagfish starts afresh if the new glass or rocks would crush it.
+pub fn Aquarium.refit(edit self, tank: Tank) {
+  is_crushed =
+    @physics.places.any(place => (tank.nearest_water(place, body_radius) - place).length() > 30.0)
+  if is_crushed { self = Aquarium { ..Aquarium(tank), escapes: @escapes } } else { @tank = tank }
+}
+
 pub fn Aquarium.advance(edit self, seconds: F64) {
   @spare_seconds += seconds
   while @spare_seconds >= tick {
@@ -53,13 +63,38 @@ pub fn Aquarium.advance(edit self, seconds: F64) {
 }
 
 fn Aquarium.advance_one_tick(edit self) {
-  grips = copy @fish.grips
-  for hand in 0..hand_count { @gloves[hand].follow(grips[hand], @physics.places) }
+  @struggle()
+  (grips, knot, activity) = (copy @fish.grips, copy @fish.knot, @activity())
+  for hand in 0..hand_count {
+    spot = grips[hand].map(bead => @instinct.spot_held(@fish, bead))
+    @gloves[hand].follow(spot, @physics.places)
+  }
+
   @physics.advance(edit @fish, @tank, (edit next) => {
+    @instinct.flex(edit next, knot, activity, @seconds)
     for hand in 0..hand_count {
       if grips[hand] is not none { @gloves[hand].pull(edit next) }
     }
   })
+}
+
+pub fn Aquarium.activity(self) -> Activity { @instinct.activity(@fish) }
+
+fn Aquarium.struggle(edit self) {
+  (was_held, free_before) = (@fish.is_held(), @fish.free_tail())
+  @instinct.act(edit @fish)
+  if @fish.free_tail() > free_before { @take_up_slack() }
+  if was_held and not @fish.is_held() { @escapes += 1 }
+}
+
+// What's pulled back through one hand has to come from somewhere. Once the body between the hands
+// is taut, it's pulled through the other hand too.
+fn Aquarium.take_up_slack(edit self) {
+  [some(first), some(second)] = @fish.grips else return
+  span = (@gloves[0].target - @gloves[1].target).length()
+  if F64((first - second).abs()) * link_length < span {
+    @fish.slip_through(if first > second { 0 } else { 1 })
+  }
 }
 
 // The bead that a press here would take. Where strands cross, that's the one on top.

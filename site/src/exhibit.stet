@@ -19,7 +19,7 @@ pub live can_grab = @hover is some(place)
 
 pub fn fit_tank(aspect: F64) {
   tank = Tank.shaped(aspect)
-  if @aquarium.seconds == 0.0 { @aquarium = Aquarium(tank) } else { @aquarium.tank = tank }
+  if @aquarium.seconds == 0.0 { @aquarium = Aquarium(tank) } else { @aquarium.refit(tank) }
 }
 
 pub fn advance(seconds: F64) {

@@ -1,5 +1,4 @@
 // How the visitor's gloved hands move. Which bead each one holds is up to the rules.
-import ./body { Bead }
 import ./hagfish { Hand }
 import ./physics { tick }
 import ./vector { Vector, along }
@@ -11,14 +10,11 @@ const top_speed = 900.0
 // it.
 const strength = 2.2
 
-// In beads a second.
-const slip_speed = 22.0
-
 pub data Glove {
   // Where the visitor wants the hand to be, and where it is.
   target: Vector = Vector {},
   place: Vector = Vector {},
-  // Where it is along the body. This glides after the bead that's held, which changes in jumps.
+  // Where it is along the body. This glides after the spot that it holds.
   position: F64 = 0.0,
   // This fades from 1 to 0 once the hand is empty.
   presence: F64 = 0.0,
@@ -34,9 +30,9 @@ pub fn Glove.covers(self, hand: Hand, place: Vector) -> Bool {
   offset.length() < 36.0 or (offset - Vector { x: 15.0 * side_of(hand), y: -100.0 }).length() < 70.0
 }
 
-pub fn Glove.follow(edit self, grip: Bead?, places: [Vector]) {
-  if grip is some(bead) {
-    @position += (F64(bead) - @position).clamp(-slip_speed * tick, slip_speed * tick)
+pub fn Glove.follow(edit self, spot: F64?, places: [Vector]) {
+  if spot is some(position) {
+    @position += (position - @position) * 20.0 * tick
     @place = along(places, @position)
     @presence = min(@presence + 10.0 * tick, 1.0)
   } else if @presence > 0.0 {

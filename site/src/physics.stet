@@ -15,7 +15,7 @@ pub const body_radius = 13.5
 // This is a little under the rules' limit, to leave room for rounding.
 const longest_step = 0.95 * F64(longest_stride) / F64(grains_per_unit)
 
-const gravity = 620.0
+pub const gravity = 620.0
 const friction = 0.9
 
 // These are the shares of an error that are put right in a tick.
@@ -110,12 +110,23 @@ fn Physics.keep_in_water(self, edit next: [Vector], tank: Tank) {
 }
 
 fn Physics.commit(edit self, edit fish: Hagfish, next: [Vector]) {
+  steps = List.filled_by(bead_count, bead => (next[bead] - @places[bead]).limited_to(longest_step))
   var wanted = copy fish.body.beads
-  for bead, place in @places {
-    wanted[bead] = (place + (next[bead] - place).limited_to(longest_step)).nearest_point()
+  for bead, place in @places { wanted[bead] = (place + steps[bead]).nearest_point() }
+  fish.move(wanted)
+
+  // A bead that was refused would only ask for the same step at the next tick, and stay stuck. So
+  // it tries a shorter one, which also eases the strain on its links.
+  if fish.body.beads != wanted {
+    for bead, place in @places {
+      if fish.body.beads[bead] == wanted[bead] { continue }
+      between = @places[max(bead - 1, 0)].toward(@places[min(bead + 1, bead_count - 1)], 0.5)
+      wanted[bead] = (place.toward(between, 0.08) + steps[bead] * 0.15).nearest_point()
+    }
+
+    fish.move(wanted)
   }
 
-  fish.move(wanted)
   for bead in 0..bead_count {
     place = Vector.of(fish.body.beads[bead])
     @velocities[bead] = (place - @places[bead]) / tick

@@ -5,15 +5,20 @@ import ./vector { Vector }
 // A boulder that runs from the front of the tank to the back.
 pub data Rock { center: Vector, radius: F64, seed: F64 }
 
-pub const rocks = [
-  Rock { center: Vector { x: -215.0, y: -128.0 }, radius: 84.0, seed: 2.3 },
-  Rock { center: Vector { x: -235.0, y: -12.0 }, radius: 112.0, seed: 0.6 },
-  Rock { center: Vector { x: -105.0, y: 8.0 }, radius: 56.0, seed: 4.0 },
-  Rock { center: Vector { x: 190.0, y: -38.0 }, radius: 108.0, seed: 5.1 },
-  Rock { center: Vector { x: 300.0, y: 4.0 }, radius: 60.0, seed: 1.4 },
-  Rock { center: Vector { x: 590.0, y: 6.0 }, radius: 72.0, seed: 3.2 },
-  Rock { center: Vector { x: -610.0, y: 14.0 }, radius: 58.0, seed: 6.1 },
+const tall_pile = [
+  Rock { center: Vector { x: 5.0, y: -128.0 }, radius: 84.0, seed: 2.3 },
+  Rock { center: Vector { x: -15.0, y: -12.0 }, radius: 112.0, seed: 0.6 },
+  Rock { center: Vector { x: 115.0, y: 8.0 }, radius: 56.0, seed: 4.0 },
 ]
+
+const low_pile = [
+  Rock { center: Vector { x: -20.0, y: -38.0 }, radius: 108.0, seed: 5.1 },
+  Rock { center: Vector { x: 90.0, y: 4.0 }, radius: 60.0, seed: 1.4 },
+]
+
+fn moved_by(pile: [Rock], x: F64) -> List<Rock> {
+  pile.map(rock => Rock { ..rock, center: rock.center + Vector { x } })
+}
 
 // No lump stands out further than this share of a rock's radius.
 const lumpiness = 0.15
@@ -26,22 +31,30 @@ pub fn Rock.reach(self, angle: F64) -> F64 {
   @radius * (1.0 + lumpiness * lumps)
 }
 
-pub data Tank { width: F64, depth: F64 }
+pub data Tank { width: F64, depth: F64, rocks: List<Rock> }
 
 // The sand shows as a strip of this height, below the water.
 pub const sand_height = 56.0
 
 // The tank has the shape of the picture, and about the same room in it whatever that is.
 pub fn Tank.shaped(aspect: F64) -> Tank {
-  height = max((1_000_000.0 / aspect).sqrt(), 560.0)
+  height = max((920_000.0 / aspect).sqrt(), 560.0)
   width = max(height * aspect, 720.0)
-  Tank { width, depth: width / aspect - sand_height }
+
+  // The rocks keep well away from the glass, since a knot can get wedged in a narrow gap.
+  rocks = if width < 1080.0 {
+    moved_by(tall_pile, -20.0)
+  } else {
+    moved_by(tall_pile, -220.0) + moved_by(low_pile, 210.0)
+  }
+
+  Tank { width, depth: width / aspect - sand_height, rocks }
 }
 
 // The nearest place at which a ball of this radius is in open water.
 pub fn Tank.nearest_water(self, place: Vector, radius: F64) -> Vector {
   var moved = place
-  for rock in rocks {
+  for rock in @rocks {
     away = (moved - rock.center).flat()
     distance = away.length()
     if distance > rock.radius * (1.0 + lumpiness) + radius { continue }

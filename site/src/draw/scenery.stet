@@ -2,7 +2,7 @@
 import browser
 import math { tau }
 import random { Rng }
-import ../tank { Rock, Tank, rocks, sand_height }
+import ../tank { Rock, Tank, sand_height }
 import ../vector { Vector }
 import ./pen { Pen, begin, dot, glow, gradient, outline, stroke_curve }
 
@@ -18,7 +18,7 @@ pub fn paint(pen: Pen, tank: Tank) {
     paint_sea_pen(pen, x, height, (rng.float() - 0.5) * 70.0)
   }
 
-  for rock in rocks { paint_rock(pen, rock, edit rng) }
+  for rock in tank.rocks { paint_rock(pen, rock, edit rng) }
   paint_sand(pen, tank, edit rng)
 }
 

@@ -1,0 +1,149 @@
+// Whole escapes, with the rules, the physics and the animal's instincts all at work.
+import random { Rng }
+import ./aquarium { Aquarium }
+import ./body { Bead }
+import ./crossings
+import ./instinct { Activity }
+import ./knots { Kind }
+import ./tank { Tank }
+import ./vector { Vector, along }
+
+const frame = 1.0 / 30.0
+
+fn held_at(beads: [Bead], aspect: F64 = 2.0) -> Aquarium {
+  var aquarium = Aquarium(Tank.shaped(aspect))
+  for hand, bead in beads { aquarium.grab(hand, bead) }
+  aquarium
+}
+
+fn is_struggling(aquarium: Aquarium) -> Bool {
+  aquarium.fish.is_held() or aquarium.fish.knot is not none
+}
+
+// Plays until the hagfish is free and untied, and returns what it did on the way.
+fn play_out(edit aquarium: Aquarium, within: F64 = 16.0) -> List<Activity> {
+  var story = List<Activity>()
+  deadline = aquarium.seconds + within
+  while is_struggling(aquarium) {
+    expect aquarium.seconds < deadline
+    if story.last() != aquarium.activity() { story.push(aquarium.activity()) }
+    aquarium.advance(frame)
+  }
+
+  story
+}
+
+fn play_until(edit aquarium: Aquarium, activity: Activity) {
+  deadline = aquarium.seconds + 20.0
+  while aquarium.activity() != activity {
+    expect aquarium.seconds < deadline
+    aquarium.advance(frame)
+  }
+}
+
+test "held by the neck, it ties a knot, slides it up, levers itself free and unties" {
+  var aquarium = held_at([65])
+  expect play_out(edit aquarium) == [:startled, :tying, :sliding, :levering, :slipping_off]
+  expect aquarium.escapes == 1
+  expect crossings.passes(aquarium.fish.body.beads, 0, 81) == []
+}
+
+test "held by the tail, it first backs through the hand until it has room" {
+  var aquarium = held_at([4])
+  play_until(edit aquarium, :tying)
+  expect aquarium.fish.grips[0] == 35
+  expect play_out(edit aquarium) == [:tying, :levering, :slipping_off]
+}
+
+test "it gets free wherever it's held" {
+  var aquarium = held_at([each(0, 20, 34, 35, 50, 79, 80)], aspect: 0.7)
+  aquarium.hold_up(0)
+  expect play_out(edit aquarium).has(:levering)
+}
+
+test "one knot gets it out of two hands, even if they stretch it" {
+  var aquarium = held_at([40, each(41, 60, 80)])
+  aquarium.aim(0, Vector { x: -400.0, y: -400.0 })
+  aquarium.aim(1, Vector { x: 400.0, y: -400.0 })
+  expect play_out(edit aquarium).count(activity => activity == :tying) == 1
+  expect aquarium.escapes == 1
+}
+
+test "a hand that grabs behind the knot gets a knot of its own" {
+  var aquarium = held_at([70])
+  play_until(edit aquarium, :levering)
+  aquarium.grab(1, 10)
+  expect play_out(edit aquarium, within: 25.0).count(activity => activity == :tying) == 1
+  expect aquarium.escapes == 1
+}
+
+test "being let go isn't an escape, and the knot still runs off the head" {
+  var aquarium = held_at([70])
+  play_until(edit aquarium, :sliding)
+  aquarium.release(0)
+  expect play_out(edit aquarium) == [:sliding, :slipping_off]
+  expect aquarium.escapes == 0
+}
+
+test "the whole body shows just the knot's crossings as it slides, for each kind in turn" {
+  var aquarium = held_at([])
+  for kind in [Kind.overhand, Kind.figure_eight] {
+    aquarium.grab(0, 80)
+    aquarium.hold_up(0)
+    play_until(edit aquarium, :sliding)
+    while aquarium.activity() == :sliding {
+      expect crossings.passes(aquarium.fish.body.beads, 0, 81) == kind.passes()
+      aquarium.advance(frame)
+    }
+
+    _ = play_out(edit aquarium)
+  }
+}
+
+test "the knot is pressed against the fingers while it levers" {
+  var aquarium = held_at([45])
+  play_until(edit aquarium, :levering)
+  aquarium.advance(1.5)
+  knot = aquarium.fish.knot else panic("it's still levering")
+
+  // The 14th bead of an overhand knot is on the loop that faces the head.
+  gap = (aquarium.physics.places[knot.start + 13] - aquarium.gloves[0].place).flat().length()
+  expect gap < 34.0
+}
+
+// The least distance between parts of the body that aren't neighbors, found by brute force.
+fn narrowest_gap(places: [Vector]) -> F64 {
+  var least = F64.infinity()
+  for a in 0..=160 {
+    for b in a + 6..=160 {
+      least = min(least, (along(places, F64(a) / 2.0) - along(places, F64(b) / 2.0)).length())
+    }
+  }
+
+  least
+}
+
+fn meddle(edit aquarium: Aquarium, edit rng: Rng) {
+  hand = rng.below(2)
+  match rng.below(12) {
+    0..=2 => aquarium.grab(hand, rng.below(81))
+    3 => aquarium.release(hand)
+    4 => aquarium.refit(Tank.shaped(0.5 + 2.0 * rng.float()))
+    else => aquarium.aim(hand, Vector { x: 1600.0 * (rng.float() - 0.5), y: -800.0 * rng.float() })
+  }
+}
+
+test "however roughly it's handled, it stays whole and gets free in the end" {
+  set_time_limit(5m)
+
+  // The seed 161 once left some beads stuck for good, asking for strides that were always refused.
+  var rng = random.new(each(1, 2, 3, 4, 5, 161))
+  var aquarium = held_at([50])
+  for _ in 0..30 {
+    meddle(edit aquarium, edit rng)
+    aquarium.advance(0.4)
+    expect narrowest_gap(aquarium.physics.places) > 15.9
+  }
+
+  _ = play_out(edit aquarium, within: 30.0)
+}
