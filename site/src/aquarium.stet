@@ -64,6 +64,7 @@ pub fn Aquarium.advance(edit self, seconds: F64) {
 
 fn Aquarium.advance_one_tick(edit self) {
   @struggle()
+  @instinct.steer(@physics.places[bead_count - 1], @tank)
   (grips, knot, activity) = (copy @fish.grips, copy @fish.knot, @activity())
   for hand in 0..hand_count {
     spot = grips[hand].map(bead => @instinct.spot_held(@fish, bead))
@@ -71,7 +72,7 @@ fn Aquarium.advance_one_tick(edit self) {
   }
 
   @physics.advance(edit @fish, @tank, (edit next) => {
-    @instinct.flex(edit next, knot, activity, @seconds)
+    @instinct.flex(edit next, knot, activity, @tank, @seconds)
     for hand in 0..hand_count {
       if grips[hand] is not none { @gloves[hand].pull(edit next) }
     }

@@ -2,15 +2,34 @@ import ./physics { body_radius }
 
 fn laptop() -> Aquarium { Aquarium(Tank.shaped(1.9)) }
 
-test "a limp hagfish sinks, and comes to rest draped over the rocks" {
+test "a hagfish that's put down sinks, and lies draped over the rocks" {
   var aquarium = laptop()
-  aquarium.advance(7.0)
+  aquarium.grab(0, 40)
+  aquarium.advance(0.1)
+  aquarium.release(0)
+  aquarium.advance(4.0)
   places = aquarium.physics.places
   expect places.any(place => place.y < -200.0) and places.any(place => place.y > -20.0)
-  expect aquarium.physics.velocities.all(velocity => velocity.length() < 5.0)
+
+  // Only the head is still moving, as it noses about.
+  expect aquarium.physics.velocities[..60].all(velocity => velocity.length() < 5.0)
   for place in places {
     expect (aquarium.tank.nearest_water(place, body_radius) - place).length() < 1.0
   }
+}
+
+test "left alone, it swims head first, rests, and then swims up off the rocks again" {
+  var aquarium = laptop()
+  aquarium.advance(2.0)
+  speeds = List.filled_by(
+    bead_count,
+    bead => aquarium.physics.velocities[bead].dot(physics.heading(aquarium.physics.places, bead)),
+  )
+  expect aquarium.activity() == :swimming and speeds.sum() / 81.0 > 60.0
+  aquarium.advance(20.0)
+  expect aquarium.activity() == :resting and aquarium.physics.places[80].y > -280.0
+  aquarium.advance(6.0)
+  expect aquarium.activity() == :swimming and aquarium.physics.places[80].y < -300.0
 }
 
 test "the hagfish starts in open water, whatever the shape of the tank" {

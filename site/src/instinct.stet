@@ -4,10 +4,15 @@ import ./hagfish { Hagfish, Hand, Way, hand_count }
 import ./knots { Kind, Knot }
 import ./muscles
 import ./physics { tick }
+import ./tank { Tank }
 import ./vector { Vector }
 
 // It puts up with being held for this many seconds, which is time enough to carry it somewhere.
 const patience = 1.5
+
+// Left alone, it swims for a while and then lies still for a while. These are in seconds.
+const swim_time = 8.0
+const rest_time = 16.0
 
 // These are in beads a second.
 const sliding_speed = 15.0
@@ -19,6 +24,7 @@ const stubbornness = 1.5
 
 pub type Activity =
   | resting
+  | swimming
   | startled
   | squirming
   | tying
@@ -29,6 +35,9 @@ pub type Activity =
 
 pub type Instinct {
   held_for: F64 = 0.0,
+  // How far it is through its round of swimming and resting.
+  alone_for: F64 = 0.0,
+  is_swimming_right: Bool = true,
   // The part of a bead by which it has squirmed, and which the rules haven't yet heard about.
   squirmed: F64 = 0.0,
   knots_started: Int = 0,
@@ -49,12 +58,25 @@ pub fn Instinct.activity(self, fish: Hagfish) -> Activity {
     return if knot.end() < bead_count { :sliding } else { :slipping_off }
   }
 
-  if not fish.is_held() { return :resting }
+  if not fish.is_held() {
+    return if @alone_for < swim_time { :swimming } else { :resting }
+  }
+
   if @held_for < patience { :startled } else { :squirming }
 }
 
 pub fn Instinct.act(edit self, edit fish: Hagfish) {
   @held_for = if fish.is_held() and fish.knot is none { @held_for + tick } else { 0.0 }
+
+  // It swims off after a knot, but stays where it's put after being carried.
+  @alone_for = if fish.knot is not none {
+    0.0
+  } else if fish.is_held() {
+    swim_time
+  } else {
+    (@alone_for + tick).floor_mod(swim_time + rest_time)
+  }
+
   if fish.knot is some(knot) {
     @work_knot(edit fish, knot)
   } else if @held_for >= patience and not @start_knot(edit fish) {
@@ -116,17 +138,44 @@ pub fn Instinct.spot_held(self, fish: Hagfish, bead: Bead) -> F64 {
   if fish.knot is none and bead == fish.free_tail() { F64(bead) + @squirmed } else { F64(bead) }
 }
 
-pub fn Instinct.flex(self, edit places: [Vector], knot: Knot?, activity: Activity, seconds: F64) {
+// It swims from side to side, and turns before it gets to the glass.
+pub fn Instinct.steer(edit self, head: Vector, tank: Tank) {
+  if head.x.abs() > 0.39 * tank.width { @is_swimming_right = head.x < 0.0 }
+}
+
+fn Instinct.goal(self, tank: Tank) -> Vector {
+  (side, height) = if @is_swimming_right { (0.47, 0.6) } else { (-0.47, 0.85) }
+  Vector { x: side * tank.width, y: -height * tank.depth }
+}
+
+pub fn Instinct.flex(
+  self,
+  edit places: [Vector],
+  knot: Knot?,
+  activity: Activity,
+  tank: Tank,
+  seconds: F64,
+) {
   if knot is some(held) {
     // A knot that's jammed is loosened, which lets the body find its own shape again.
     strength = if @stuck_for > 0.5 * stubbornness { 0.02 } else { 1.0 }
     muscles.hold_knot(edit places, held.kind, @phase, strength)
-    muscles.tread_water(edit places, 0.85)
-    muscles.undulate(edit places, seconds, 0.3)
-  } else if activity == :squirming {
-    muscles.tread_water(edit places, 0.7)
-    muscles.undulate(edit places, seconds, 1.0)
-  } else if activity == :startled {
-    muscles.undulate(edit places, seconds, 0.4 * @held_for / patience)
   }
+
+  // The share of its weight that it holds up, and how hard it thrashes.
+  (lift, vigor) = match activity {
+    :resting => (0.0, 0.0)
+    :swimming => (@swimming_vigor(), 0.8 * @swimming_vigor())
+    :startled => (0.0, 0.4 * @held_for / patience)
+    :squirming => (0.7, 1.0)
+    :tying | :sliding | :levering | :slipping_off | :backing_off => (0.85, 0.3)
+  }
+
+  muscles.tread_water(edit places, lift)
+  muscles.undulate(edit places, seconds, vigor)
+  if activity == :swimming { muscles.swim(edit places, @goal(tank), @swimming_vigor()) }
+  if activity == :resting { muscles.sniff(edit places, seconds) }
 }
+
+// It tires toward the end of a swim, and so settles gently.
+fn Instinct.swimming_vigor(self) -> F64 { min((swim_time - @alone_for) / 1.5, 1.0) }

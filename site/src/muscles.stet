@@ -78,3 +78,21 @@ pub fn undulate(edit places: [Vector], seconds: F64, vigor: F64) {
     places[bead] += heading(places, bead).across() * (1500.0 * vigor * wave * tick * tick)
   }
 }
+
+// Glides forward, with the head leading the way to `goal`.
+pub fn swim(edit places: [Vector], goal: Vector, vigor: F64) {
+  head = places.size - 1
+  for bead in 0..places.size {
+    places[bead] += heading(places, bead) * (250.0 * vigor * tick * tick)
+  }
+
+  for bead in head - 7..=head {
+    places[bead] += (goal - places[head]).with_length(800.0 * vigor * tick * tick)
+  }
+}
+
+// Even at rest, it lifts its head and noses about.
+pub fn sniff(edit places: [Vector], seconds: F64) {
+  lift = 1.0 + 0.8 * (1.1 * seconds).sin() + 0.3 * (2.7 * seconds).sin()
+  tread_water(edit places[places.size - 7..], lift)
+}
