@@ -5,6 +5,7 @@ import ./hands { Glove }
 import ./instinct { Activity, Instinct }
 import ./physics { Physics, body_radius, link_length, tick }
 import ./point { Point }
+import ./slime { Slime }
 import ./tank { Tank }
 import ./vector { Vector }
 
@@ -19,6 +20,7 @@ pub data Aquarium {
   fish: Hagfish,
   physics: Physics,
   instinct: Instinct = Instinct(),
+  slime: Slime = Slime(),
   escapes: Int = 0,
   gloves: [Glove; hand_count] = [Glove {}; hand_count],
   seconds: F64 = 0.0,
@@ -60,6 +62,8 @@ pub fn Aquarium.advance(edit self, seconds: F64) {
     @seconds += tick
     @advance_one_tick()
   }
+
+  @slime.advance(edit @fish, @physics.places, @tank, @seconds, seconds)
 }
 
 fn Aquarium.advance_one_tick(edit self) {
@@ -126,6 +130,7 @@ pub fn Aquarium.grab(edit self, hand: Hand, bead: Bead) {
   place = @physics.places[held]
   @gloves[hand] = Glove { place, position: F64(held) }
   @aim(hand, place)
+  @slime.spurt_from(held)
 }
 
 pub fn Aquarium.aim(edit self, hand: Hand, target: Vector) {

@@ -11,6 +11,10 @@ pub type Hand = Int where 0 <= it < hand_count
 // The bead that each hand holds, if it holds one.
 pub type Grips = [Bead?; hand_count]
 
+// How thickly a bead is coated in slime.
+pub const full_coat = 100
+pub type Coat = Int where 0 <= it <= full_coat
+
 pub table Way | step: Int {
   headward    | 1
   tailward    | -1
@@ -20,6 +24,7 @@ pub type Hagfish {
   pub readonly body: Body,
   pub readonly knot: Knot? = none,
   pub readonly grips: Grips = [none; hand_count],
+  pub readonly coat: [Coat; bead_count] = [0; bead_count],
 }
   // From when it's tied until it starts to slip off an end, a knot keeps its list of crossings.
   claim if @knot is some(knot) and knot.is_whole() {
@@ -29,6 +34,10 @@ pub type Hagfish {
   claim every hand in 0..hand_count {
     if @knot is some(knot) and @grips[hand] is some(bead) { not knot.covers(bead) }
   }
+  // The skin inside a knot has been wiped clean.
+  claim every bead in 0..bead_count {
+    if @knot is some(knot) and knot.covers(bead) { @coat[bead] == 0 }
+  }
 
 pub fn Hagfish.new(take body: Body) -> Hagfish { Hagfish { body } }
 
@@ -37,6 +46,16 @@ fn holds_its_shape(body: Body, knot: Knot) -> Bool {
 }
 
 pub fn Hagfish.is_held(self) -> Bool { @grips.any(grip => grip is not none) }
+
+pub fn Hagfish.is_slimy(self) -> Bool { @coat.any(coat => coat > 0) }
+
+// The pores that a knot is squeezing stay shut.
+pub fn Hagfish.shed(edit self, bead: Bead, amount: Coat) {
+  claim @body == old @body and @knot == old @knot and @grips == old @grips
+
+  if @knot is some(knot) and knot.covers(bead) { return }
+  @coat[bead] = min(@coat[bead] + amount, full_coat)
+}
 
 // The number of beads between the tip of the tail and the first hand.
 pub fn Hagfish.free_tail(self) -> Int {
@@ -94,6 +113,7 @@ pub fn Hagfish.start_knot(edit self, kind: Kind) -> Bool {
 
   if @knot is not none or @free_tail() < kind.size { return false }
   @knot = Knot { kind, start: 1 - kind.size }
+  @coat[0] = 0
   true
 }
 
@@ -110,6 +130,9 @@ pub fn Hagfish.slide_knot(edit self, way: Way) -> Bool {
   }
 
   claim if old @knot is none { not result }
+  claim every bead in 0..bead_count {
+    @coat[bead] == if @knot is some(now) and now.covers(bead) { 0 } else { old @coat[bead] }
+  }
 
   knot = @knot else return false
   start = knot.start + way.step
@@ -122,6 +145,10 @@ pub fn Hagfish.slide_knot(edit self, way: Way) -> Bool {
   if not holds_its_shape(@body, moved) { return false }
   @grips = [pushed(@grips[0], moved, way), pushed(@grips[1], moved, way)]
   @knot = moved
+  if Bead.of(if way == :headward { moved.end() - 1 } else { moved.start }) is some(wiped) {
+    @coat[wiped] = 0
+  }
+
   true
 }
 

@@ -85,3 +85,10 @@ fn lift_tail(edit fish: Hagfish, angle: F64) {
 
   fish.move(wanted)
 }
+
+test "a sliding knot wipes the bead that it reaches, and no other" {
+  var fish = knotted()
+  for bead in [10, 35, 36, 36] { fish.shed(bead, 70) }
+  expect fish.slide_knot(:headward)
+  expect (fish.coat[10], fish.coat[35], fish.coat[36]) == (0, 0, 100)
+}

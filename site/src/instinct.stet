@@ -14,6 +14,9 @@ const patience = 1.5
 const swim_time = 8.0
 const rest_time = 16.0
 
+// If it's still slimy after lying for this many seconds, it ties a knot just to wipe itself.
+const fussiness = 6.0
+
 // These are in beads a second.
 const sliding_speed = 15.0
 const levering_speed = 12.0
@@ -81,6 +84,8 @@ pub fn Instinct.act(edit self, edit fish: Hagfish) {
     @work_knot(edit fish, knot)
   } else if @held_for >= patience and not @start_knot(edit fish) {
     @squirm(edit fish)
+  } else if @alone_for > swim_time + fussiness and fish.is_slimy() {
+    _ = @start_knot(edit fish)
   }
 }
 

@@ -2,6 +2,7 @@
 // the front, so that each crossing shows which strand is on top.
 import browser
 import ../body { bead_count }
+import ../hagfish { Coat, full_coat }
 import ../physics { body_radius, heading }
 import ../vector { Vector, along }
 import ./pen { Pen, dot, glow, gradient, outline, stroke_curve }
@@ -10,13 +11,13 @@ const head = F64(bead_count - 1)
 const toward_light = Vector { x: 0.25, y: -0.97 }
 
 // A cut across the body, `position` beads from the tail.
-data Ring { position: F64, center: Vector, forward: Vector, radius: F64 }
+data Ring { position: F64, center: Vector, forward: Vector, radius: F64, slime: F64 }
 
 // A point on the ring, from the back at -1 to the belly at 1.
 fn Ring.at(self, side: F64) -> Vector { @center + @forward.across() * (@radius * side) }
 
-pub fn paint(pen: Pen, places: [Vector], seconds: F64) {
-  rings = cut_into_rings(places)
+pub fn paint(pen: Pen, places: [Vector], coat: [Coat], seconds: F64) {
+  rings = cut_into_rings(places, coat)
   var order = List.filled_by(rings.size - 1, slice => slice)
   order.sort_with((a, b) => rings[a].center.z < rings[b].center.z)
   for slice in order {
@@ -26,11 +27,12 @@ pub fn paint(pen: Pen, places: [Vector], seconds: F64) {
     if slice == rings.size - 2 { paint_barbels(pen, rear, seconds) }
     paint_skin(pen, rear, front)
     paint_markings(pen, rear, front)
+    paint_coat(pen, rear, front, seconds)
   }
 }
 
 // There are two rings to a bead, and a few more to round off each end.
-fn cut_into_rings(places: [Vector]) -> List<Ring> {
+fn cut_into_rings(places: [Vector], coat: [Coat]) -> List<Ring> {
   var positions: List<F64> = [-0.5, -0.42, -0.25]
   for half in 0..2 * bead_count - 1 { positions.push(F64(half) / 2.0) }
   positions.extend([head + 0.25, head + 0.45, head + 0.6, head + 0.68, head + 0.7])
@@ -38,7 +40,7 @@ fn cut_into_rings(places: [Vector]) -> List<Ring> {
     forward =
       (along(places, position + 0.6) - along(places, position - 0.6)).flat().with_length(1.0)
     center = (along(places, position - 0.25) + along(places, position + 0.25)) / 2.0
-    Ring { position, center, forward, radius: radius_at(position) }
+    Ring { position, center, forward, radius: radius_at(position), slime: slime_at(coat, position) }
   })
 }
 
@@ -47,6 +49,35 @@ fn radius_at(position: F64) -> F64 {
   neck = 1.0 - 0.24 * ((position - head + 5.0) / 5.0).clamp(0.0, 1.0).powi(2)
   past_end = max(-position / 0.5, (position - head) / 0.7).clamp(0.0, 1.0)
   body_radius * tail * neck * (1.0 - 0.99 * past_end * past_end).sqrt()
+}
+
+// From 0 for clean skin to 1 for a full coat.
+fn slime_at(coat: [Coat], position: F64) -> F64 {
+  behind = position.floor().to_int_clamped(0, bead_count - 1)
+  ahead = position.ceil().to_int_clamped(0, bead_count - 1)
+  F64(coat[behind] + coat[ahead]) / F64(2 * full_coat)
+}
+
+fn paint_coat(pen: Pen, rear: Ring, front: Ring, seconds: F64) {
+  if rear.slime + front.slime == 0.0 { return }
+  (near, far) = (coat_width(rear, seconds), coat_width(front, seconds))
+  outline(pen, [rear.at(-near), front.at(-far), front.at(far), rear.at(near)])
+  rim = "rgb(225 250 250 / {(0.2 + 0.3 * rear.slime).to_fixed(2)})"
+  film = "rgb(225 250 250 / {(0.24 * rear.slime).to_fixed(2)})"
+  pen.fill_style = gradient(pen, rear.at(-near), rear.at(near), [
+    (0.0, rim),
+    (0.16, film),
+    (0.84, film),
+    (1.0, rim),
+  ])
+  pen.fill()
+}
+
+// As a multiple of the body's own width.
+fn coat_width(ring: Ring, seconds: F64) -> F64 {
+  1.0 + ring.slime * (
+    0.42 + 0.1 * (1.1 * ring.position + 1.5 * seconds).sin() + 0.08 * (0.47 * ring.position).sin()
+  )
 }
 
 fn paint_skin(pen: Pen, rear: Ring, front: Ring) {

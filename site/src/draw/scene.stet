@@ -6,6 +6,7 @@ import ../tank { Tank }
 import ../vector { Vector }
 import ./animal
 import ./glove
+import ./threads
 import ./pen { Pen, begin, dot }
 
 pub fn paint(pen: Pen, aquarium: Aquarium) {
@@ -15,7 +16,8 @@ pub fn paint(pen: Pen, aquarium: Aquarium) {
     glove.paint_fingers(pen, hand, aquarium.gloves[hand], aquarium.fish.grips[hand] is none)
   }
 
-  animal.paint(pen, aquarium.physics.places, aquarium.seconds)
+  threads.paint(pen, aquarium.slime.threads)
+  animal.paint(pen, aquarium.physics.places, aquarium.fish.coat, aquarium.seconds)
   for hand in 0..hand_count {
     glove.paint_thumb(pen, hand, aquarium.gloves[hand], aquarium.fish.grips[hand] is none)
   }
