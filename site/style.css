@@ -5,14 +5,17 @@
 :root {
   --font-heading: "Iowan Old Style", "Palatino Linotype", Palatino, Georgia, serif;
   --deep: #07151e;
+  --pale: #f6e4df;
+  --dim: #9db8bf;
 }
 
 body { background: var(--deep) }
 
 main {
   display: grid;
-  grid-template-rows: minmax(16rem, 1fr) 10.5rem;
+  grid-template-rows: minmax(16rem, 1fr) 8.75rem;
   height: 100dvh;
+  background: var(--deep);
 }
 
 .stage { position: relative }
@@ -37,5 +40,5 @@ main {
 h1 {
   font-size: clamp(1.4rem, 3vw, 2.3rem);
   font-weight: 500;
-  color: #f6e4df;
+  color: var(--pale);
 }

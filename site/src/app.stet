@@ -1,3 +1,4 @@
+import ./placard { Placard }
 import ./stage { Stage }
 
 view Page() {
@@ -8,6 +9,6 @@ view Page() {
         <h1>"A Hagfish in the Hand"</h1>
       </header>
     </div>
-    <footer></footer>
+    <Placard/>
   </main>
 }

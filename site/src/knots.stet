@@ -5,8 +5,8 @@ import ./vector { Vector }
 
 // `size` is the number of beads that it takes to hold the knot.
 pub table Kind | title: Str          | size: Int {
-  overhand     | "overhand knot"     | 35
-  figure_eight | "figure-eight knot" | 47
+  overhand     | "an overhand knot" | 35
+  figure_eight | "a figure-eight knot" | 47
 }
 
 pub fn Kind.passes(self) -> List<Pass> {

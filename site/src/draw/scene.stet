@@ -6,6 +6,7 @@ import ../tank { Tank }
 import ../vector { Vector }
 import ./animal
 import ./glove
+import ./labels
 import ./threads
 import ./pen { Pen, begin, dot }
 
@@ -21,6 +22,8 @@ pub fn paint(pen: Pen, aquarium: Aquarium) {
   for hand in 0..hand_count {
     glove.paint_thumb(pen, hand, aquarium.gloves[hand], aquarium.fish.grips[hand] is none)
   }
+
+  labels.paint(pen, aquarium.fish, aquarium.physics.places)
 }
 
 // Each fleck's place follows from its number and the time, so there's nothing to remember.

@@ -1,0 +1,32 @@
+// Numbers each of the knot's crossings, to match the list below the tank.
+import browser
+import ../crossings
+import ../hagfish { Hagfish }
+import ../vector { Vector, along }
+import ./pen { Pen, dot, stroke_curve }
+
+const colors: List<Literal> = ["#8fe3d4", "#ffd98a", "#b9c3ff", "#ffb0c8"]
+
+pub fn color_of(number: Int) -> Literal { colors[(number - 1) % colors.size] }
+
+pub fn paint(pen: Pen, fish: Hagfish, places: [Vector]) {
+  knot = fish.knot else return
+  (from, to) = (max(knot.start, 0), min(knot.end(), places.size))
+  var center = Vector {}
+  for place in places[from..to] { center += place.flat() / F64(to - from) }
+
+  pen.font = "700 16px system-ui, sans-serif"
+  pen.text_align = :center
+  pen.text_baseline = :middle
+  for index, crossing in crossings.find(fish.body.beads, from, to) {
+    // The number stands off to one side, so that it doesn't hide what it points at.
+    spot = along(places, crossing.earlier).flat()
+    badge = spot + (spot - center).with_length(62.0)
+    color = color_of(index + 1)
+    stroke_curve(pen, [spot, badge], 1.3, color)
+    dot(pen, spot, 2.8, color)
+    dot(pen, badge, 12.0, color)
+    pen.fill_style = "#07151e"
+    pen.fill_text("{index + 1}", badge.x, badge.y + 1.0)
+  }
+}

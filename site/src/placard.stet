@@ -1,0 +1,44 @@
+// The placard below the tank, which says what the hagfish is doing.
+import ./commentary
+import ./draw/labels
+import ./exhibit
+
+pub view Placard() {
+  <footer>
+    <Commentary/>
+    <Crossings/>
+  </footer>
+}
+
+view Commentary() {
+  live caption = commentary.caption(exhibit.aquarium)
+
+  <section class="commentary" role="status">
+    <h2>{@caption.headline}</h2>
+    <p>{@caption.detail}</p>
+  </section>
+}
+
+view Crossings() {
+  live passes = commentary.knot_passes(exhibit.aquarium)
+
+  <section class="crossings">
+    <h3>"The knot’s crossings, tail to head"</h3>
+    if @passes.is_empty() {
+      <p>"None just now. As a knot slides, this list never changes."</p>
+    } else {
+      <ol>
+        for i, pass in @passes key i {
+          match pass {
+            :over(number) => <PassMark side="over" number={number}/>
+            :under(number) => <PassMark side="under" number={number}/>
+          }
+        }
+      </ol>
+    }
+  </section>
+}
+
+view PassMark(side: Literal, number: Int) {
+  <li class={side} style.color={labels.color_of(number)}><span>"{side} "</span><b>{number}</b></li>
+}
