@@ -18,6 +18,7 @@ fn Ring.at(self, side: F64) -> Vector { @center + @forward.across() * (@radius *
 
 pub fn paint(pen: Pen, places: [Vector], coat: [Coat], seconds: F64) {
   rings = cut_into_rings(places, coat)
+  paint_coat(pen, rings, seconds)
   var order = List.filled_by(rings.size - 1, slice => slice)
   order.sort_with((a, b) => rings[a].center.z < rings[b].center.z)
   for slice in order {
@@ -27,7 +28,6 @@ pub fn paint(pen: Pen, places: [Vector], coat: [Coat], seconds: F64) {
     if slice == rings.size - 2 { paint_barbels(pen, rear, seconds) }
     paint_skin(pen, rear, front)
     paint_markings(pen, rear, front)
-    paint_coat(pen, rear, front, seconds)
   }
 }
 
@@ -58,26 +58,22 @@ fn slime_at(coat: [Coat], position: F64) -> F64 {
   F64(coat[behind] + coat[ahead]) / F64(2 * full_coat)
 }
 
-fn paint_coat(pen: Pen, rear: Ring, front: Ring, seconds: F64) {
-  if rear.slime + front.slime == 0.0 { return }
-  (near, far) = (coat_width(rear, seconds), coat_width(front, seconds))
-  outline(pen, [rear.at(-near), front.at(-far), front.at(far), rear.at(near)])
-  rim = "rgb(225 250 250 / {(0.2 + 0.3 * rear.slime).to_fixed(2)})"
-  film = "rgb(225 250 250 / {(0.24 * rear.slime).to_fixed(2)})"
-  pen.fill_style = gradient(pen, rear.at(-near), rear.at(near), [
-    (0.0, rim),
-    (0.16, film),
-    (0.84, film),
-    (1.0, rim),
-  ])
+// The coat is one clear sleeve behind the whole body. Where the skin is clean, the body hides it.
+fn paint_coat(pen: Pen, rings: [Ring], seconds: F64) {
+  back = rings.map(ring => ring.at(-coat_width(ring, seconds)))
+  belly = rings.map(ring => ring.at(coat_width(ring, seconds + 2.0)))
+  outline(pen, back + belly.reversed())
+  pen.fill_style = "rgb(225 250 250 / 0.28)"
   pen.fill()
+  pen.line_width = 1
+  pen.stroke_style = "rgb(235 255 255 / 0.45)"
+  pen.stroke()
 }
 
 // As a multiple of the body's own width.
 fn coat_width(ring: Ring, seconds: F64) -> F64 {
-  1.0 + ring.slime * (
-    0.42 + 0.1 * (1.1 * ring.position + 1.5 * seconds).sin() + 0.08 * (0.47 * ring.position).sin()
-  )
+  ripple = (1.1 * ring.position + 1.5 * seconds).sin() + (0.47 * ring.position - seconds).sin()
+  0.85 + ring.slime * (0.65 + 0.1 * ripple)
 }
 
 fn paint_skin(pen: Pen, rear: Ring, front: Ring) {
@@ -93,20 +89,25 @@ fn paint_skin(pen: Pen, rear: Ring, front: Ring) {
   half = facing * max(rear.radius, front.radius)
   shine = 0.5 + 0.2 * lit
   pen.fill_style = gradient(pen, center - half, center + half, [
-    (0.0, shade(96.0, 54.0, 78.0, light * (1.0 - 0.3 * lit))),
-    (shine - 0.17, shade(178.0, 110.0, 126.0, light * (1.0 - 0.08 * lit))),
-    (shine, shade(226.0, 166.0, 170.0, light)),
-    (shine + 0.17, shade(204.0, 138.0, 142.0, light * (1.0 + 0.08 * lit))),
-    (1.0, shade(132.0, 84.0, 98.0, light * (1.0 + 0.3 * lit))),
+    (0.0, shade((96, 54, 78), light * (1.0 - 0.3 * lit), rear.slime)),
+    (shine - 0.17, shade((178, 110, 126), light * (1.0 - 0.08 * lit), rear.slime)),
+    (shine, shade((226, 166, 170), light, rear.slime)),
+    (shine + 0.17, shade((204, 138, 142), light * (1.0 + 0.08 * lit), rear.slime)),
+    (1.0, shade((132, 84, 98), light * (1.0 + 0.3 * lit), rear.slime)),
   ])
   pen.fill()
 }
 
-fn shade(red: F64, green: F64, blue: F64, light: F64) -> Text {
-  "rgb({level(red * light)} {level(green * light)} {level(blue * light)})"
+fn shade(color: (Int, Int, Int), light: F64, slime: F64) -> Text {
+  (red, green, blue) = color
+  "rgb({level(red, light, slime)} {level(green, light, slime)} {level(blue, light, slime)})"
 }
 
-fn level(value: F64) -> Int { value.to_int_clamped(0, 255) }
+// Slime turns the skin milky.
+fn level(value: Int, light: F64, slime: F64) -> Int {
+  lit = F64(value) * light
+  (lit + (240.0 - lit) * 0.3 * slime).to_int_clamped(0, 255)
+}
 
 // A strand that's lifted toward the visitor darkens whatever lies just behind it.
 fn paint_shadow(pen: Pen, rear: Ring, front: Ring) {

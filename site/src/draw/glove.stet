@@ -29,7 +29,7 @@ pub fn paint_thumb(pen: Pen, hand: Hand, glove: Glove, is_open: Bool) {
   paint_digit(pen, shape([(62, -76), (48, -26), if is_open { (22, 2) } else { (3, 1) }]), 23.0)
 
   // This hides the thumb's outline where it joins the palm.
-  stroke_curve(pen, shape([(58, -62), (66, -90)]), 25.0, rubber)
+  stroke_curve(pen, shape([(61, -73), (66, -92)]), 27.0, rubber)
   pen.restore()
 }
 

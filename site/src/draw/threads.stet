@@ -21,6 +21,6 @@ fn paint_film(pen: Pen, a: Thread, b: Thread) {
   gap = max((a.nodes[0] - b.nodes[0]).length(), (a.nodes[6] - b.nodes[6]).length())
   if gap > 110.0 { return }
   outline(pen, a.nodes[..7].list() + b.nodes[..7].reversed())
-  pen.fill_style = "rgb(215 245 245 / {(0.13 * (1.0 - gap / 110.0)).to_fixed(3)})"
+  pen.fill_style = "rgb(215 245 245 / {(0.08 * (1.0 - gap / 110.0)).to_fixed(3)})"
   pen.fill()
 }
