@@ -42,3 +42,11 @@ h1 {
   font-weight: 500;
   color: var(--pale);
 }
+
+footer h3 {
+  margin: 0.4rem 0 0.6rem;
+  font: 600 0.72rem var(--font-sans);
+  letter-spacing: 0.08em;
+  text-transform: uppercase;
+  color: var(--dim);
+}

@@ -72,3 +72,23 @@ test "an interrupted touch lets go" {
   tab.cancel_touch()
   expect headline(tab) == "Limp, and covered in slime"
 }
+
+test "the ruler shows the grip, the free tail, the knot and the slime" {
+  set_time_limit(2m)
+  tab = open_exhibit()
+  expect tab.texts(css(".ruler output")) == ["60 cm"]
+  expect tab.texts(css(".need.fits")) == ["overhand, 26 cm", "figure-eight, 35 cm"]
+  tap(tab, tail)
+  expect tab.count(css(".need.fits")) == 0
+
+  // It stops backing through the hand as soon as 35 beads are free.
+  expect comes_to(tab, "Tying an overhand knot")
+  expect tab.texts(css(".ruler output")) == ["26 cm"]
+  expect tab.texts(css(".need.fits")) == ["overhand, 26 cm"]
+  expect tab.attribute(css(".grip"), "transform") == "translate(35 0)"
+  expect tab.count(css(".slime")) > 20
+
+  expect comes_to(tab, "Levering itself free")
+  expect tab.attribute(css(".knot"), "x") == "0" and tab.attribute(css(".knot"), "width") == "35"
+  expect tab.count(css(".slime")) == 0
+}

@@ -1,26 +1,15 @@
 footer {
   display: grid;
-  grid-template-columns: 1.15fr 1fr 1fr;
+  grid-template-columns: minmax(0, 1.15fr) minmax(0, 1fr) minmax(0, 1fr);
   gap: 0.75rem 2.75rem;
   padding: 1.1rem 1.75rem 0;
   color: var(--dim);
 }
 
-section { min-width: 0 }
-
 h2 {
   margin-bottom: 0.3rem;
-  font-size: 1.55rem;
-  font-weight: 500;
+  font: 500 1.6rem var(--font-heading);
   color: var(--pale);
-}
-
-h3 {
-  margin: 0.4rem 0 0.6rem;
-  font: 600 0.72rem var(--font-sans);
-  letter-spacing: 0.08em;
-  text-transform: uppercase;
-  color: var(--dim);
 }
 
 p {

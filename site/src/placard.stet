@@ -2,10 +2,12 @@
 import ./commentary
 import ./draw/labels
 import ./exhibit
+import ./ruler { Ruler }
 
 pub view Placard() {
   <footer>
     <Commentary/>
+    <Ruler/>
     <Crossings/>
   </footer>
 }
