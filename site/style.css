@@ -13,7 +13,8 @@ body { background: var(--deep) }
 
 main {
   display: grid;
-  grid-template-rows: minmax(16rem, 1fr) 8.75rem;
+  grid-template-columns: minmax(0, 1fr);
+  grid-template-rows: minmax(14rem, 1fr) auto auto;
   height: 100dvh;
   background: var(--deep);
 }
@@ -34,6 +35,10 @@ main {
 .stage header {
   position: absolute;
   inset: 1.25rem 1.75rem auto;
+  display: flex;
+  align-items: start;
+  justify-content: space-between;
+  gap: 1rem;
   pointer-events: none;
 }
 
@@ -49,4 +54,27 @@ footer h3 {
   letter-spacing: 0.08em;
   text-transform: uppercase;
   color: var(--dim);
+}
+
+hgroup p { color: #b5d6da }
+
+.stage header :is(button, dialog) { pointer-events: auto }
+
+button:not(.primary) {
+  border: 1px solid rgb(157 184 191 / 0.35);
+  border-radius: 2rem;
+  background: rgb(7 21 30 / 0.65);
+  color: var(--pale);
+}
+
+button.primary { border-radius: 2rem }
+button:not(.primary):hover { border-color: var(--pale) }
+button[aria-pressed="true"] { background: #1d5a66 }
+
+.about { background: #0c222e; line-height: 1.5 }
+.about h2 { font: 500 1.6rem var(--font-heading); color: var(--pale) }
+.about :is(p, ul) { margin-block: 0.6rem }
+
+@media (max-width: 48rem) {
+  .stage header { inset: 0.75rem 0.75rem auto }
 }

@@ -92,3 +92,86 @@ test "the ruler shows the grip, the free tail, the knot and the slime" {
   expect tab.attribute(css(".knot"), "x") == "0" and tab.attribute(css(".knot"), "width") == "35"
   expect tab.count(css(".slime")) == 0
 }
+
+test "the buttons hold it, the score counts escapes, and the second knot is a figure-eight" {
+  set_time_limit(3m)
+  tab = open_exhibit()
+  tab.click("Hold its head")
+  expect tab.texts(css(".ruler output")) == ["55 cm"]
+  expect comes_to(tab, "It got away")
+  expect tab.texts(css("hgroup p")) == ["Hagfish 1, visitor 0"]
+
+  tab.click("Hold its head")
+  expect comes_to(tab, "Tying a figure-eight knot")
+  expect comes_to(tab, "Sliding the knot along")
+  expect listed_crossings(tab)
+    == "over 1, under 2, over 3, under 4, over 2, under 1, over 4, under 3"
+
+  tab.click("About")
+  tab.click("Start over")
+  expect headline(tab) == "Go on, grab it"
+  expect tab.texts(css("hgroup p")) == ["See how long you can hold on."]
+}
+
+test "Let go and Escape each empty both hands" {
+  tab = open_exhibit()
+  for lets_go_by_key in [false, true] {
+    tab.click("Hold its middle")
+    tab.click("Hold its head")
+    expect tab.count(css(".grip")) == 2 and tab.texts(css(".ruler output")) == ["33 cm"]
+    if lets_go_by_key { tab.press("escape") } else { tab.click("Let go") }
+    expect tab.count(css(".grip")) == 0
+  }
+}
+
+test "a pause stops it until it's grabbed, and slow motion takes four times as long" {
+  set_time_limit(2m)
+  tab = open_exhibit()
+  tab.click("Hold its head")
+  tab.click("Pause")
+  wait(2s)
+  expect headline(tab) == "Slime first"
+  tab.click("Hold its middle")
+  expect tab.attribute("Pause", "aria-pressed") == "false"
+
+  tab.click("Slow motion")
+  wait(5.5s)
+  expect headline(tab) == "Slime first"
+  wait(1s)
+  expect headline(tab) == "Tying an overhand knot"
+}
+
+fn is_pink(tab: BrowserTab, x: F64, y: F64) -> Bool {
+  color = tab.color_at(css(tank), x, y)
+  color.a == 255 and color.r > color.g + 20 and color.b > color.g - 10
+}
+
+test "the body is drawn where it's dragged to, beside the thumb" {
+  tab = open_exhibit()
+  tab.point_at(css(tank), neck.0, neck.1)
+  tab.pointer_down()
+  expect not is_pink(tab, 682.0, 120.0)
+  tab.point_at(css(tank), 700.0, 110.0)
+  wait(1.2s)
+  thumb = tab.color_at(css(tank), 703.0, 108.0)
+  expect thumb.a == 255 and thumb.g > thumb.b + 50
+  expect [105.0, 115.0, 125.0, 135.0].any(y => is_pink(tab, 682.0, y))
+}
+
+test "it fits a phone, upright or on its side" {
+  tab = open_exhibit()
+  for (width, height) in [(360, 740), (800, 380)] {
+    tab.resize(width, height)
+    wait(200ms)
+    expect not tab.overflows_horizontally(css("html"))
+    placard = tab.bounding_box(css("main > footer"))
+    expect placard.y + placard.height <= F64(height) + 1.0
+  }
+}
+
+test "random clicks and keys never break it" {
+  set_time_limit(3m)
+  tab = open_exhibit()
+  tab.run_random_steps(25)
+  expect tab.count(css(tank)) == 1
+}

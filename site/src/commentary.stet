@@ -3,7 +3,8 @@ import ./aquarium { Aquarium }
 import ./crossings { Pass }
 import ./knots { Kind }
 
-// The hagfish is 60 cm long. Rounding down means that a stretch that's too short never reads as enough.
+// The hagfish is 60 cm long. Rounding down means that a stretch that's too short never reads as
+// enough.
 pub fn centimeters(beads: Int) -> Int { beads * 3 / 4 }
 
 pub data Caption { headline: Text, detail: Text }
@@ -12,16 +13,42 @@ pub fn caption(aquarium: Aquarium) -> Caption {
   fish = aquarium.fish
   knot_name = fish.knot?.kind.title else "a knot"
   (headline, detail): (Text, Text) = match aquarium.activity() {
-    :resting if fish.is_slimy() => ("Limp, and covered in slime", "Leave it be, and it will tie a knot just to wipe itself clean.")
-    :resting | :swimming if aquarium.escapes == 0 => ("Go on, grab it", "Drag it anywhere, or tap it and a hand will keep hold for you. Take a second grip to stretch it.")
-    :resting | :swimming => ("It got away", "Try two hands, or drape it over the rocks. Held by the head, it has room for a fancier knot.")
-    :startled => ("Slime first", "Pores along its sides fire threads and mucus, which swell up in seawater.")
-    :squirming => ("No room for a knot", "A knot takes {centimeters(Kind.overhand.size)} cm of free tail, so it backs through your fingers until it has that much.")
-    :tying => ("Tying {knot_name}", "The tail curls into a loop, and its tip threads through. With no backbone, that's easy.")
-    :sliding => ("Sliding the knot along", "The body flows through the knot, which keeps its crossings and wipes the skin clean.")
-    :levering => ("Levering itself free", "The knot is braced against your fingers, and hauls the rest of the body through them.")
-    :slipping_off => ("Slipping the knot off", "The head ducks back through the loop, and the crossings come undone one by one.")
-    :backing_off => ("The knot has jammed", "It sends the knot back off its tail, so that it can try again.")
+    :resting if fish.is_slimy() => (
+      "Limp, and covered in slime",
+      "Leave it be, and it will tie a knot just to wipe itself clean.",
+    )
+    :resting | :swimming if aquarium.escapes == 0 => (
+      "Go on, grab it",
+      "Drag it anywhere, or tap it and a hand will keep hold for you. Take a second grip to stretch it.",
+    )
+    :resting | :swimming => (
+      "It got away",
+      "Try two hands, or drape it over the rocks. Held by the head, it has room for a fancier knot.",
+    )
+    :startled =>
+      ("Slime first", "Pores along its sides fire threads and mucus, which swell up in seawater.")
+    :squirming => (
+      "No room for a knot",
+      "A knot takes {centimeters(Kind.overhand.size)} cm of free tail, so it backs through your fingers until it has that much.",
+    )
+    :tying => (
+      "Tying {knot_name}",
+      "The tail curls into a loop, and its tip threads through. With no backbone, that's easy.",
+    )
+    :sliding => (
+      "Sliding the knot along",
+      "The body flows through the knot, which keeps its crossings and wipes the skin clean.",
+    )
+    :levering => (
+      "Levering itself free",
+      "The knot is braced against your fingers, and hauls the rest of the body through them.",
+    )
+    :slipping_off => (
+      "Slipping the knot off",
+      "The head ducks back through the loop, and the crossings come undone one by one.",
+    )
+    :backing_off =>
+      ("The knot has jammed", "It sends the knot back off its tail, so that it can try again.")
   }
 
   Caption { headline, detail }

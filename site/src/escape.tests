@@ -62,7 +62,7 @@ test "it gets free wherever it's held" {
 }
 
 test "one knot gets it out of two hands, even if they stretch it" {
-  var aquarium = held_at([40, each(41, 60, 80)])
+  var aquarium = held_at([40, each(40, 41, 60, 80)])
   aquarium.aim(0, Vector { x: -400.0, y: -400.0 })
   aquarium.aim(1, Vector { x: 400.0, y: -400.0 })
   expect play_out(edit aquarium).count(activity => activity == :tying) == 1

@@ -1,5 +1,6 @@
 // The page's state: the aquarium, and what the visitor is doing with it.
 import ./aquarium { Aquarium }
+import ./body { Bead }
 import ./gestures { Gestures }
 import ./tank { Tank }
 import ./vector { Vector }
@@ -7,11 +8,27 @@ import ./vector { Vector }
 // This is replaced as soon as the picture's shape is known.
 pub var aquarium = Aquarium(Tank.shaped(2.0))
 
+pub table Pace | rate: F64 {
+  paused       | 0.0
+  slow         | 0.25
+  normal       | 1.0
+}
+
+// For someone who has asked for less motion, nothing moves until they take hold.
+pub var pace = if Window.matches_media("(prefers-reduced-motion: reduce)") {
+  Pace.paused
+} else {
+  Pace.normal
+}
+
+pub var shows_numbers = true
+
 var gestures = Gestures()
 
 // Where the pointer is in the tank, while it's over the picture.
 var hover: Vector? = none
 
+pub live is_held = @aquarium.fish.is_held()
 pub live is_dragging = @gestures.is_dragging()
 
 pub live can_grab = @hover is some(place)
@@ -23,7 +40,7 @@ pub fn fit_tank(aspect: F64) {
 }
 
 pub fn advance(seconds: F64) {
-  @aquarium.advance(seconds)
+  @aquarium.advance(seconds * @pace.rate)
   @gestures.forget_empty_hands(@aquarium)
 }
 
@@ -35,7 +52,7 @@ fn place_of(event: PointerEvent) -> Vector {
 
 pub fn press(event: PointerEvent) {
   if event.button != 0 { return }
-  _ = @gestures.press(edit @aquarium, event.id, place_of(event), event.time_stamp)
+  if @gestures.press(edit @aquarium, event.id, place_of(event), event.time_stamp) { resume() }
 }
 
 pub fn move(event: PointerEvent) {
@@ -47,3 +64,27 @@ pub fn move(event: PointerEvent) {
 pub fn lift(event: PointerEvent) { @gestures.lift(edit @aquarium, event.id, event.time_stamp) }
 
 pub fn cancel(event: PointerEvent) { @gestures.cancel(edit @aquarium, event.id) }
+
+pub fn hold(bead: Bead) {
+  @gestures.hold(edit @aquarium, bead)
+  resume()
+}
+
+pub fn nudge(direction: Vector) { @gestures.nudge(edit @aquarium, direction) }
+
+pub fn let_go() { @gestures.let_go(edit @aquarium) }
+
+pub fn start_over() {
+  @aquarium = Aquarium(@aquarium.tank)
+  @gestures = Gestures()
+}
+
+pub fn toggle_pace(pace: Pace) {
+  @pace = if @pace == pace { :normal } else { pace }
+}
+
+pub fn toggle_numbers() { @shows_numbers = not @shows_numbers }
+
+fn resume() {
+  if @pace == :paused { @pace = :normal }
+}

@@ -3,12 +3,16 @@
 // A drag holds the hagfish until it ends. A tap leaves a hand holding it, which frees the pointer
 // for a second grip. That hand can be dragged about, and another tap on it lets go.
 import ./aquarium { Aquarium }
+import ./body { Bead }
 import ./hagfish { Hand, hand_count }
 import ./vector { Vector }
 
 // In the tank's units and in milliseconds. A press that goes further or lasts longer is no tap.
 const tap_distance = 14.0
 const tap_time = 350.0
+
+// How far one press of an arrow key moves a hand.
+const nudge_distance = 60.0
 
 data Press {
   pointer: Int,
@@ -20,8 +24,11 @@ data Press {
   was_holding: Bool = false,
 }
 
-// The press that's moving each hand, if there is one.
-pub type Gestures { presses: [Press?; hand_count] = [none; hand_count] }
+pub type Gestures {
+  // The press that's moving each hand, if there is one.
+  presses: [Press?; hand_count] = [none; hand_count],
+  latest: Hand = 0,
+}
 
 pub fn Gestures.new() -> Gestures { Gestures {} }
 
@@ -50,6 +57,7 @@ pub fn Gestures.press(
   bead = aquarium.bead_at(place) else return false
   hand = @spare_hand(aquarium, place) else return false
   aquarium.grab(hand, bead)
+  @latest = hand
   @presses[hand] = press
   true
 }
@@ -83,6 +91,25 @@ pub fn Gestures.lift(edit self, edit aquarium: Aquarium, pointer: Int, time: F64
 // An interrupted press never counts as a tap.
 pub fn Gestures.cancel(edit self, edit aquarium: Aquarium, pointer: Int) {
   @lift(edit aquarium, pointer, F64.infinity())
+}
+
+// This is a tap, for someone who has no pointer.
+pub fn Gestures.hold(edit self, edit aquarium: Aquarium, bead: Bead) {
+  hand = @spare_hand(aquarium, aquarium.physics.places[bead]) else return
+  aquarium.grab(hand, bead)
+  aquarium.hold_up(hand)
+  @latest = hand
+}
+
+// Moves the hand that took hold last, or the other if that one's empty.
+pub fn Gestures.nudge(self, edit aquarium: Aquarium, direction: Vector) {
+  hand = if aquarium.fish.grips[@latest] is not none { @latest } else { 1 - @latest }
+  aquarium.aim(hand, aquarium.gloves[hand].target + direction * nudge_distance)
+}
+
+pub fn Gestures.let_go(edit self, edit aquarium: Aquarium) {
+  for hand in 0..hand_count { aquarium.release(hand) }
+  @forget_empty_hands(aquarium)
 }
 
 // Once the hagfish has got out of a hand, the pointer that was moving it has no more say.

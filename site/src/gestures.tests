@@ -59,3 +59,15 @@ test "a third tap moves the hand on that side" {
 
   expect aquarium.fish.grips == [some(10), some(50)]
 }
+
+test "the arrow keys move the latest hand, and then the other once that one has let go" {
+  var aquarium = laptop(), gestures = Gestures()
+  gestures.hold(edit aquarium, 8)
+  gestures.hold(edit aquarium, 74)
+  (left, right) = (aquarium.gloves[0].target, aquarium.gloves[1].target)
+  gestures.nudge(edit aquarium, Vector { y: -1.0 })
+  aquarium.release(1)
+  gestures.nudge(edit aquarium, Vector { x: 1.0 })
+  expect aquarium.gloves[0].target == left + Vector { x: 60.0 }
+  expect aquarium.gloves[1].target == right + Vector { y: -60.0 }
+}

@@ -4,8 +4,8 @@ import ./crossings { Pass }
 import ./vector { Vector }
 
 // `size` is the number of beads that it takes to hold the knot.
-pub table Kind | title: Str          | size: Int {
-  overhand     | "an overhand knot" | 35
+pub table Kind | title: Str            | size: Int {
+  overhand     | "an overhand knot"    | 35
   figure_eight | "a figure-eight knot" | 47
 }
 

@@ -2,7 +2,9 @@ footer {
   display: grid;
   grid-template-columns: minmax(0, 1.15fr) minmax(0, 1fr) minmax(0, 1fr);
   gap: 0.75rem 2.75rem;
-  padding: 1.1rem 1.75rem 0;
+  /* The height is fixed, so that the tank doesn't change size with the words. */
+  height: 8.5rem;
+  padding: 1rem 1.75rem 0;
   color: var(--dim);
 }
 
@@ -53,3 +55,29 @@ li b {
 }
 
 li.under b { border-style: dotted }
+
+@media (max-width: 62rem) {
+  footer {
+    grid-template: 1fr 6.25rem / repeat(2, minmax(0, 1fr));
+    gap: 0 1rem;
+    height: 12.5rem;
+    padding-top: 0.7rem;
+  }
+
+  .commentary { grid-column: span 2 }
+  h2 { margin-bottom: 0.1rem; font-size: 1.3rem }
+  p { font-size: 0.875rem }
+}
+
+@media (max-width: 48rem) {
+  footer { grid-template-columns: minmax(0, 1fr) minmax(0, 1.1fr); padding-inline: 0.75rem }
+  ol { gap: 0 }
+  li span { font-size: 0.6rem }
+  li b { width: 1.3rem; font-size: 0.7rem; line-height: calc(1.3rem - 4px) }
+}
+
+/* A phone on its side has room for little but the tank. */
+@media (max-height: 30rem) {
+  footer { display: block; height: 4rem; padding-top: 0.4rem }
+  footer > :global(section:not(.commentary)) { display: none }
+}

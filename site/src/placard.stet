@@ -25,7 +25,7 @@ view Crossings() {
   live passes = commentary.knot_passes(exhibit.aquarium)
 
   <section class="crossings">
-    <h3>"The knot’s crossings, tail to head"</h3>
+    <h3>"Crossings" <span class="wide-only">", from tail to head"</span></h3>
     if @passes.is_empty() {
       <p>"None just now. As a knot slides, this list never changes."</p>
     } else {

@@ -13,18 +13,45 @@ pub view Ruler() {
 
   <section class="ruler">
     <h3>"Free tail: " <output aria-live="off">"{centimeters(@free_tail)} cm"</output></h3>
-    <svg preserveAspectRatio="xMinYMin" viewBox="-1 -5 84 17" role="img" aria-label="The hagfish laid out straight, from tail to head">
+    <svg
+      preserveAspectRatio="xMinYMin"
+      viewBox="-1 -5 84 17"
+      role="img"
+      aria-label="The hagfish laid out straight, from tail to head"
+    >
       for bead, slime in @coat key bead {
-        if slime > 0 { <rect class="slime" x={bead} y="-2.6" width="1" height="5.2" opacity={F64(slime) / 220.0}/> }
+        if slime > 0 {
+          <rect
+            class="slime"
+            x={bead}
+            y="-2.6"
+            width="1"
+            height="5.2"
+            opacity={F64(slime) / 220.0}
+          />
+        }
       }
       <path class="body" d="M0 0Q0-1.5 6-1.5H78a3 1.5 0 0 1 0 3H6Q0 1.5 0 0"/>
       <circle class="eye" cx="78.5" cy="-0.4" r="0.45"/>
       if @knot is some(tied) {
         from = max(tied.start, 0)
-        <rect class="knot" x={from} y="-2.6" width={min(tied.end(), bead_count) - from} height="5.2" rx="2.6"/>
+        <rect
+          class="knot"
+          x={from}
+          y="-2.6"
+          width={min(tied.end(), bead_count) - from}
+          height="5.2"
+          rx="2.6"
+        />
       }
       for hand, grip in @grips key hand {
-        if grip is some(bead) { <path class="grip" transform="translate({bead} 0)" d="M.5-1.5l-1.6-3h3.2zM.5 1.5l-1.6 3h3.2z"/> }
+        if grip is some(bead) {
+          <path
+            class="grip"
+            transform="translate({bead} 0)"
+            d="M.5-1.5l-1.6-3h3.2zM.5 1.5l-1.6 3h3.2z"
+          />
+        }
       }
       <Need kind={:overhand} name="overhand" y={6.5} free_tail={@free_tail}/>
       <Need kind={:figure_eight} name="figure-eight" y={10.3} free_tail={@free_tail}/>

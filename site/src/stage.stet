@@ -33,7 +33,7 @@ fn animate(canvas: HTMLCanvasElement) {
       resize(canvas, size.0, size.1)
     }
 
-    scene.paint(pen, exhibit.aquarium)
+    scene.paint(pen, exhibit.aquarium, exhibit.shows_numbers)
     now = await Window.next_frame()
     exhibit.advance(min((now - last_frame) / 1000.0, longest_frame))
     last_frame = now

@@ -10,7 +10,7 @@ import ./labels
 import ./threads
 import ./pen { Pen, begin, dot }
 
-pub fn paint(pen: Pen, aquarium: Aquarium) {
+pub fn paint(pen: Pen, aquarium: Aquarium, shows_numbers: Bool) {
   begin(pen, aquarium.tank)
   paint_marine_snow(pen, aquarium.tank, aquarium.seconds)
   for hand in 0..hand_count {
@@ -23,7 +23,7 @@ pub fn paint(pen: Pen, aquarium: Aquarium) {
     glove.paint_thumb(pen, hand, aquarium.gloves[hand], aquarium.fish.grips[hand] is none)
   }
 
-  labels.paint(pen, aquarium.fish, aquarium.physics.places)
+  if shows_numbers { labels.paint(pen, aquarium.fish, aquarium.physics.places) }
 }
 
 // Each fleck's place follows from its number and the time, so there's nothing to remember.

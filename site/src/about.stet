@@ -1,0 +1,38 @@
+import widgets/dialog
+import ./exhibit
+
+pub view About() {
+  var is_open = false
+
+  <button on.click={@is_open = true}>"About"</button>
+  if @is_open {
+    <dialog.Dialog class="dark about" aria-label="About the hagfish" on.close={@is_open = false}>
+      <h2>"An animal that is its own lever"</h2>
+      <p>
+        "A hagfish has no jaws, no backbone and no limbs to push with. When it needs to brace itself, it ties a knot in its own body and pushes against that. The same knot scrapes off its slime."
+      </p>
+      <h3>"Things to try"</h3>
+      <ul>
+        <li>"Drag it over the rocks and let go, to leave it draped there."</li>
+        <li>"Tap it, and a hand keeps hold. Drag that hand about, or tap it to let go."</li>
+        <li>"Take a second grip and pull the two apart."</li>
+        <li>"Hold the tip of its tail, so that it has no room for a knot."</li>
+        <li>"Hold its head twice running. It knows a second knot."</li>
+      </ul>
+      <p>
+        "With a keyboard, use the buttons to take hold. The arrow keys move the latest hand, and Escape lets go."
+      </p>
+      <footer>
+        <button
+          on.click={
+            exhibit.start_over()
+            @is_open = false
+          }
+        >
+          "Start over"
+        </button>
+        <button class="primary" autofocus on.click={@is_open = false}>"Back to the tank"</button>
+      </footer>
+    </dialog.Dialog>
+  }
+}

@@ -1,0 +1,43 @@
+// The buttons along the foot of the tank, which do all that a pointer can and set the pace.
+import icons { Icon }
+import ./exhibit { Pace }
+
+pub view Controls() {
+  <div class="controls">
+    <div class="group" role="group" aria-label="Hands">
+      <span class="wide-only">"Hold its"</span>
+      for (part, bead) in [("Tail", 8), ("Middle", 44), ("Head", 74)] key part {
+        <button aria-label="Hold its {part.lower_ascii()}" on.click={exhibit.hold(bead)}>
+          {part}
+        </button>
+      }
+      <button aria-disabled={not exhibit.is_held} on.click={exhibit.let_go()}>"Let go"</button>
+    </div>
+    <div class="group" role="group" aria-label="View">
+      <Toggle
+        label="Pause"
+        is_on={exhibit.pace == :paused}
+        on.toggle={exhibit.toggle_pace(:paused)}
+      >
+        <Icon name={icons.pause}/>
+      </Toggle>
+      <Toggle
+        label="Slow motion"
+        is_on={exhibit.pace == :slow}
+        on.toggle={exhibit.toggle_pace(:slow)}
+      >
+        <Icon name={icons.snail}/>
+      </Toggle>
+      <Toggle label="Numbers" is_on={exhibit.shows_numbers} on.toggle={exhibit.toggle_numbers()}>
+        <Icon name={icons.hash}/>
+      </Toggle>
+    </div>
+  </div>
+}
+
+view Toggle(label: Str, is_on: Bool, on.toggle, children: view()) {
+  <button aria-label={label} aria-pressed={is_on} on.click={on.toggle()}>
+    children()
+    <span class="wide-only">{label}</span>
+  </button>
+}
