@@ -31,7 +31,7 @@ view Page() {
           <h1>"A Hagfish in the Hand"</h1>
           <p>
             if @escapes == 0 {
-              "See how long you can hold on."
+              "Nobody holds one for long."
             } else {
               "Hagfish {@escapes}, visitor 0"
             }

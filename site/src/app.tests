@@ -110,7 +110,7 @@ test "the buttons hold it, the score counts escapes, and the second knot is a fi
   tab.click("About")
   tab.click("Start over")
   expect headline(tab) == "Go on, grab it"
-  expect tab.texts(css("hgroup p")) == ["See how long you can hold on."]
+  expect tab.texts(css("hgroup p")) == ["Nobody holds one for long."]
 }
 
 test "Let go and Escape each empty both hands" {

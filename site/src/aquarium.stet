@@ -140,7 +140,7 @@ pub fn Aquarium.aim(edit self, hand: Hand, target: Vector) {
 // Lifts what a hand holds clear of the rocks, where a knot is easy to see.
 pub fn Aquarium.hold_up(edit self, hand: Hand) {
   place = @gloves[hand].place
-  @aim(hand, Vector { x: place.x, y: min(place.y, -0.62 * @tank.depth) })
+  @aim(hand, Vector { x: place.x, y: min(place.y, -max(0.62 * @tank.depth, 390.0)) })
 }
 
 pub fn Aquarium.release(edit self, hand: Hand) { @fish.release(hand) }

@@ -1,7 +1,7 @@
 svg {
   display: block;
   width: 100%;
-  max-height: 4.8rem;
+  max-height: 4.9rem;
 }
 
 output {
@@ -25,3 +25,8 @@ output {
 .need path { stroke: currentColor; stroke-width: 0.6 }
 .need:not(.fits) path { stroke-dasharray: 1 1 }
 .need text { fill: currentColor; font-size: 3px }
+
+@media (max-width: 62rem) {
+  svg { max-height: 4rem }
+  .need text { font-size: 4px }
+}

@@ -15,7 +15,7 @@ pub view Ruler() {
     <h3>"Free tail: " <output aria-live="off">"{centimeters(@free_tail)} cm"</output></h3>
     <svg
       preserveAspectRatio="xMinYMin"
-      viewBox="-1 -5 84 17"
+      viewBox="-1 -5 86 18.5"
       role="img"
       aria-label="The hagfish laid out straight, from tail to head"
     >
@@ -54,7 +54,7 @@ pub view Ruler() {
         }
       }
       <Need kind={:overhand} name="overhand" y={6.5} free_tail={@free_tail}/>
-      <Need kind={:figure_eight} name="figure-eight" y={10.3} free_tail={@free_tail}/>
+      <Need kind={:figure_eight} name="figure-eight" y={11.0} free_tail={@free_tail}/>
     </svg>
   </section>
 }

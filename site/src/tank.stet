@@ -38,7 +38,7 @@ pub const sand_height = 56.0
 
 // The tank has the shape of the picture, and about the same room in it whatever that is.
 pub fn Tank.shaped(aspect: F64) -> Tank {
-  height = max((920_000.0 / aspect).sqrt(), 560.0)
+  height = max((920_000.0 / aspect).sqrt(), 620.0)
   width = max(height * aspect, 720.0)
 
   // The rocks keep well away from the glass, since a knot can get wedged in a narrow gap.

@@ -48,7 +48,7 @@ fn radius_at(position: F64) -> F64 {
   tail = 1.0 - 0.66 * (1.0 - (position / 17.0).clamp(0.0, 1.0)).powi(2)
   neck = 1.0 - 0.24 * ((position - head + 5.0) / 5.0).clamp(0.0, 1.0).powi(2)
   past_end = max(-position / 0.5, (position - head) / 0.7).clamp(0.0, 1.0)
-  body_radius * tail * neck * (1.0 - 0.99 * past_end * past_end).sqrt()
+  body_radius * tail * neck * (1.0 - 0.9999 * past_end * past_end).sqrt()
 }
 
 // From 0 for clean skin to 1 for a full coat.

@@ -19,9 +19,10 @@ pub fn paint(pen: Pen, fish: Hagfish, places: [Vector]) {
   pen.text_align = :center
   pen.text_baseline = :middle
   for index, crossing in crossings.find(fish.body.beads, from, to) {
-    // The number stands off to one side, so that it doesn't hide what it points at.
+    // The number stands off to one side, so that it hides neither the knot nor the fingers.
     spot = along(places, crossing.earlier).flat()
-    badge = spot + (spot - center).with_length(62.0)
+    outward = spot - center
+    badge = spot + (outward + outward.across() * 1.1).with_length(66.0)
     color = color_of(index + 1)
     stroke_curve(pen, [spot, badge], 1.3, color)
     dot(pen, spot, 2.8, color)

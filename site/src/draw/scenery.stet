@@ -12,10 +12,10 @@ pub fn paint(pen: Pen, tank: Tank) {
   paint_water(pen, tank)
   paint_ridge(pen, tank, 210.0, 0.0, "rgb(8 40 56 / 0.5)")
   paint_ridge(pen, tank, 110.0, 2.0, "rgb(6 30 43 / 0.7)")
-  for (x, height) in [
-    (-470.0, 170.0), (-430.0, 115.0), (20.0, 105.0), (440.0, 150.0), (485.0, 205.0),
+  for (share, height) in [
+    (-0.37, 170.0), (-0.33, 115.0), (0.02, 105.0), (0.34, 150.0), (0.38, 205.0),
   ] {
-    paint_sea_pen(pen, x, height, (rng.float() - 0.5) * 70.0)
+    paint_sea_pen(pen, share * tank.width, height, (rng.float() - 0.5) * 70.0)
   }
 
   for rock in tank.rocks { paint_rock(pen, rock, edit rng) }
