@@ -1,4 +1,4 @@
-import test_tabs { BrowserTab, becomes_true, css, open_tab, wait }
+import test_tabs { BrowserTab, becomes_true, css, open_blank_tab, open_tab, wait }
 
 with test_tabs
 
@@ -174,4 +174,11 @@ test "random clicks and keys never break it" {
   tab = open_exhibit()
   tab.run_random_steps(25)
   expect tab.count(css(tank)) == 1
+}
+
+test "for someone who wants less motion, it starts paused" {
+  tab = open_blank_tab()
+  tab.set_reduced_motion(true)
+  tab.visit("/")
+  expect tab.attribute("Pause", "aria-pressed") == "true"
 }

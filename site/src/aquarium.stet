@@ -85,9 +85,13 @@ fn Aquarium.advance_one_tick(edit self) {
 
 pub fn Aquarium.activity(self) -> Activity { @instinct.activity(@fish) }
 
+fn Aquarium.is_carried(self) -> Bool {
+  @fish.grips.any(grip => grip is some(bead) and @physics.velocities[bead].flat().length() > 120.0)
+}
+
 fn Aquarium.struggle(edit self) {
   (was_held, free_before) = (@fish.is_held(), @fish.free_tail())
-  @instinct.act(edit @fish)
+  @instinct.act(edit @fish, @is_carried())
   if @fish.free_tail() > free_before { @take_up_slack() }
   if was_held and not @fish.is_held() { @escapes += 1 }
 }

@@ -52,3 +52,12 @@ test "two hands can stretch the body a little, and no further" {
   span = (aquarium.physics.places[75] - aquarium.physics.places[45]).length()
   expect 1.04 < span / (30.0 * link_length) < 1.25
 }
+
+test "a small change of size leaves the hagfish be, and one that would crush it keeps just the score" {
+  var aquarium = Aquarium { ..laptop(), escapes: 2 }
+  aquarium.grab(0, 40)
+  aquarium.refit(Tank.shaped(1.8))
+  expect aquarium.fish.is_held() and aquarium.tank == Tank.shaped(1.8)
+  aquarium.refit(Tank.shaped(0.6))
+  expect not aquarium.fish.is_held() and aquarium.tank == Tank.shaped(0.6) and aquarium.escapes == 2
+}

@@ -44,7 +44,7 @@ fn play_until(edit aquarium: Aquarium, activity: Activity) {
 test "held by the neck, it ties a knot, slides it up, levers itself free and unties" {
   var aquarium = held_at([65])
   expect play_out(edit aquarium) == [:startled, :tying, :sliding, :levering, :slipping_off]
-  expect aquarium.escapes == 1
+  expect aquarium.escapes == 1 and aquarium.activity() == :swimming
   expect crossings.passes(aquarium.fish.body.beads, 0, 81) == []
 }
 
@@ -82,7 +82,7 @@ test "being let go isn't an escape, and the knot still runs off the head" {
   play_until(edit aquarium, :sliding)
   aquarium.release(0)
   expect play_out(edit aquarium) == [:sliding, :slipping_off]
-  expect aquarium.escapes == 0
+  expect aquarium.escapes == 0 and aquarium.activity() == :resting
 }
 
 test "the whole body shows just the knot's crossings as it slides, for each kind in turn" {
@@ -109,6 +109,16 @@ test "the knot is pressed against the fingers while it levers" {
   // The 14th bead of an overhand knot is on the loop that faces the head.
   gap = (aquarium.physics.places[knot.start + 13] - aquarium.gloves[0].place).flat().length()
   expect gap < 34.0
+}
+
+test "it waits longer while it's being carried, but not for ever" {
+  var aquarium = held_at([60])
+  while aquarium.activity() == :startled {
+    aquarium.aim(0, Vector { y: -450.0 } + Vector.at_angle(3.0 * aquarium.seconds) * 120.0)
+    aquarium.advance(frame)
+  }
+
+  expect 3.0 < aquarium.seconds < 4.0
 }
 
 test "a grab draws slime, which the knot wipes off and leaves to dissolve in the water" {

@@ -7,7 +7,8 @@ import ./physics { tick }
 import ./tank { Tank }
 import ./vector { Vector }
 
-// It puts up with being held for this many seconds, which is time enough to carry it somewhere.
+// It puts up with being held for this many seconds. Time passes more slowly while it's being
+// carried, so that there's a chance to drape it somewhere.
 const patience = 1.5
 
 // Left alone, it swims for a while and then lies still for a while. These are in seconds.
@@ -43,7 +44,7 @@ pub type Instinct {
   is_swimming_right: Bool = true,
   // The part of a bead by which it has squirmed, and which the rules haven't yet heard about.
   squirmed: F64 = 0.0,
-  knots_started: Int = 0,
+  last_kind: Kind? = none,
   // Where the knot starts, to a fraction of a bead.
   phase: F64 = 0.0,
   way: Way = :headward,
@@ -68,34 +69,40 @@ pub fn Instinct.activity(self, fish: Hagfish) -> Activity {
   if @held_for < patience { :startled } else { :squirming }
 }
 
-pub fn Instinct.act(edit self, edit fish: Hagfish) {
-  @held_for = if fish.is_held() and fish.knot is none { @held_for + tick } else { 0.0 }
-
-  // It swims off after a knot, but stays where it's put after being carried.
-  @alone_for = if fish.knot is not none {
-    0.0
-  } else if fish.is_held() {
-    swim_time
-  } else {
-    (@alone_for + tick).floor_mod(swim_time + rest_time)
-  }
-
+pub fn Instinct.act(edit self, edit fish: Hagfish, is_carried: Bool) {
+  was_held = fish.is_held()
+  @keep_time(fish, is_carried)
   if fish.knot is some(knot) {
     @work_knot(edit fish, knot)
-  } else if @held_for >= patience and not @start_knot(edit fish) {
-    @squirm(edit fish)
+  } else if @held_for >= patience {
+    if not @start_knot(edit fish) { @squirm(edit fish) }
   } else if @alone_for > swim_time + fussiness and fish.is_slimy() {
     _ = @start_knot(edit fish)
   }
+
+  // It swims off after an escape, but stays where it's put if it's let go.
+  if was_held {
+    @alone_for = if fish.is_held() { swim_time } else { 0.0 }
+  }
 }
 
-// It takes turns between its two knots, when there's room for the longer one.
+fn Instinct.keep_time(edit self, fish: Hagfish, is_carried: Bool) {
+  if fish.knot is not none { return }
+  if fish.is_held() {
+    @held_for += if is_carried { 0.4 * tick } else { tick }
+  } else {
+    @held_for = 0.0
+    @alone_for = (@alone_for + tick).floor_mod(swim_time + rest_time)
+  }
+}
+
+// After an overhand knot it ties a figure-eight, if there's room for one.
 fn Instinct.start_knot(edit self, edit fish: Hagfish) -> Bool {
   has_started =
-    (@knots_started % 2 == 1 and fish.start_knot(:figure_eight)) or fish.start_knot(:overhand)
+    (@last_kind == :overhand and fish.start_knot(:figure_eight)) or fish.start_knot(:overhand)
   if not has_started { return false }
   knot = fish.knot else panic("a knot has just been started")
-  self = Instinct { knots_started: @knots_started + 1, phase: F64(knot.start) - 0.5 }
+  self = Instinct { last_kind: knot.kind, phase: F64(knot.start) - 0.5, alone_for: swim_time }
   true
 }
 
