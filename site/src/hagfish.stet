@@ -1,9 +1,9 @@
 // What the hagfish, its knot and the hands that hold it may do. The physics and the animal's own
 // instincts only propose changes, and this file accepts or refuses them.
-import ./body { Bead, Body, bead_count }
+import ./body { Bead, Body, bead_count, longest_stride }
 import ./crossings
 import ./knots { Kind, Knot }
-import ./point { Point }
+import ./point { Point, are_within }
 
 pub const hand_count = 2
 pub type Hand = Int where 0 <= it < hand_count
@@ -160,24 +160,43 @@ fn pushed(grip: Bead?, knot: Knot, way: Way) -> Bead? {
 
 // Moves each bead to where it's wanted, unless that would break a rule.
 pub fn Hagfish.move(edit self, wanted: [Point; bead_count]) {
-  claim @knot == old @knot and @grips == old @grips
+  claim @knot == old @knot and @grips == old @grips and @coat == old @coat
+  claim every bead in 0..bead_count {
+    is_one_stride(old @body.beads[bead], @body.beads[bead], wanted[bead])
+  }
 
   // Reading the crossings is slow, so first try reading them just once, after every bead has moved.
   var moved = copy @body
-  for bead in 0..bead_count { moved.stride(bead, wanted[bead]) }
+  for bead in 0..bead_count {
+    invariant every done in 0..bead {
+      is_one_stride(@body.beads[done], moved.beads[done], wanted[done])
+    }
+
+    invariant every later in bead..bead_count { moved.beads[later] == @body.beads[later] }
+
+    moved.stride(bead, wanted[bead])
+  }
+
   if @adopt(moved) { return }
 
   for bead in 0..bead_count {
-    invariant @knot == old @knot and @grips == old @grips
+    invariant @knot == old @knot and @grips == old @grips and @coat == old @coat
+    invariant every done in 0..bead {
+      is_one_stride(old @body.beads[done], @body.beads[done], wanted[done])
+    }
+
+    invariant every later in bead..bead_count { @body.beads[later] == old @body.beads[later] }
 
     var nudged = copy @body
     if nudged.stride(bead, wanted[bead]) { _ = @adopt(nudged) }
   }
 }
 
-fn Hagfish.adopt(edit self, body: Body) -> Bool {
-  claim @knot == old @knot and @grips == old @grips
+spec fn is_one_stride(before: Point, after: Point, wanted: Point) -> Bool {
+  after == before or (after == wanted and are_within(before, after, longest_stride))
+}
 
+fn Hagfish.adopt(edit self, body: Body) -> Bool {
   if @knot is some(knot) and not holds_its_shape(body, knot) { return false }
   @body = body
   true
