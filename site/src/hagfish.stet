@@ -167,26 +167,11 @@ pub fn Hagfish.move(edit self, wanted: [Point; bead_count]) {
 
   // Reading the crossings is slow, so first try reading them just once, after every bead has moved.
   var moved = copy @body
-  for bead in 0..bead_count {
-    invariant every done in 0..bead {
-      is_one_stride(@body.beads[done], moved.beads[done], wanted[done])
-    }
-
-    invariant every later in bead..bead_count { moved.beads[later] == @body.beads[later] }
-
-    moved.stride(bead, wanted[bead])
-  }
+  for bead in 0..bead_count { moved.stride(bead, wanted[bead]) }
 
   if @adopt(moved) { return }
 
   for bead in 0..bead_count {
-    invariant @knot == old @knot and @grips == old @grips and @coat == old @coat
-    invariant every done in 0..bead {
-      is_one_stride(old @body.beads[done], @body.beads[done], wanted[done])
-    }
-
-    invariant every later in bead..bead_count { @body.beads[later] == old @body.beads[later] }
-
     var nudged = copy @body
     if nudged.stride(bead, wanted[bead]) { _ = @adopt(nudged) }
   }

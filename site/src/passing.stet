@@ -37,10 +37,7 @@ proof fn blend_is_large(to_a: Int, to_b: Int, link: Int, least: Int, t: Int) {
   require 0 <= t <= whole, to_a >= least, to_b >= least, 0 <= link <= longest_link * longest_link
   claim (whole - t) * to_a + t * to_b - whole * (t * (whole - t) * link) >= whole * (least - sag())
 
-  prove (whole - t) * to_a >= (whole - t) * least
-  prove t * to_b >= t * least
   prove 0 <= t * (whole - t) <= whole * whole / 4
-  prove t * (whole - t) * link <= sag()
 }
 
 // Whatever is far from both ends of a link is nearly as far from the rest of it.
