@@ -1,4 +1,4 @@
-import test_tabs { BrowserTab, becomes_true, css, open_blank_tab, open_tab, wait }
+import test_tabs { BrowserTab, TestColor, becomes_true, css, open_blank_tab, open_tab, wait }
 
 with test_tabs
 
@@ -156,6 +156,62 @@ test "the body is drawn where it's dragged to, beside the thumb" {
   thumb = tab.color_at(css(tank), 703.0, 108.0)
   expect thumb.a == 255 and thumb.g > thumb.b + 50
   expect [105.0, 115.0, 125.0, 135.0].any(y => is_pink(tab, 682.0, y))
+}
+
+// Drags the neck to a spot in open water, and keeps hold of it there.
+fn hold_in_the_open(tab: BrowserTab) {
+  tab.point_at(css(tank), neck.0, neck.1)
+  tab.pointer_down()
+  tab.point_at(css(tank), 700.0, 200.0)
+}
+
+// How many pixels of a coarse grid, round and below that spot, have a color that passes the test.
+fn count_pixels(tab: BrowserTab, matches: fn(TestColor) -> Bool) -> Int {
+  var count = 0
+  for x in 520..820 by 14 {
+    for y in 130..400 by 14 {
+      if matches(tab.color_at(css(tank), F64(x), F64(y))) { count += 1 }
+    }
+  }
+
+  count
+}
+
+fn is_haze(color: TestColor) -> Bool { 0 < color.a < 200 and color.g > 200 and color.b > 200 }
+
+// This is the color of the number 2.
+fn is_badge(color: TestColor) -> Bool { color == TestColor { r: 255, g: 217, b: 138, a: 255 } }
+
+test "slime is drawn in the water, and the crossings are numbered unless that's turned off" {
+  set_time_limit(3m)
+  tab = open_exhibit()
+  expect count_pixels(tab, is_haze) < 5
+  hold_in_the_open(tab)
+  expect comes_to(tab, "Levering itself free")
+  tab.press_in("Pause", "enter")
+  wait(100ms)
+  expect count_pixels(tab, is_haze) > 30
+  expect count_pixels(tab, is_badge) > 0
+  tab.press_in("Numbers", "enter")
+  wait(100ms)
+  expect count_pixels(tab, is_badge) == 0
+}
+
+test "each arrow key moves the hand its own way" {
+  set_time_limit(2m)
+  tab = open_exhibit()
+  hold_in_the_open(tab)
+  wait(1s)
+
+  // A step of 60 units is 56 pixels in this window.
+  for (key, x, y) in [
+    ("up", 700.0, 144.0), ("left", 644.0, 144.0), ("down", 644.0, 200.0), ("right", 700.0, 200.0),
+  ] {
+    tab.press(key)
+    wait(400ms)
+    thumb = tab.color_at(css(tank), x + 3.0, y - 2.0)
+    expect thumb.a == 255 and thumb.g > thumb.b + 50
+  }
 }
 
 test "it fits a phone, upright or on its side" {

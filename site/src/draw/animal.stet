@@ -19,9 +19,7 @@ fn Ring.at(self, side: F64) -> Vector { @center + @forward.across() * (@radius *
 pub fn paint(pen: Pen, places: [Vector], coat: [Coat], seconds: F64) {
   rings = cut_into_rings(places, coat)
   paint_coat(pen, rings, seconds)
-  var order = List.filled_by(rings.size - 1, slice => slice)
-  order.sort_with((a, b) => rings[a].center.z < rings[b].center.z)
-  for slice in order {
+  for slice in back_to_front(rings) {
     (rear, front) = (rings[slice], rings[slice + 1])
     paint_shadow(pen, rear, front)
     paint_fin(pen, rear, front)
@@ -29,6 +27,13 @@ pub fn paint(pen: Pen, places: [Vector], coat: [Coat], seconds: F64) {
     paint_skin(pen, rear, front)
     paint_markings(pen, rear, front)
   }
+}
+
+// A slice has the number of the ring behind it.
+fn back_to_front(rings: [Ring]) -> List<Int> {
+  var order = List.filled_by(rings.size - 1, slice => slice)
+  order.sort_with((a, b) => rings[a].center.z < rings[b].center.z)
+  order
 }
 
 // There are two rings to a bead, and a few more to round off each end.
