@@ -56,6 +56,8 @@ footer h3 {
   color: var(--dim);
 }
 
+/* The shadow keeps the title readable when a glove passes behind it. */
+hgroup { text-shadow: 0 1px 6px rgb(7 21 30 / 0.8) }
 hgroup p { color: #b5d6da }
 
 .stage header :is(button, dialog) { pointer-events: auto }
