@@ -113,6 +113,28 @@ test "the buttons hold it, the score counts escapes, and the second knot is a fi
   expect tab.texts(css("hgroup p")) == ["Nobody holds one for long."]
 }
 
+test "a hand on the tail of a half-tied knot is levered only by a new knot that has room" {
+  set_time_limit(3m)
+  tab = open_exhibit()
+  tab.click("Hold its head")
+  expect comes_to(tab, "Tying an overhand knot")
+  wait(300ms)
+  tab.click("Hold its tail")
+  expect becomes_true(2s, () => {
+    expect headline(tab) != "Levering itself free"
+    expect tab.texts(css(".ruler output")) == ["6 cm"]
+    tab.count(css(".knot")) == 0
+  })
+
+  expect headline(tab) == "No room for a knot"
+  expect comes_to(tab, "Tying an overhand knot")
+  expect tab.texts(css(".ruler output")) == ["26 cm"]
+  expect comes_to(tab, "Levering itself free")
+  expect listed_crossings(tab) == "over 1, under 2, over 3, under 1, over 2, under 3"
+  expect comes_to(tab, "It got away")
+  expect tab.texts(css("hgroup p")) == ["Hagfish 1, visitor 0"]
+}
+
 test "Let go and Escape each empty both hands" {
   tab = open_exhibit()
   for lets_go_by_key in [false, true] {
