@@ -47,6 +47,8 @@ fn holds_its_shape(body: Body, knot: Knot) -> Bool {
 
 pub fn Hagfish.is_held(self) -> Bool { @grips.any(grip => grip is not none) }
 
+pub fn Hagfish.has_whole_knot(self) -> Bool { @knot is some(knot) and knot.is_whole() }
+
 pub fn Hagfish.is_slimy(self) -> Bool { @coat.any(coat => coat > 0) }
 
 // The pores that a knot is squeezing stay shut.
@@ -129,6 +131,8 @@ pub fn Hagfish.slide_knot(edit self, way: Way) -> Bool {
     }
   }
 
+  // Only a knot that's wholly tied ever pushes a hand.
+  claim @grips == old @grips or (old @has_whole_knot() and @has_whole_knot())
   claim if old @knot is none { not result }
   claim every bead in 0..bead_count {
     @coat[bead] == if @knot is some(now) and now.covers(bead) { 0 } else { old @coat[bead] }

@@ -55,6 +55,9 @@ pub type Instinct {
 pub fn Instinct.new() -> Instinct { Instinct {} }
 
 pub fn Instinct.activity(self, fish: Hagfish) -> Activity {
+  // Only a knot that's wholly tied is ever said to be levering.
+  claim if result == :levering { fish.has_whole_knot() }
+
   if fish.knot is some(knot) {
     if @way == :tailward { return :backing_off }
     if fish.grips.any(grip => grip is some(bead) and bead == knot.end()) { return :levering }
