@@ -29,21 +29,34 @@ The proofs show that nothing gets past those checks.
 | The body never passes through itself. | Neighboring beads stay joined, and all others stay clear of each other. A move takes each bead at most one short stride. Any two links with at least two others between them are always more than three strides apart, at every thousandth of their length (`passing.stet`). |
 | A sliding knot keeps its crossings until it slips off an end. | While the whole knot is on the body, the overs and unders that are read from its stretch are exactly those of its kind. A slide moves it by one bead, keeps its kind, and removes it only at an end. Reading the crossings is only tested, and the proof assumes that the reading returns. |
 | A knot starts only on a free stretch that's long enough. | A knot starts if and only if there's no other, and no hand is on the stretch of tail that it needs. |
+| A half-tied knot is given up if a hand takes its room. | A grab gives a knot up if and only if it's half tied, and the grab is on the stretch of tail that it needs. No hand is ever on that stretch unless the knot has been given up. From then on the knot can always slide toward the tail and never toward the head, and a slide removes it only at the tip. |
+| Only a whole knot levers. | A slide moves a hand only if the knot is whole both before and after it. The animal counts as levering only while its knot is whole. The placard's words for that are only tested. |
 | The knot presses on a hand, and wipes off slime. | No hand is ever inside the knot. The skin inside it is clean, and a slide changes the slime nowhere else. |
 
 **Only tested:** that the animal does get free (from one hand or two, at several places, and after
-rough handling at random), that a knot's path fits in the stretch that it's given, that the body lies
+rough handling at random), that it does run a given-up knot off its tail, that a knot's path fits in the stretch that it's given, that the body lies
 on the rocks and not in them, the threads of slime, the gestures, and all that the page draws and says.
 The rules are about the line down the middle of the body. Its flesh is soft, and two strands may
 squash into each other a little under a hard pull.
+
+### A half-tied knot
+
+A knot is half tied from when it starts until all of it is on the body. If a hand takes hold of the
+stretch of tail that it needs (26 cm for an overhand knot, 35 cm for a figure-eight), or of the loop
+itself, the hagfish gives it up. The loop runs back off the tip of the tail, the hand stays where it
+is, and the placard says that the hand took the knot's room. Then the hagfish ties a knot that fits, or
+backs through the fingers until one does. A grab that leaves just enough room doesn't disturb the tying.
 
 ## Choices that the brief left open
 
 - "Free" means that no hand is on it. An overhand knot needs 26 cm of the 60 cm body.
 - The knot always starts at the tail. Held too near that, the hagfish first backs through your fingers
   until it has room.
-- After an overhand knot it ties a figure-eight, if it has the 35 cm for one.
-- A grab on the knot itself skids to one side of it. A knot that jams is backed off the tail.
+- After an overhand knot, even one that it gave up, it ties a figure-eight if it has the 35 cm for one.
+- A knot that's given up stays so, even if the hand lets go. The hagfish then tries again at once,
+  unless it has only just been picked up.
+- A grab on the knot itself skids to one side of it. A knot that jams is backed off the tail, and
+  counts as half tied again once it hangs off the tip.
 - If it's put down slimy, it soon ties a knot just to wipe itself.
 - If the window changes so much that the glass or the rocks would crush it, it starts afresh.
 - If the device asks for less motion, the page starts paused. Taking hold ends a pause.

@@ -120,12 +120,13 @@ test "a hand on the tail of a half-tied knot is levered only by a new knot that 
   expect comes_to(tab, "Tying an overhand knot")
   wait(300ms)
   tab.click("Hold its tail")
+  expect headline(tab) == "Your hand took the knot's room"
   expect becomes_true(2s, () => {
-    expect headline(tab) != "Levering itself free"
     expect tab.texts(css(".ruler output")) == ["6 cm"]
-    tab.count(css(".knot")) == 0
+    headline(tab) != "Your hand took the knot's room"
   })
 
+  expect tab.count(css(".knot")) == 0
   expect headline(tab) == "No room for a knot"
   expect comes_to(tab, "Tying an overhand knot")
   expect tab.texts(css(".ruler output")) == ["26 cm"]

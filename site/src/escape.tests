@@ -2,9 +2,11 @@
 import random { Rng }
 import ./aquarium { Aquarium }
 import ./body { Bead }
+import ./commentary
 import ./crossings
 import ./instinct { Activity }
 import ./knots { Kind }
+import ./physics { tick }
 import ./tank { Tank }
 import ./vector { Vector, along }
 
@@ -74,6 +76,127 @@ test "a hand that grabs behind the knot gets a knot of its own" {
   play_until(edit aquarium, :levering)
   aquarium.grab(1, 10)
   expect play_out(edit aquarium, within: 25.0).count(activity => activity == :tying) == 1
+  expect aquarium.escapes == 1
+}
+
+// Plays until a knot that's being tied has this many beads on the body.
+fn tie_until(edit aquarium: Aquarium, beads: Int) {
+  play_until(edit aquarium, :tying)
+  while aquarium.fish.knot?.end() != beads {
+    expect aquarium.activity() == :tying
+    aquarium.advance(frame)
+  }
+}
+
+// Plays until a knot that's been given up has gone. It has to leave by the tail, a bead at a time,
+// and leave every hand where it is.
+fn play_giving_up(edit aquarium: Aquarium) {
+  grips = copy aquarium.fish.grips
+  deadline = aquarium.seconds + 3.5
+  expect aquarium.activity() == :giving_up
+  var end = aquarium.fish.knot?.end() else 0
+  while aquarium.activity() == :giving_up {
+    now = aquarium.fish.knot?.end() else 0
+    expect end - 1 <= now <= end and aquarium.seconds < deadline
+    end = now
+    expect aquarium.fish.grips == grips
+    for hand, grip in grips {
+      if grip is some(bead) { expect aquarium.gloves[hand].position == F64(bead) }
+    }
+
+    aquarium.advance(tick)
+  }
+
+  expect end == 1
+}
+
+test "fingers that grab a half-tied loop skid off it, and stay put while it runs off the tail" {
+  var aquarium = held_at([74])
+  aquarium.hold_up(0)
+  while commentary.knot_passes(aquarium).is_empty() { aquarium.advance(frame) }
+  knot = copy aquarium.fish.knot else panic("its crossing is listed")
+  aquarium.grab(1, knot.end() / 2)
+  expect aquarium.fish.grips[1] == knot.end() and knot.end() < 35
+  play_giving_up(edit aquarium)
+  expect play_out(edit aquarium) == [:squirming, :tying, :levering, :slipping_off]
+}
+
+test "a grab that leaves a half-tied knot just enough room, or more, doesn't disturb it" {
+  var aquarium = held_at([74])
+  tie_until(edit aquarium, 5)
+  bead = each(35, 44)
+  aquarium.grab(1, bead)
+  tying: List<Activity> = if bead == 35 { [:tying] } else { [:tying, :sliding] }
+  expect play_out(edit aquarium) == tying + [:levering, :slipping_off]
+  expect aquarium.escapes == 1
+}
+
+test "a grab that leaves a half-tied knot one bead too few has it given up" {
+  var aquarium = held_at([74])
+  tie_until(edit aquarium, each(1, 5, 34))
+  aquarium.grab(1, 34)
+  play_giving_up(edit aquarium)
+  expect aquarium.activity() == :squirming
+}
+
+test "a figure-eight that loses its room gives way to an overhand knot that fits" {
+  var aquarium = held_at([74])
+  _ = play_out(edit aquarium)
+  aquarium.grab(0, 74)
+  tie_until(edit aquarium, each(10, 40))
+  expect aquarium.fish.knot?.kind == :figure_eight
+  aquarium.grab(1, 44)
+  play_giving_up(edit aquarium)
+  expect aquarium.fish.knot?.kind == :overhand and aquarium.fish.free_tail() == 44
+  _ = play_out(edit aquarium)
+  expect aquarium.escapes == 2
+}
+
+test "a knot stays given up if the hand lets go again" {
+  var aquarium = held_at([74])
+  tie_until(edit aquarium, 20)
+  aquarium.grab(1, 8)
+  aquarium.release(1)
+  play_giving_up(edit aquarium)
+  expect play_out(edit aquarium) == [:tying, :sliding, :levering, :slipping_off]
+}
+
+test "a first grip that spoils a wiping knot is put up with for as long as any other" {
+  var aquarium = held_at([50])
+  aquarium.advance(0.5)
+  aquarium.release(0)
+  tie_until(edit aquarium, 20)
+  aquarium.grab(0, 30)
+  play_giving_up(edit aquarium)
+  expect play_out(edit aquarium) == [:startled, :squirming, :tying, :levering, :slipping_off]
+}
+
+test "a whole knot slides on unchanged when the tail is grabbed behind it" {
+  var aquarium = held_at([74])
+  play_until(edit aquarium, :sliding)
+  aquarium.advance(1.0)
+  aquarium.grab(1, 8)
+  while aquarium.fish.grips[0] is not none {
+    expect aquarium.activity() is :sliding | :levering and aquarium.fish.grips[1] == 8
+    expect commentary.knot_passes(aquarium) == Kind.overhand.passes()
+    aquarium.advance(frame)
+  }
+
+  expect play_out(edit aquarium)
+    == [:slipping_off, :startled, :squirming, :tying, :levering, :slipping_off]
+}
+
+test "whenever and wherever a half-tied knot loses its room, the hagfish still gets free" {
+  set_time_limit(3m)
+  var rng = random.new(each(1, 2, 3, 4, 5, 6))
+  var aquarium = held_at([35 + rng.below(46)])
+  tie_until(edit aquarium, 1 + rng.below(34))
+  hand = rng.below(2)
+  aquarium.grab(hand, rng.below(35))
+  aquarium.aim(hand, Vector { x: 1600.0 * (rng.float() - 0.5), y: -800.0 * rng.float() })
+  play_giving_up(edit aquarium)
+  story = play_out(edit aquarium)
+  expect story.count(activity => activity == :tying) == 1 and not story.has(:backing_off)
   expect aquarium.escapes == 1
 }
 

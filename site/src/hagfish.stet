@@ -34,6 +34,12 @@ pub type Hagfish {
   claim every hand in 0..hand_count {
     if @knot is some(knot) and @grips[hand] is some(bead) { not knot.covers(bead) }
   }
+  // Until it's given up, a half-tied knot has all the room that it needs.
+  claim every hand in 0..hand_count {
+    if @knot is some(knot) and knot.start < 0 and @grips[hand] is some(bead) {
+      bead >= knot.kind.size or knot.is_given_up
+    }
+  }
   // The skin inside a knot has been wiped clean.
   claim every bead in 0..bead_count {
     if @knot is some(knot) and knot.covers(bead) { @coat[bead] == 0 }
@@ -70,13 +76,22 @@ pub fn Hagfish.free_tail(self) -> Int {
   min(@grips[0] else bead_count, @grips[1] else bead_count)
 }
 
-// Fingers can't hold the knot itself, so they skid to its nearer side.
+// Fingers can't hold the knot itself, so they skid to its nearer side. If they take the room that a
+// half-tied knot needs, it's given up.
 pub fn Hagfish.grab(edit self, hand: Hand, bead: Bead) {
   claim @grips[hand] is not none
   claim if not (@knot is some(knot) and knot.covers(bead)) { @grips[hand] == bead }
-  claim @body == old @body and @knot == old @knot
+  claim @body == old @body
+  claim if old @knot is some(knot) and knot.start < 0 and bead < knot.kind.size {
+    @knot == Knot { ..knot, is_given_up: true }
+  } else {
+    @knot == old @knot
+  }
 
   @grips[hand] = if @knot is some(knot) and knot.covers(bead) { beside(knot, bead) } else { bead }
+  if @knot is some(knot) and knot.is_half_tied() and bead < knot.kind.size {
+    @knot = Knot { ..knot, is_given_up: true }
+  }
 }
 
 fn beside(knot: Knot, bead: Bead) -> Bead {
@@ -120,7 +135,8 @@ pub fn Hagfish.start_knot(edit self, kind: Kind) -> Bool {
 }
 
 // Slides the knot along by a bead, and pushes any hand that it meets ahead of it. It returns false
-// if the body there isn't yet in the knot's shape.
+// if the body there isn't yet in the knot's shape, if a knot that isn't whole would have to push a
+// hand, or if one that's been given up would go anywhere but off the tail.
 pub fn Hagfish.slide_knot(edit self, way: Way) -> Bool {
   claim @body == old @body
   claim if not result { identical(self, old self) }
@@ -133,21 +149,31 @@ pub fn Hagfish.slide_knot(edit self, way: Way) -> Bool {
 
   // Only a knot that's wholly tied ever pushes a hand.
   claim @grips == old @grips or (old @has_whole_knot() and @has_whole_knot())
+
+  // A knot that's given up stays so, and can always go toward the tail, but never the other way.
+  claim if old @knot is some(before) {
+    (if before.is_given_up { result == (way == :tailward) })
+      and (if @knot is some(after) { after.is_given_up == before.is_given_up })
+  }
+
   claim if old @knot is none { not result }
   claim every bead in 0..bead_count {
     @coat[bead] == if @knot is some(now) and now.covers(bead) { 0 } else { old @coat[bead] }
   }
 
   knot = @knot else return false
+  if knot.is_given_up and way == :headward { return false }
   start = knot.start + way.step
   if start == bead_count or start == -knot.kind.size {
     @knot = none
     return true
   }
 
-  moved = Knot { kind: knot.kind, start }
+  moved = Knot { ..knot, start }
   if not holds_its_shape(@body, moved) { return false }
-  @grips = [pushed(@grips[0], moved, way), pushed(@grips[1], moved, way)]
+  grips: Grips = [pushed(@grips[0], moved, way), pushed(@grips[1], moved, way)]
+  if grips != @grips and not knot.is_whole() { return false }
+  @grips = grips
   @knot = moved
   if Bead.of(if way == :headward { moved.end() - 1 } else { moved.start }) is some(wiped) {
     @coat[wiped] = 0

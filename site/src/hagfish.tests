@@ -44,6 +44,13 @@ test "a knot pushes the hand that it meets, and leaves the other alone" {
   expect fish.grips == [some(36), some(60)]
 }
 
+test "a knot that's slipping off the head can't turn back and push a hand" {
+  var fish = Hagfish { body: straight_body(), knot: Knot { kind: :overhand, start: 60 } }
+  fish.grab(0, 58)
+  expect fish.slide_knot(:tailward)
+  expect not fish.slide_knot(:tailward) and fish.grips[0] == 58
+}
+
 test "fingers skid off a knot to the nearer side that has any body" {
   var fish = knotted()
   fish.grab(0, 3)

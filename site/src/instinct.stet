@@ -36,6 +36,7 @@ pub type Activity =
   | levering
   | slipping_off
   | backing_off
+  | giving_up
 
 pub type Instinct {
   held_for: F64 = 0.0,
@@ -57,11 +58,13 @@ pub fn Instinct.new() -> Instinct { Instinct {} }
 pub fn Instinct.activity(self, fish: Hagfish) -> Activity {
   // Only a knot that's wholly tied is ever said to be levering.
   claim if result == :levering { fish.has_whole_knot() }
+  claim (result == :giving_up) == (fish.knot is some(knot) and knot.is_given_up)
 
   if fish.knot is some(knot) {
+    if knot.is_given_up { return :giving_up }
     if @way == :tailward { return :backing_off }
+    if knot.is_half_tied() { return :tying }
     if fish.grips.any(grip => grip is some(bead) and bead == knot.end()) { return :levering }
-    if knot.start < 0 { return :tying }
     return if knot.end() < bead_count { :sliding } else { :slipping_off }
   }
 
@@ -75,12 +78,13 @@ pub fn Instinct.activity(self, fish: Hagfish) -> Activity {
 pub fn Instinct.act(edit self, edit fish: Hagfish, is_carried: Bool) {
   was_held = fish.is_held()
   @keep_time(fish, is_carried)
-  if fish.knot is some(knot) {
-    @work_knot(edit fish, knot)
-  } else if @held_for >= patience {
-    if not @start_knot(edit fish) { @squirm(edit fish) }
-  } else if @alone_for > swim_time + fussiness and fish.is_slimy() {
-    _ = @start_knot(edit fish)
+  if fish.knot is some(knot) { @work_knot(edit fish, knot) }
+  if fish.knot is none {
+    if @held_for >= patience {
+      if not @start_knot(edit fish) { @squirm(edit fish) }
+    } else if @alone_for > swim_time + fussiness and fish.is_slimy() {
+      _ = @start_knot(edit fish)
+    }
   }
 
   // It swims off after an escape, but stays where it's put if it's let go.
@@ -90,11 +94,11 @@ pub fn Instinct.act(edit self, edit fish: Hagfish, is_carried: Bool) {
 }
 
 fn Instinct.keep_time(edit self, fish: Hagfish, is_carried: Bool) {
+  if not fish.is_held() { @held_for = 0.0 }
   if fish.knot is not none { return }
   if fish.is_held() {
     @held_for += if is_carried { 0.4 * tick } else { tick }
   } else {
-    @held_for = 0.0
     @alone_for = (@alone_for + tick).floor_mod(swim_time + rest_time)
   }
 }
@@ -105,7 +109,13 @@ fn Instinct.start_knot(edit self, edit fish: Hagfish) -> Bool {
     (@last_kind == :overhand and fish.start_knot(:figure_eight)) or fish.start_knot(:overhand)
   if not has_started { return false }
   knot = fish.knot else panic("a knot has just been started")
-  self = Instinct { last_kind: knot.kind, phase: F64(knot.start) - 0.5, alone_for: swim_time }
+  self = Instinct {
+    held_for: @held_for,
+    last_kind: knot.kind,
+    phase: F64(knot.start) - 0.5,
+    alone_for: swim_time,
+  }
+
   true
 }
 
@@ -121,6 +131,8 @@ fn Instinct.squirm(edit self, edit fish: Hagfish) {
 }
 
 fn Instinct.work_knot(edit self, edit fish: Hagfish, knot: Knot) {
+  if knot.is_given_up { @way = :tailward }
+
   // The knot stops dead against a hand, and then gathers speed as the skin starts to slip.
   is_levering = @activity(fish) == :levering
   @levered_for = if is_levering { @levered_for + tick } else { 0.0 }
@@ -134,6 +146,8 @@ fn Instinct.work_knot(edit self, edit fish: Hagfish, knot: Knot) {
   @phase += step * speed * tick
   if (@phase - F64(knot.start)) * step < 0.5 { return }
   if fish.slide_knot(@way) {
+    // It takes a breather after a knot, unless it had to give that one up.
+    if fish.knot is none and not knot.is_given_up { @held_for = 0.0 }
     @stuck_for = 0.0
     return
   }
@@ -149,7 +163,10 @@ fn Instinct.work_knot(edit self, edit fish: Hagfish, knot: Knot) {
 // Where a hand that holds this bead is on the body. The rules move it a bead at a time, and this
 // fills in between. A knot that's levering is pressed right up against the fingers.
 pub fn Instinct.spot_held(self, fish: Hagfish, bead: Bead) -> F64 {
-  if fish.knot is some(knot) and knot.end() == bead { return @phase + F64(knot.kind.size) - 0.8 }
+  if fish.knot is some(knot) and knot.is_whole() and knot.end() == bead {
+    return @phase + F64(knot.kind.size) - 0.8
+  }
+
   if fish.knot is none and bead == fish.free_tail() { F64(bead) + @squirmed } else { F64(bead) }
 }
 
@@ -183,7 +200,7 @@ pub fn Instinct.flex(
     :swimming => (@swimming_vigor(), 0.8 * @swimming_vigor())
     :startled => (0.0, 0.4 * @held_for / patience)
     :squirming => (0.7, 1.0)
-    :tying | :sliding | :levering | :slipping_off | :backing_off => (0.85, 0.3)
+    :tying | :sliding | :levering | :slipping_off | :backing_off | :giving_up => (0.85, 0.3)
   }
 
   muscles.tread_water(edit places, lift)

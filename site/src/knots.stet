@@ -27,12 +27,15 @@ pub fn Kind.path(self) -> [Vector] {
 }
 
 // A knot covers the beads `start..end()`. It hangs off the tail while it's being tied, and off the
-// head while it's slipping off.
-pub data Knot { kind: Kind, start: Int } where -kind.size < start < bead_count
+// head while it's slipping off. Only one that hangs off the tail can be given up.
+pub data Knot { kind: Kind, start: Int, is_given_up: Bool = false }
+  where -kind.size < start < bead_count and (start < 0 or not is_given_up)
 
 pub fn Knot.end(self) -> Int { @start + @kind.size }
 
 pub fn Knot.covers(self, bead: Int) -> Bool { @start <= bead < @end() }
+
+pub fn Knot.is_half_tied(self) -> Bool { @start < 0 }
 
 pub fn Knot.is_whole(self) -> Bool { 0 <= @start and @end() <= bead_count }
 
