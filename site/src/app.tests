@@ -181,6 +181,31 @@ test "the body is drawn where it's dragged to, beside the thumb" {
   expect [105.0, 115.0, 125.0, 135.0].any(y => is_pink(tab, 682.0, y))
 }
 
+fn red_at(tab: BrowserTab, x: Int, y: Int) -> Int { tab.color_at(css(tank), F64(x), F64(y)).r }
+
+// Where this row of pixels brightens most, as it goes from a strand behind to the fold in front.
+fn edge_of_fold(tab: BrowserTab, y: Int) -> Int {
+  columns = List.filled_by(28, index => 384 + index)
+  columns.max_by(x => red_at(tab, x + 1, y) - red_at(tab, x - 1, y)) else panic("there are columns")
+}
+
+test "draped so that it doubles back toward the glass, it has a round fold with a shadow round it" {
+  set_time_limit(2m)
+  tab = open_tab("/")
+  wait(50ms)
+  tab.point_at(css(tank), 630.0, 325.0)
+  tab.pointer_down()
+  tab.point_at(css(tank), 440.0, 330.0)
+  wait(1s)
+  tab.pointer_up()
+  wait(3s)
+
+  // The fold points left. If the physics changes, take a screenshot here to find it again.
+  (top, tip, bottom) = (edge_of_fold(tab, 400), edge_of_fold(tab, 410), edge_of_fold(tab, 420))
+  expect (top + bottom) / 2 - tip >= 3
+  expect red_at(tab, tip - 2, 410) < red_at(tab, tip - 10, 410) - 30
+}
+
 // Drags the neck to a spot in open water, and keeps hold of it there.
 fn hold_in_the_open(tab: BrowserTab) {
   tab.point_at(css(tank), neck.0, neck.1)
