@@ -65,14 +65,18 @@ fn slime_at(coat: [Coat], position: F64) -> F64 {
 
 // The coat is one clear sleeve behind the whole body. Where the skin is clean, the body hides it.
 fn paint_coat(pen: Pen, rings: [Ring], seconds: F64) {
-  back = rings.map(ring => ring.at(-coat_width(ring, seconds)))
-  belly = rings.map(ring => ring.at(coat_width(ring, seconds + 2.0)))
-  outline(pen, back + belly.reversed())
+  outline(pen, coat_outline(rings, seconds))
   pen.fill_style = "rgb(225 250 250 / 0.28)"
   pen.fill()
   pen.line_width = 1
   pen.stroke_style = "rgb(235 255 255 / 0.45)"
   pen.stroke()
+}
+
+fn coat_outline(rings: [Ring], seconds: F64) -> List<Vector> {
+  back = rings.map(ring => ring.at(-coat_width(ring, seconds)))
+  belly = rings.map(ring => ring.at(coat_width(ring, seconds + 2.0)))
+  back + belly.reversed()
 }
 
 // As a multiple of the body's own width.
@@ -81,10 +85,14 @@ fn coat_width(ring: Ring, seconds: F64) -> F64 {
   0.85 + ring.slime * (0.65 + 0.1 * ripple)
 }
 
-fn paint_skin(pen: Pen, rear: Ring, front: Ring) {
-  // Slices overlap a little, or the water would show between them.
+// Slices overlap a little, or the water would show between them.
+fn skin_outline(rear: Ring, front: Ring) -> List<Vector> {
   (back, on) = (rear.forward * -0.8, front.forward * 0.8)
-  outline(pen, [rear.at(-1.0) + back, front.at(-1.0) + on, front.at(1.0) + on, rear.at(1.0) + back])
+  [rear.at(-1.0) + back, front.at(-1.0) + on, front.at(1.0) + on, rear.at(1.0) + back]
+}
+
+fn paint_skin(pen: Pen, rear: Ring, front: Ring) {
+  outline(pen, skin_outline(rear, front))
 
   // The belly is paler than the back, and a strand is dimmer the further away it is.
   facing = (rear.forward + front.forward).with_length(1.0).across()
@@ -119,7 +127,7 @@ fn paint_shadow(pen: Pen, rear: Ring, front: Ring) {
   if rear.center.z < 1.0 { return }
   dark = "rgb(14 8 22 / {min(rear.center.z / 14.0, 0.85).to_fixed(2)})"
   clear = "rgb(14 8 22 / 0)"
-  outline(pen, [rear.at(-1.6), front.at(-1.6), front.at(1.6), rear.at(1.6)])
+  outline(pen, shadow_outline(rear, front))
   pen.fill_style = gradient(pen, rear.at(-1.6), rear.at(1.6), [
     (0.0, clear),
     (0.3, dark),
@@ -127,6 +135,10 @@ fn paint_shadow(pen: Pen, rear: Ring, front: Ring) {
     (1.0, clear),
   ])
   pen.fill()
+}
+
+fn shadow_outline(rear: Ring, front: Ring) -> List<Vector> {
+  [rear.at(-1.6), front.at(-1.6), front.at(1.6), rear.at(1.6)]
 }
 
 // One low fin runs round the tail like a paddle, and on along the belly.
