@@ -36,6 +36,8 @@ The proofs show that nothing gets past those checks.
 **Only tested:** that the animal does get free (from one hand or two, at several places, and after
 rough handling at random), that it does run a given-up knot off its tail, that a knot's path fits in the stretch that it's given, that the body lies
 on the rocks and not in them, the threads of slime, the gestures, and all that the page draws and says.
+That includes the skin, the shadow and the coat of slime being round wherever the body bends, even
+straight toward the visitor or away.
 The rules are about the line down the middle of the body. Its flesh is soft, and two strands may
 squash into each other a little under a hard pull.
 

@@ -40,6 +40,12 @@ pub fn Vector.across(self) -> Vector { Vector { x: -@y, y: @x } }
 
 pub fn Vector.at_angle(angle: F64) -> Vector { Vector { x: angle.cos(), y: angle.sin() } }
 
+// The way that it points in the picture. One that's seen end on counts as pointing right.
+pub fn Vector.angle(self) -> F64 { @y.atan2(@x) }
+
+// The same way, as a flat vector whose length is always 1.
+pub fn Vector.bearing(self) -> Vector { Vector.at_angle(@angle()) }
+
 // Reads a line of points between them, so that 2.5 is halfway from the third to the fourth.
 pub fn along(line: [Vector], position: F64) -> Vector {
   require line.size >= 2

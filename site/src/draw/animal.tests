@@ -1,20 +1,51 @@
-import math { tau }
 import ../crossings
 import ../helpers { body_shaped }
 import ../knots { Kind }
-import ../physics { link_length }
 
 test "at each of a knot's crossings, the strand that's listed as over is painted last" {
   kind = each(Kind.overhand, Kind.figure_eight)
   body = body_shaped(kind, 20)
   rings = cut_into_rings(body.beads.map(Vector.of), [0; bead_count])
-  painted = back_to_front(rings).map(slice => rings[slice].position)
+  painted = back_to_front(rings)
+    .filter(layer => not layer.is_shadow)
+    .map(layer => rings[layer.slice].position)
   found = crossings.find(body.beads, 0, bead_count)
   expect 2 * found.size == kind.passes().size
   for crossing in found {
     expect (turn_of(painted, crossing.earlier) > turn_of(painted, crossing.later))
       == crossing.earlier_is_over
   }
+}
+
+test "at each of a knot's crossings, the upper strand's shadow falls on the lower one" {
+  body = body_shaped(each(Kind.overhand, Kind.figure_eight), 20)
+  rings = cut_into_rings(body.beads.map(Vector.of), [0; bead_count])
+  layers = back_to_front(rings)
+  for crossing in crossings.find(body.beads, 0, bead_count) {
+    (earlier, later) = (slice_at(rings, crossing.earlier), slice_at(rings, crossing.later))
+    (over, under) = if crossing.earlier_is_over { (earlier, later) } else { (later, earlier) }
+    painted =
+      layers.filter(layer => layer.slice == over or (layer.slice == under and not layer.is_shadow))
+    expect painted.map(layer => (layer.slice, layer.is_shadow))
+      == [(under, false), (over, true), (over, false)]
+    for side in [-1.1, 1.1] { expect darkness_at(rings, over, rings[over].at(side)) > 0.3 }
+  }
+}
+
+// How much the shadows of a slice and its neighbors darken this point, from 0 to 1.
+fn darkness_at(rings: [Ring], slice: Int, point: Vector) -> F64 {
+  var light = 1.0
+  for near in slice - 3..=slice + 3 {
+    shadow = shadow_of(rings[near], rings[near + 1]) else continue
+    light *= 1.0
+      - shadow.opacity * max(1.0 - (point - shadow.center).flat().length() / shadow.radius, 0.0)
+  }
+
+  1.0 - light
+}
+
+fn slice_at(rings: [Ring], position: F64) -> Int {
+  turn_of(rings.map(ring => ring.position), position)
 }
 
 fn turn_of(painted: [F64], position: F64) -> Int {
@@ -86,12 +117,17 @@ fn is_clear_of(places: [Vector], point: Vector, width: F64) -> Bool {
 fn expect_round_layers(bend: Bend) {
   rings = cut_into_rings(bend.places(), [full_coat; bead_count])
   slices = List.filled_by(rings.size - 1, slice => (rings[slice], rings[slice + 1]))
-  skin = slices.map(((rear, front)) => skin_outline(rear, front))
+  skin = slices.flat_map(((rear, front)) => bands_of(rear, front)).flat_map(band => band.shapes())
   expect_round(bend, 0.7, 1.15, point => skin.any(shape => fills(shape, point)))
-  coat = coat_outline(rings, 0.0)
+  coat = sleeve.edge(coat_discs(rings, 0.0))
   expect_round(bend, 1.1, 1.9, point => fills(coat, point))
-  shadows = slices.map(((rear, front)) => shadow_outline(rear, front))
-  expect_round(bend, 1.2, 1.9, point => shadows.any(shape => fills(shape, point)))
+  shadows = slices.filter_map(((rear, front)) => shadow_of(rear, front))
+  expect_round(
+    bend,
+    1.2,
+    1.9,
+    point => shadows.any(shadow => (shadow.center - point).flat().length() < shadow.radius),
+  )
 }
 
 test "however the body bends, its skin, its coat and its shadow are round" (bend: Bend) {
