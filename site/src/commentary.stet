@@ -51,7 +51,7 @@ pub fn caption(aquarium: Aquarium) -> Caption {
       ("The knot has jammed", "It sends the knot back off its tail, so that it can try again.")
     :giving_up => (
       "Your hand took the knot's room",
-      "There's too little free tail to finish {knot_name}, so the loop runs back off the tip.",
+      "That left too little free tail to finish {knot_name}, so the loop runs back off the tip.",
     )
   }
 
