@@ -29,15 +29,16 @@ The proofs show that nothing gets past those checks.
 | The body never passes through itself. | Neighboring beads stay joined, and all others stay clear of each other. A move takes each bead at most one short stride. Any two links with at least two others between them are always more than three strides apart, at every thousandth of their length (`passing.stet`). |
 | A sliding knot keeps its crossings until it slips off an end. | While the whole knot is on the body, the overs and unders that are read from its stretch are exactly those of its kind. A slide moves it by one bead, keeps its kind, and removes it only at an end. Reading the crossings is only tested, and the proof assumes that the reading returns. |
 | A knot starts only on a free stretch that's long enough. | A knot starts if and only if there's no other, and no hand is on the stretch of tail that it needs. |
-| A half-tied knot is given up if a hand takes its room. | A grab gives a knot up if and only if it's half tied, and the grab is on the stretch of tail that it needs. No hand is ever on that stretch unless the knot has been given up. From then on the knot can always slide toward the tail and never toward the head, and a slide removes it only at the tip. |
+| A half-tied knot is given up if a hand takes its room. | A grab gives a knot up if and only if it's half tied, and the grab is on the stretch of tail that it needs. While it's half tied, no hand is on that stretch unless it has been given up. From then on the knot can always slide toward the tail and never toward the head, and a slide removes it only at the tip. |
 | Only a whole knot levers. | A slide moves a hand only if the knot is whole both before and after it. The animal counts as levering only while its knot is whole. The placard's words for that are only tested. |
 | The knot presses on a hand, and wipes off slime. | No hand is ever inside the knot. The skin inside it is clean, and a slide changes the slime nowhere else. |
 
 **Only tested:** that the animal does get free (from one hand or two, at several places, and after
-rough handling at random), that it does run a given-up knot off its tail, that a knot's path fits in the stretch that it's given, that the body lies
-on the rocks and not in them, the threads of slime, the gestures, and all that the page draws and says.
-That includes the skin, the shadow and the coat of slime being round wherever the body bends, even
-straight toward the visitor or away.
+rough handling at random), that it does run a given-up knot off its tail, that a knot's path fits in
+the stretch that it's given, that the body lies on the rocks and not in them, the threads of slime, the
+gestures, and all that the page draws and says. That includes the skin, the shadow and the coat of slime
+being round wherever the body bends, even straight toward the visitor or away.
+
 The rules are about the line down the middle of the body. Its flesh is soft, and two strands may
 squash into each other a little under a hard pull.
 
