@@ -80,7 +80,13 @@ pub fn Hagfish.free_tail(self) -> Int {
 // half-tied knot needs, it's given up.
 pub fn Hagfish.grab(edit self, hand: Hand, bead: Bead) {
   claim @grips[hand] is not none
-  claim if not (@knot is some(knot) and knot.covers(bead)) { @grips[hand] == bead }
+  claim if @knot is some(knot) and knot.covers(bead) {
+    @grips[hand] is some(held) and is_nearest_outside(knot, bead, held)
+  } else {
+    @grips[hand] == bead
+  }
+
+  claim @grips[1 - hand] == (old @grips)[1 - hand]
   claim @body == old @body
   claim if old @knot is some(knot) and knot.start < 0 and bead < knot.kind.size {
     @knot == Knot { ..knot, is_given_up: true }
@@ -91,6 +97,12 @@ pub fn Hagfish.grab(edit self, hand: Hand, bead: Bead) {
   @grips[hand] = if @knot is some(knot) and knot.covers(bead) { beside(knot, bead) } else { bead }
   if @knot is some(knot) and knot.is_half_tied() and bead < knot.kind.size {
     @knot = Knot { ..knot, is_given_up: true }
+  }
+}
+
+spec fn is_nearest_outside(knot: Knot, bead: Bead, held: Bead) -> Bool {
+  every other in 0..bead_count {
+    knot.covers(other) or (other - bead).abs() >= (held - bead).abs()
   }
 }
 
@@ -105,6 +117,7 @@ fn beside(knot: Knot, bead: Bead) -> Bead {
 
 pub fn Hagfish.release(edit self, hand: Hand) {
   claim @grips[hand] is none and @body == old @body and @knot == old @knot
+  claim @grips[1 - hand] == (old @grips)[1 - hand]
 
   @grips[hand] = none
 }
@@ -112,10 +125,19 @@ pub fn Hagfish.release(edit self, hand: Hand) {
 // Lets one bead slip backward through a hand, which is left empty if that was the head.
 pub fn Hagfish.slip_through(edit self, hand: Hand) {
   claim @body == old @body and @knot == old @knot
+  claim @grips[hand] == slipped((old @grips)[hand], @knot)
+  claim @grips[1 - hand] == (old @grips)[1 - hand]
 
   bead = @grips[hand] else return
   if @knot is some(knot) and knot.covers(bead + 1) { return }
   @grips[hand] = Bead.of(bead + 1)
+}
+
+// A knot that's right in front of a hand is too thick to slip through it.
+spec fn slipped(grip: Bead?, knot: Knot?) -> Bead? {
+  bead = try grip
+  if bead == bead_count - 1 { return none }
+  if knot?.start == bead + 1 { bead } else { bead + 1 }
 }
 
 // Starts a knot at the tip of the tail, if there's room for it, and returns whether there was.
@@ -145,6 +167,27 @@ pub fn Hagfish.slide_knot(edit self, way: Way) -> Bool {
       some(after) => after.kind == before.kind and after.start == before.start + way.step
       none => if way == :headward { before.start == bead_count - 1 } else { before.end() == 1 }
     }
+  }
+
+  // The hand that the knot reaches goes one bead the same way, and any other stays where it is.
+  claim every hand in 0..hand_count {
+    if (old @grips)[hand] is some(bead) and @knot is some(now) and now.covers(bead) {
+      if @grips[hand] is some(held) { held == bead + way.step }
+    } else {
+      @grips[hand] == (old @grips)[hand]
+    }
+  }
+
+  // No hand loses hold while there's any body left to hold.
+  claim every hand in 0..hand_count {
+    if (old @grips)[hand] is some(bead) and @grips[hand] is none {
+      bead == if way == :headward { bead_count - 1 } else { 0 }
+    }
+  }
+
+  // Nothing but its shape can stop a whole knot, so a hand is no obstacle.
+  claim if old @knot is some(before) and before.is_whole() {
+    result == holds_its_shape(@body, Knot { ..before, start: before.start + way.step })
   }
 
   // Only a knot that's wholly tied ever pushes a hand.

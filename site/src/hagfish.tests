@@ -44,6 +44,14 @@ test "a knot pushes the hand that it meets, and leaves the other alone" {
   expect fish.grips == [some(36), some(60)]
 }
 
+test "a knot that backs toward the tail pushes a hand too, and drops it only off the tip" {
+  var fish = Hagfish { body: body_shaped(:overhand, 1), knot: Knot { kind: :overhand, start: 2 } }
+  fish.grab(0, 1)
+  fish.grab(1, 37)
+  expect fish.slide_knot(:tailward) and fish.grips == [some(0), some(37)]
+  expect fish.slide_knot(:tailward) and fish.grips == [none, some(37)]
+}
+
 test "a knot that's slipping off the head can't turn back and push a hand" {
   var fish = Hagfish { body: straight_body(), knot: Knot { kind: :overhand, start: 60 } }
   fish.grab(0, 58)
@@ -59,6 +67,14 @@ test "fingers skid off a knot to the nearer side that has any body" {
   fish.grab(0, 3)
   fish.grab(1, 30)
   expect fish.grips == [some(0), some(36)]
+}
+
+test "a knot can't be pulled back through a hand" {
+  var fish = knotted()
+  expect fish.slide_knot(:headward)
+  fish.grab(0, 0)
+  fish.slip_through(0)
+  expect fish.grips[0] == 0
 }
 
 test "a hand that the head slips through is left empty" {
