@@ -44,6 +44,12 @@ pub type Hagfish {
   claim every bead in 0..bead_count {
     if @knot is some(knot) and knot.covers(bead) { @coat[bead] == 0 }
   }
+  // Only the knot wipes slime off, and only shedding puts any on.
+  claim every method except [shed] {
+    every bead in 0..bead_count {
+      @coat[bead] == if @knot is some(knot) and knot.covers(bead) { 0 } else { old @coat[bead] }
+    }
+  }
 
 pub fn Hagfish.new(take body: Body) -> Hagfish { Hagfish { body } }
 
@@ -60,6 +66,10 @@ pub fn Hagfish.is_slimy(self) -> Bool { @coat.any(coat => coat > 0) }
 // The pores that a knot is squeezing stay shut.
 pub fn Hagfish.shed(edit self, bead: Bead, amount: Coat) {
   claim @body == old @body and @knot == old @knot and @grips == old @grips
+  claim every other in 0..bead_count { other == bead or @coat[other] == old @coat[other] }
+  claim if not (@knot is some(knot) and knot.covers(bead)) {
+    @coat[bead] == min(old @coat[bead] + amount, full_coat)
+  }
 
   if @knot is some(knot) and knot.covers(bead) { return }
   @coat[bead] = min(@coat[bead] + amount, full_coat)
@@ -200,9 +210,6 @@ pub fn Hagfish.slide_knot(edit self, way: Way) -> Bool {
   }
 
   claim if old @knot is none { not result }
-  claim every bead in 0..bead_count {
-    @coat[bead] == if @knot is some(now) and now.covers(bead) { 0 } else { old @coat[bead] }
-  }
 
   knot = @knot else return false
   if knot.is_given_up and way == :headward { return false }

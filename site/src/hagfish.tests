@@ -115,3 +115,14 @@ test "a sliding knot wipes the bead that it reaches, and no other" {
   expect fish.slide_knot(:headward)
   expect (fish.coat[10], fish.coat[35], fish.coat[36]) == (0, 0, 100)
 }
+
+test "handling wipes nothing, and a new knot wipes only the tip of the tail" {
+  var fish = Hagfish(straight_body())
+  for bead in 0..bead_count { fish.shed(bead, 70) }
+  fish.grab(0, 20)
+  fish.slip_through(0)
+  fish.release(0)
+  expect fish.coat.all(coat => coat == 70)
+  expect fish.start_knot(:overhand)
+  expect fish.coat[0] == 0 and fish.coat[1..].all(coat => coat == 70)
+}
