@@ -30,6 +30,9 @@ pub type Hagfish {
   claim if @knot is some(knot) and knot.is_whole() {
     crossings.passes(@body.beads, knot.start, knot.end()) == knot.kind.passes()
   }
+  // A knot appears only at the tip of a free tail, goes a bead at a time, and leaves only by an
+  // end.
+  claim every method { can_follow(old @knot, @knot, @grips) }
   // A knot never rolls over a hand. It can only push the hand along.
   claim every hand in 0..hand_count {
     if @knot is some(knot) and @grips[hand] is some(bead) { not knot.covers(bead) }
@@ -51,6 +54,16 @@ pub type Hagfish {
     }
   }
 
+spec fn can_follow(before: Knot?, after: Knot?, grips: Grips) -> Bool {
+  match (before, after) {
+    (none, none) => true
+    (none, some(knot)) => knot.end() == 1
+      and every grip in grips { (grip else bead_count) >= knot.kind.size }
+    (some(was), some(now)) => now.kind == was.kind and (now.start - was.start).abs() <= 1
+    (some(knot), none) => knot.end() == 1 or knot.start == bead_count - 1
+  }
+}
+
 pub fn Hagfish.new(take body: Body) -> Hagfish { Hagfish { body } }
 
 fn holds_its_shape(body: Body, knot: Knot) -> Bool {
@@ -59,7 +72,11 @@ fn holds_its_shape(body: Body, knot: Knot) -> Bool {
 
 pub fn Hagfish.is_held(self) -> Bool { @grips.any(grip => grip is not none) }
 
-pub fn Hagfish.has_whole_knot(self) -> Bool { @knot is some(knot) and knot.is_whole() }
+pub fn Hagfish.has_whole_knot(self) -> Bool {
+  claim result == (@knot is some(knot) and knot.start >= 0 and knot.end() <= bead_count)
+
+  @knot is some(knot) and knot.is_whole()
+}
 
 pub fn Hagfish.is_slimy(self) -> Bool { @coat.any(coat => coat > 0) }
 

@@ -39,6 +39,13 @@ pub fn Knot.is_half_tied(self) -> Bool { @start < 0 }
 
 pub fn Knot.is_whole(self) -> Bool { 0 <= @start and @end() <= bead_count }
 
+// The rules are all stated with the four functions above, so this pins down what those mean.
+pub proof fn covers_its_size(knot: Knot) {
+  claim every bead: Int { knot.covers(bead) == (0 <= bead - knot.start < knot.kind.size) }
+  claim knot.is_half_tied() == knot.covers(-1)
+  claim knot.is_whole() == not (knot.covers(-1) or knot.covers(bead_count))
+}
+
 fn path_through(points: [(Int, Int, Int)]) -> List<Vector> {
   points.map(((x, y, z)) => Vector { x: F64(x), y: F64(y), z: F64(z) })
 }
