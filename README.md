@@ -50,6 +50,15 @@ itself, the hagfish gives it up. The loop runs back off the tip of the tail, the
 is, and the placard says that the hand took the knot's room. Then the hagfish ties a knot that fits, or
 backs through the fingers until one does. A grab that leaves just enough room doesn't disturb the tying.
 
+### A taut body
+
+When the hagfish backs through the hand that's nearer its tail, whether by squirming or by levering,
+the body between the hands gets shorter. Once that's too short, unstretched, to reach between the
+places that the hands are pulling to, it's taut. Each bead that goes through the rear hand then pulls
+one through the front hand too, so the head can leave that hand with no knot. While there's slack, the
+front hand stays where it is. It counts as an escape only when both hands are empty. To see it, press
+**Head**, and **Tail** two seconds later.
+
 ## Choices that the brief left open
 
 - "Free" means that no hand is on it. An overhand knot needs 26 cm of the 60 cm body.

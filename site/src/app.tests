@@ -136,6 +136,18 @@ test "a hand on the tail of a half-tied knot is levered only by a new knot that 
   expect tab.texts(css("hgroup p")) == ["Hagfish 1, visitor 0"]
 }
 
+test "held by the head and then the tail, it's pulled out of the first hand before it ties a knot" {
+  set_time_limit(2m)
+  tab = open_exhibit()
+  tab.click("Hold its head")
+  wait(2s)
+  tab.click("Hold its tail")
+  expect comes_to(tab, "No room for a knot") and tab.count(css(".grip")) == 2
+  expect becomes_true(3s, () => tab.count(css(".grip")) == 1)
+  expect headline(tab) == "No room for a knot" and tab.count(css(".knot")) == 0
+  expect tab.texts(css("hgroup p")) == ["Nobody holds one for long."]
+}
+
 test "Let go and Escape each empty both hands" {
   tab = open_exhibit()
   for lets_go_by_key in [false, true] {

@@ -90,20 +90,39 @@ fn Aquarium.is_carried(self) -> Bool {
 }
 
 fn Aquarium.struggle(edit self) {
+  // As it backs through the rear hand, it's pulled through the front one just when it's taut.
+  claim every hand in 0..hand_count {
+    if (old @fish.grips)[hand] is some(rear)
+        and (old @fish.grips)[1 - hand] is some(front)
+        and rear < front {
+      if @fish.grips[hand] == rear + 1 {
+        @fish.grips[1 - hand]
+          == if @is_taut(front - rear - 1) { Bead.of(front + 1) } else { some(front) }
+      } else if old @fish.knot is none {
+        @fish.grips[hand] == rear and @fish.grips[1 - hand] == front
+      }
+    }
+  }
+
+  claim @escapes == old @escapes + if old @fish.is_held() and not @fish.is_held() { 1 } else { 0 }
+
   (was_held, free_before) = (@fish.is_held(), @fish.free_tail())
+  front_hand: Hand = if (@fish.grips[0] else 0) > (@fish.grips[1] else 0) { 0 } else { 1 }
   @instinct.act(edit @fish, @is_carried())
-  if @fish.free_tail() > free_before { @take_up_slack() }
+  if @fish.free_tail() > free_before { @take_up_slack(front_hand) }
   if was_held and not @fish.is_held() { @escapes += 1 }
 }
 
 // What's pulled back through one hand has to come from somewhere. Once the body between the hands
 // is taut, it's pulled through the other hand too.
-fn Aquarium.take_up_slack(edit self) {
+fn Aquarium.take_up_slack(edit self, front_hand: Hand) {
   [some(first), some(second)] = @fish.grips else return
-  span = (@gloves[0].target - @gloves[1].target).length()
-  if F64((first - second).abs()) * link_length < span {
-    @fish.slip_through(if first > second { 0 } else { 1 })
-  }
+  if @is_taut((first - second).abs()) { @fish.slip_through(front_hand) }
+}
+
+// Whether this many links, unstretched, are too few to reach between where the hands are pulling.
+fn Aquarium.is_taut(self, links: Int) -> Bool {
+  F64(links) * link_length < (@gloves[0].target - @gloves[1].target).length()
 }
 
 // The bead that a press here would take. Where strands cross, that's the one on top.

@@ -76,6 +76,15 @@ pub fn Instinct.activity(self, fish: Hagfish) -> Activity {
 }
 
 pub fn Instinct.act(edit self, edit fish: Hagfish, is_carried: Bool) {
+  // By its own efforts, it moves only a hand that its knot reaches, or else the rearmost by a bead.
+  claim every hand in 0..hand_count {
+    fish.grips[hand] == (old fish.grips)[hand]
+      or ((old fish.grips)[hand] is some(bead) and match fish.knot {
+        some(knot) => old fish.knot is not none and knot.covers(bead)
+        none => bead == old fish.free_tail() and fish.grips[hand] == Bead.of(bead + 1)
+      })
+  }
+
   was_held = fish.is_held()
   @keep_time(fish, is_carried)
   if fish.knot is some(knot) { @work_knot(edit fish, knot) }

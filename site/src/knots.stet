@@ -41,7 +41,10 @@ pub fn Knot.is_whole(self) -> Bool { 0 <= @start and @end() <= bead_count }
 
 // The rules are all stated with the four functions above, so this pins down what those mean.
 pub proof fn covers_its_size(knot: Knot) {
-  claim every bead: Int { knot.covers(bead) == (0 <= bead - knot.start < knot.kind.size) }
+  claim every bead: Int {
+    knot.covers(bead) == (0 <= bead - knot.start < knot.kind.size)
+  }
+
   claim knot.is_half_tied() == knot.covers(-1)
   claim knot.is_whole() == not (knot.covers(-1) or knot.covers(bead_count))
 }
