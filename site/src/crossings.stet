@@ -38,8 +38,11 @@ pub fn passes(beads: [Point], from: Int, to: Int) -> List<Pass> {
 // Where the links that start at these two beads cross, if they do.
 fn crossing_of(beads: [Point], first: Int, second: Int) -> Crossing? {
   (a, b, c, d) = (beads[first], beads[first + 1], beads[second], beads[second + 1])
-  first_share = try share_before_line(a, b, c, d)
-  second_share = try share_before_line(c, d, a, b)
+
+  // Strands that lie on the sand are at exactly the same height. So that every tie is settled the
+  // same way, the later link counts as a hair lower, and a far smaller hair to the right.
+  first_share = try share_before_line(a, b, c, d, runs_right(d, c))
+  second_share = try share_before_line(c, d, a, b, runs_right(a, b))
   Crossing {
     earlier: F64(first) + first_share,
     later: F64(second) + second_share,
@@ -49,10 +52,16 @@ fn crossing_of(beads: [Point], first: Int, second: Int) -> Crossing? {
 
 // How much of the way from a to b comes before the line through c and d, if it gets there at all.
 // A bead that's exactly on the line counts as on one side, so that only one of its links crosses.
-fn share_before_line(a: Point, b: Point, c: Point, d: Point) -> F64? {
+fn share_before_line(a: Point, b: Point, c: Point, d: Point, is_tie_positive: Bool) -> F64? {
   (start, end) = (offset_from_line(a, c, d), offset_from_line(b, c, d))
-  if (start > 0) == (end > 0) { return none }
+  least = if is_tie_positive { 0 } else { 1 }
+  if (start >= least) == (end >= least) { return none }
   F64(start) / F64(start - end)
+}
+
+// Straight up counts as to the right.
+fn runs_right(from: Point, to: Point) -> Bool {
+  to.x > from.x or (to.x == from.x and to.y < from.y)
 }
 
 fn offset_from_line(p: Point, c: Point, d: Point) -> Int {
