@@ -5,6 +5,7 @@ import ./body { Bead }
 import ./commentary
 import ./crossings
 import ./hagfish { Hand }
+import ./helpers { tangle_of }
 import ./instinct { Activity }
 import ./knots { Kind }
 import ./physics { tick }
@@ -23,6 +24,18 @@ fn is_struggling(aquarium: Aquarium) -> Bool {
   aquarium.fish.is_held() or aquarium.fish.knot is not none
 }
 
+// Plays a frame. The body has to be really knotted while it has a whole knot, and really untied as
+// soon as a knot has gone.
+fn play_frame(edit aquarium: Aquarium) {
+  had_knot = aquarium.fish.knot is not none
+  aquarium.advance(frame)
+  if aquarium.fish.has_whole_knot() {
+    expect tangle_of(aquarium.physics.places) == :tied
+  } else if had_knot and aquarium.fish.knot is none {
+    expect tangle_of(aquarium.physics.places) == :untied
+  }
+}
+
 // Plays until the hagfish is free and untied, and returns what it did on the way.
 fn play_out(edit aquarium: Aquarium, within: F64 = 16.0) -> List<Activity> {
   var story = List<Activity>()
@@ -30,7 +43,7 @@ fn play_out(edit aquarium: Aquarium, within: F64 = 16.0) -> List<Activity> {
   while is_struggling(aquarium) {
     expect aquarium.seconds < deadline
     if story.last() != aquarium.activity() { story.push(aquarium.activity()) }
-    aquarium.advance(frame)
+    play_frame(edit aquarium)
   }
 
   story
@@ -40,7 +53,7 @@ fn play_until(edit aquarium: Aquarium, activity: Activity) {
   deadline = aquarium.seconds + 20.0
   while aquarium.activity() != activity {
     expect aquarium.seconds < deadline
-    aquarium.advance(frame)
+    play_frame(edit aquarium)
   }
 }
 
@@ -165,7 +178,7 @@ fn play_giving_up(edit aquarium: Aquarium) {
     aquarium.advance(tick)
   }
 
-  expect end == 1
+  expect end == 1 and tangle_of(aquarium.physics.places) == :untied
 }
 
 test "fingers that grab a half-tied loop skid off it, and stay put while it runs off the tail" {
@@ -281,6 +294,16 @@ test "the whole body shows just the knot's crossings as it slides, for each kind
   }
 }
 
+test "a figure-eight that's given up when it's all but tied leaves the body untied" {
+  var aquarium = held_at([74])
+  _ = play_out(edit aquarium)
+  aquarium.grab(0, 74)
+  tie_until(edit aquarium, 46)
+  expect tangle_of(aquarium.physics.places) == :tied
+  aquarium.grab(1, 46)
+  play_giving_up(edit aquarium)
+}
+
 test "the knot is pressed against the fingers while it levers" {
   var aquarium = held_at([45])
   play_until(edit aquarium, :levering)
@@ -360,6 +383,9 @@ test "however roughly it's handled, it stays whole and gets free in the end" {
     meddle(edit aquarium, edit rng)
     aquarium.advance(0.4)
     expect narrowest_gap(aquarium.physics.places) > 15.9
+
+    // A flailing end may lie behind a loop just now, which leaves the knot only loosely tied.
+    if aquarium.fish.has_whole_knot() { expect tangle_of(aquarium.physics.places) != :untied }
   }
 
   _ = play_out(edit aquarium, within: 30.0)

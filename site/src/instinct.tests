@@ -1,4 +1,5 @@
-import ./helpers { straight_body }
+import ./helpers { body_shaped, straight_body, tangle_of }
+import ./physics { Physics }
 
 test "a knot that won't form is backed off the tail and tried again" {
   // With no physics, the body stays straight however hard the muscles work.
@@ -10,4 +11,25 @@ test "a knot that won't form is backed off the tail and tried again" {
   }
 
   expect story == [:startled, :tying, :backing_off, :startled, :tying]
+}
+
+test "a whole knot that's sent back as jammed runs off the tail, and leaves the body untied" {
+  kind = each(Kind.overhand, Kind.figure_eight)
+  tank = Tank { width: 3000.0, depth: 1000.0, rocks: [] }
+  var fish = Hagfish(body_shaped(kind, 0, height: 500.0))
+  expect fish.start_knot(kind)
+  while fish.knot?.start != 0 { expect fish.slide_knot(:headward) }
+  var physics = Physics(fish.body), instinct = Instinct { way: :tailward }
+  expect tangle_of(physics.places) == :tied
+
+  for ticks in 0..360 * 4 {
+    instinct.act(edit fish, false)
+    knot = copy fish.knot else break
+    expect instinct.activity(fish) == :backing_off
+    physics.advance(edit fish, tank, (edit next) => {
+      instinct.flex(edit next, knot, :backing_off, tank, F64(ticks) * tick)
+    })
+  }
+
+  expect fish.knot is none and tangle_of(physics.places) == :untied
 }
