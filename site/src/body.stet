@@ -35,6 +35,15 @@ pub type Body { pub readonly beads: [Point; bead_count] }
     every b in 0..bead_count { are_in_order(a, @beads[a], b, @beads[b]) }
   }
 
+// In a move, the beads take turns from the tail to the head, and each goes at most one stride.
+// Those that have had their turn are always in order with those that haven't.
+pub spec fn is_a_move(before: Body, after: Body) -> Bool {
+  every a in 0..bead_count {
+    are_within(before.beads[a], after.beads[a], longest_stride)
+      and every b in a + 1..bead_count { are_in_order(a, after.beads[a], b, before.beads[b]) }
+  }
+}
+
 // Returns none if the beads are torn apart or overlap.
 pub fn Body.of(beads: [Point; bead_count]) -> Body? {
   claim if result is some(body) { body.beads == beads }

@@ -1,6 +1,6 @@
 // What the hagfish, its knot and the hands that hold it may do. The physics and the animal's own
 // instincts only propose changes, and this file accepts or refuses them.
-import ./body { Bead, Body, bead_count, longest_stride }
+import ./body { Bead, Body, are_in_order, bead_count, is_a_move, longest_stride }
 import ./crossings
 import ./knots { Kind, Knot }
 import ./point { Point, are_within }
@@ -26,6 +26,8 @@ pub type Hagfish {
   pub readonly grips: Grips = [none; hand_count],
   pub readonly coat: [Coat; bead_count] = [0; bead_count],
 }
+  // The body changes only by a move, and passing.stet proves that no move takes it through itself.
+  claim every pub method { is_a_move(old @body, @body) }
   // From when it's tied until it starts to slip off an end, a knot keeps its list of crossings.
   claim if @knot is some(knot) and knot.is_whole() {
     crossings.passes(@body.beads, knot.start, knot.end()) == knot.kind.passes()
@@ -262,13 +264,29 @@ pub fn Hagfish.move(edit self, wanted: [Point; bead_count]) {
     is_one_stride(old @body.beads[bead], @body.beads[bead], wanted[bead])
   }
 
+  // With no whole knot to keep in shape, a bead is refused only by the body's own rules.
+  claim if not @has_whole_knot() {
+    every bead in 0..bead_count {
+      @body.beads[bead] == wanted[bead] or is_blocked(old @body, @body, bead, wanted[bead])
+    }
+  }
+
   // Reading the crossings is slow, so first try reading them just once, after every bead has moved.
   var moved = copy @body
-  for bead in 0..bead_count { moved.stride(bead, wanted[bead]) }
+  for bead in 0..bead_count {
+    invariant has_moved_up_to(bead, @body, moved, wanted)
+    invariant every done in 0..bead {
+      moved.beads[done] == wanted[done] or is_blocked(@body, moved, done, wanted[done])
+    }
+
+    moved.stride(bead, wanted[bead])
+  }
 
   if @adopt(moved) { return }
 
   for bead in 0..bead_count {
+    invariant has_moved_up_to(bead, old @body, @body, wanted)
+
     var nudged = copy @body
     if nudged.stride(bead, wanted[bead]) { _ = @adopt(nudged) }
   }
@@ -276,6 +294,28 @@ pub fn Hagfish.move(edit self, wanted: [Point; bead_count]) {
 
 spec fn is_one_stride(before: Point, after: Point, wanted: Point) -> Bool {
   after == before or (after == wanted and are_within(before, after, longest_stride))
+}
+
+spec fn has_moved_up_to(next: Int, before: Body, after: Body, wanted: [Point; bead_count]) -> Bool {
+  every a in 0..bead_count {
+    if a < next {
+      is_one_stride(before.beads[a], after.beads[a], wanted[a])
+        and every b in a + 1..bead_count { are_in_order(a, after.beads[a], b, before.beads[b]) }
+    } else {
+      after.beads[a] == before.beads[a]
+    }
+  }
+}
+
+spec fn is_blocked(before: Body, after: Body, bead: Bead, place: Point) -> Bool {
+  not are_within(before.beads[bead], place, longest_stride) or any other in 0..bead_count {
+    not are_in_order(
+      bead,
+      place,
+      other,
+      if other < bead { after.beads[other] } else { before.beads[other] },
+    )
+  }
 }
 
 fn Hagfish.adopt(edit self, body: Body) -> Bool {
