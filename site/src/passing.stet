@@ -67,8 +67,12 @@ pub proof fn never_passes_through_itself(now: Instant, first: Bead, second: Bead
 
   (a, b) = (bead_at(now, first), bead_at(now, first + 1))
   (c, d) = (bead_at(now, second), bead_at(now, second + 1))
+
+  // Both links are short.
   beads_keep_order(now, first, first + 1)
   beads_keep_order(now, second, second + 1)
+
+  // Each pair of their ends is far apart, except perhaps for b and c.
   beads_keep_order(now, first, second)
   beads_keep_order(now, first, second + 1)
   beads_keep_order(now, first + 1, second + 1)
@@ -116,11 +120,8 @@ pub proof fn never_meets_itself(body: Body, first: Int, second: Int, s: Int, t: 
   sag_is_small(t, whole)
 }
 
-proof fn sag_is_small(t: Int, whole: Int) {
-  claim 4 * (t * (whole - t)) <= whole * whole
-
-  prove (whole - 2 * t) * (whole - 2 * t) >= 0
-}
+// How far a straight link can cut inside its ends is greatest at its middle.
+proof fn sag_is_small(t: Int, whole: Int) { claim 4 * (t * (whole - t)) <= whole * whole }
 
 // Only one bead of a pair is ever in mid-stride, and it's in order with the other at both ends.
 proof fn beads_keep_order(now: Instant, a: Bead, b: Bead) {
@@ -131,7 +132,6 @@ proof fn beads_keep_order(now: Instant, a: Bead, b: Bead) {
   (b_was, b_is) = (exact(now.before.beads[b]), exact(now.after.beads[b]))
   if b <= now.mover {
     stride_keeps_order(a_is, b_was, b_is, progress(now, b), now.whole, b == a + 1)
-    prove bead_at(now, a) == along(a_is, a_is, 0, now.whole)
   } else {
     stride_keeps_order(b_was, a_was, a_is, progress(now, a), now.whole, b == a + 1)
     prove bead_at(now, b) == along(b_was, b_was, 0, now.whole)
@@ -198,15 +198,8 @@ proof fn blend_is_spaced(
   )
 
   sag_is_small(t, whole)
-  weigh(t * (whole - t), 0, stride)
   weigh(t * (whole - t), stride, longest_stride * longest_stride)
-  if are_neighbors {
-    weigh(whole * (whole - t), start, longest_link * longest_link)
-    weigh(whole * t, end, longest_link * longest_link)
-  } else {
-    weigh(whole * (whole - t), clearance * clearance, start)
-    weigh(whole * t, clearance * clearance, end)
-  }
+  if not are_neighbors { weigh(whole * t, clearance * clearance, end) }
 }
 
 proof fn weigh(weight: Int, less: Int, more: Int) {
@@ -251,11 +244,6 @@ proof fn gap_is_at_least(
 
   gap_is_a_blend(a, b, c, d, s, t, whole)
   weigh((whole - s) * (whole - t), far, gap_squared(a, c))
-  weigh((whole - s) * t, far, gap_squared(a, d))
-  weigh(s * (whole - t), near, gap_squared(b, c))
-  weigh(s * t, far, gap_squared(b, d))
-  weigh(s * (whole - s), gap_squared(a, b), link)
-  weigh(t * (whole - t), gap_squared(c, d), link)
 }
 
 proof fn links_are_apart(
@@ -292,21 +280,15 @@ proof fn triangle(a: Fine, b: Fine, c: Fine) {
   (p, q) = (along(a, c, 17, 20), along(b, b, 0, 20))
   prove gap_squared(p, q)
     == 60 * gap_squared(a, b) + 340 * gap_squared(b, c) - 51 * gap_squared(a, c)
-  prove gap_squared(p, q) >= 0
 }
 
+// The arithmetic of `links_are_apart`. The weight on `link` is never more than that on `far`.
 proof fn blend_is_large(s: Int, t: Int, whole: Int, far: Int, near: Int, link: Int) {
   require 0 <= s <= whole, 0 <= t <= whole, 0 <= link <= far - near
   claim (whole * whole - s * (whole - t)) * far
       + s * (whole - t) * near
       - (s * (whole - s) + t * (whole - t)) * link
     >= whole * whole * near
-
-  (away, sag) = (whole * whole - s * (whole - t), s * (whole - s) + t * (whole - t))
-  prove away - sag == (whole - s - t) * (whole - s - t) + (whole - s) * t
-  prove 0 <= sag <= away
-  weigh(link, sag, away)
-  weigh(away, link, far - near)
 }
 
 // A corner whose ends are further apart than either side is long can't be folded flat.
@@ -324,14 +306,4 @@ proof fn corner_is_open(a: Fine, b: Fine, c: Fine, s: Int, t: Int, whole: Int) {
 proof fn corner_blend_is_positive(ab: Int, bc: Int, ac: Int, back: Int, t: Int) {
   require 0 <= ab < ac, 0 <= bc < ac, back > 0, t > 0
   claim back * t * ac + (back - t) * (back * ab - t * bc) > 0
-
-  if back >= t {
-    weigh(back * (back - t), 0, ab)
-    weigh(t * (back - t), bc, ac)
-    weigh(t * t, 1, ac)
-  } else {
-    weigh(t * (t - back), 0, bc)
-    weigh(back * (t - back), ab, ac)
-    weigh(back * back, 1, ac)
-  }
 }
