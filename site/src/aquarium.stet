@@ -3,7 +3,7 @@ import ./body { Bead, Body, bead_count }
 import ./hagfish { Hagfish, Hand, hand_count }
 import ./hands { Glove }
 import ./instinct { Activity, Instinct }
-import ./physics { Physics, body_radius, link_length, tick }
+import ./physics { Physics, are_places_of, body_radius, link_length, tick }
 import ./point { Point }
 import ./slime { Slime }
 import ./tank { Tank }
@@ -15,18 +15,22 @@ const grab_reach = 48.0
 // A hand holds the body this far toward the visitor, so that it can be laid across itself.
 const held_depth = 26.0
 
-pub data Aquarium {
-  tank: Tank,
-  fish: Hagfish,
-  physics: Physics,
+pub type Aquarium {
+  pub readonly tank: Tank,
+  pub readonly fish: Hagfish,
+  pub readonly physics: Physics,
   instinct: Instinct = Instinct(),
-  slime: Slime = Slime(),
-  escapes: Int = 0,
-  gloves: [Glove; hand_count] = [Glove {}; hand_count],
-  seconds: F64 = 0.0,
+  pub readonly slime: Slime = Slime(),
+  pub readonly escapes: Int = 0,
+  pub readonly gloves: [Glove; hand_count] = [Glove {}; hand_count],
+  pub readonly seconds: F64 = 0.0,
   // Time that has passed, but is too short for a tick.
   spare_seconds: F64 = 0.0,
 }
+  // The places that the page draws are those of the body that the rules are about.
+  claim are_places_of(@physics.places, @fish.body)
+  // Only a tick moves the body, and only a fresh start replaces it.
+  claim every method except [advance, advance_one_tick, refit] { @fish.body == old @fish.body }
 
 pub fn Aquarium.new(tank: Tank) -> Aquarium {
   body = wavy_body(tank)
@@ -56,6 +60,8 @@ pub fn Aquarium.refit(edit self, tank: Tank) {
 }
 
 pub fn Aquarium.advance(edit self, seconds: F64) {
+  claim never uses Hagfish.new
+
   @spare_seconds += seconds
   while @spare_seconds >= tick {
     @spare_seconds -= tick
@@ -67,6 +73,8 @@ pub fn Aquarium.advance(edit self, seconds: F64) {
 }
 
 fn Aquarium.advance_one_tick(edit self) {
+  claim physics.are_two_moves(old @fish.body, @fish.body)
+
   @struggle()
   @instinct.steer(@physics.places[bead_count - 1], @tank)
   (grips, knot, activity) = (copy @fish.grips, copy @fish.knot, @activity())

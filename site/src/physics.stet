@@ -1,6 +1,6 @@
 // How a soft body moves in water. Each tick lets the beads coast, nudges them until the body hangs
 // together, and then asks the rules whether they may go there.
-import ./body { Body, bead_count, longest_stride }
+import ./body { Body, bead_count, is_a_move, longest_stride }
 import ./hagfish { Hagfish }
 import ./point { grains_per_unit }
 import ./tank { Tank }
@@ -26,14 +26,31 @@ const flattening = 0.0002
 const sideways_drag = 5.0
 const lengthways_drag = 2.0
 
-pub data Physics { places: List<Vector>, velocities: List<Vector> }
+pub type Physics { pub readonly places: List<Vector>, pub readonly velocities: List<Vector> }
+
+// Whether these are the places of the body's own beads, in the tank's units.
+pub spec fn are_places_of(places: [Vector], body: Body) -> Bool {
+  places.size == bead_count
+    and every bead in 0..bead_count { identical(places[bead], Vector.of(body.beads[bead])) }
+}
+
+pub spec fn are_two_moves(before: Body, after: Body) -> Bool {
+  any between: Body { is_a_move(before, between) and is_a_move(between, after) }
+}
 
 pub fn Physics.new(body: Body) -> Physics {
+  claim are_places_of(result.places, body)
+
   Physics { places: body.beads.map(Vector.of), velocities: List.filled(bead_count, Vector {}) }
 }
 
 // `exert` is given the places that the beads are coasting to, for hands and muscles to change.
 pub fn Physics.advance(edit self, edit fish: Hagfish, tank: Tank, exert: fn(edit [Vector])) {
+  proved require @places.size == bead_count
+  claim are_places_of(@places, fish.body)
+  claim are_two_moves(old fish.body, fish.body)
+  claim fish.knot == old fish.knot and fish.grips == old fish.grips and fish.coat == old fish.coat
+
   var next = @coast()
   exert(edit next)
   straighten(edit next)

@@ -5,6 +5,10 @@ pub data Vector { x: F64 = 0.0, y: F64 = 0.0, z: F64 = 0.0 }
 pub Vector is vector
 
 pub fn Vector.of(point: Point) -> Vector {
+  claim (result.x * 1000.0 - F64(point.x)).abs() < 1e-6
+  claim (result.y * 1000.0 - F64(point.y)).abs() < 1e-6
+  claim (result.z * 1000.0 - F64(point.z)).abs() < 1e-6
+
   Vector { x: F64(point.x), y: F64(point.y), z: F64(point.z) } / F64(grains_per_unit)
 }
 

@@ -2,6 +2,7 @@
 import browser
 import ../aquarium { Aquarium }
 import ../hagfish { hand_count }
+import ../physics { are_places_of }
 import ../tank { Tank }
 import ../vector { Vector }
 import ./animal
@@ -11,6 +12,15 @@ import ./threads
 import ./pen { Pen, begin, dot }
 
 pub fn paint(pen: Pen, aquarium: Aquarium, shows_numbers: Bool) {
+  // The animal and its numbers are painted from the body and the slime that the rules are about.
+  claim before animal.paint(_, places, coat, _) {
+    are_places_of(places, aquarium.fish.body) and coat == aquarium.fish.coat
+  }
+
+  claim before labels.paint(_, fish, places) {
+    identical(fish, aquarium.fish) and are_places_of(places, fish.body)
+  }
+
   begin(pen, aquarium.tank)
   paint_marine_snow(pen, aquarium.tank, aquarium.seconds)
   for hand in 0..hand_count {
