@@ -1,0 +1,15 @@
+import ./helpers { straight_body }
+
+test "a bead whose step is refused isn't left stuck, but eases the strain on its link" {
+  var fish = Hagfish(straight_body()), physics = Physics(straight_body())
+  var lengths = List<F64>()
+  for _ in 0..2 {
+    var next = copy physics.places
+    next[0].x -= 3.8
+    physics.commit(edit fish, next)
+    lengths.push((physics.places[1] - physics.places[0]).length())
+  }
+
+  // The first step takes the link from 13 units to 16.8, and a second would pass the limit of 17.
+  expect lengths[0].is_near(16.8, 0.001) and 16.0 < lengths[1] < 16.75
+}
