@@ -20,27 +20,33 @@ It's written in Stet, whose pages are experimental. It has only been tried in Ch
 
 ## The rules
 
-The body is a string of 81 beads. The physics and the animal's instincts only propose changes.
-`body.stet` and `hagfish.stet` check each one as it's made, and refuse any that would break a rule.
-The proofs show that nothing gets past those checks.
+The body is a string of 81 beads, and a link is the line from one to the next. The physics and the
+animal's instincts only propose changes. `body.stet` and `hagfish.stet` check each one at run time, and
+refuse any that would break a rule. The proofs show that nothing gets past those checks, short of a
+fresh start, which replaces the whole animal.
 
-| Rule | What's proved |
-|-|-|
-| The body never passes through itself. | Neighboring beads stay joined, and all others stay clear of each other. A move takes each bead at most one short stride. Any two links with at least two others between them are always more than three strides apart, at every thousandth of their length (`passing.stet`). |
-| A sliding knot keeps its crossings until it slips off an end. | While the whole knot is on the body, the overs and unders that are read from its stretch are exactly those of its kind. A slide moves it by one bead, keeps its kind, and removes it only at an end. Reading the crossings is only tested, and the proof assumes that the reading returns. |
-| A knot starts only on a free stretch that's long enough. | A knot starts if and only if there's no other, and no hand is on the stretch of tail that it needs. |
-| A half-tied knot is given up if a hand takes its room. | A grab gives a knot up if and only if it's half tied, and the grab is on the stretch of tail that it needs. While it's half tied, no hand is on that stretch unless it has been given up. From then on the knot can always slide toward the tail and never toward the head, and a slide removes it only at the tip. |
-| Only a whole knot levers. | A slide moves a hand only if the knot is whole both before and after it. The animal counts as levering only while its knot is whole. The placard's words for that are only tested. |
-| The knot presses on a hand, and wipes off slime. | No hand is ever inside the knot. The skin inside it is clean, and a slide changes the slime nowhere else. |
+| Rule | What's proved | Where the proof stops |
+|-|-|-|
+| The body never passes through itself. | It changes only by moves, in which the beads take turns to go one short stride. At every moment of every stride, no two links touch anywhere, except that neighbors share a bead. Between strides, links with two or more others between them are over three strides apart (`passing.stet`). | This is about the line down the middle. The flesh is soft, and two strands may squash into each other a little under a hard pull. |
+| The page shows that body. | The places that the painter is given are always those of the body's beads, to a millionth of a pixel, and the slime that it's given is the body's. | What it paints from them is only tested. |
+| A sliding knot keeps its crossings until it slips off an end. | After every change, a whole knot's stretch reads as exactly the overs and unders of its kind. A knot keeps its kind, goes a bead at a time, and leaves only by an end. The reading always returns, finds every pair of links that cut through each other in the picture, and finds none that miss. | Which strand is on top, the order and numbering of the list, and links that only just touch are only tested. The rest of the body may lie across the knot, and isn't read. |
+| Each knot is a true knot. | Each kind's list passes Fox's coloring test, with three colors for the overhand and five for the figure-eight. Its path has just those crossings, and keeps the body's rules, wherever it's laid on a straight body (`true_knots.stet`). | That the test shows a true knot is taken from knot theory. That the whole moving body is really tied, and really untied afterward, is only tested. |
+| A knot starts only on a free stretch that's long enough. | A knot appears only at the tip of the tail. An attempt succeeds if and only if there's no other knot, and no hand is on the stretch that it needs, which is as long as its path. | When the animal makes an attempt is only tested. |
+| A half-tied knot is given up if a hand takes its room. | A grab gives a knot up if and only if it's half tied, and the grab is on the stretch of tail that it needs. While it's half tied, no hand is on that stretch unless it has been given up. From then on the knot can always slide toward the tail and never toward the head, and a slide removes it only at the tip. | That the animal does run it off is only tested. |
+| Only a whole knot levers. | A slide moves a hand only if the knot is whole both before and after it. The animal counts as levering only while its knot is whole. | The placard's words for that are only tested. |
+| The knot presses on a hand. | No hand is ever inside the knot, or stops a whole one from sliding. Whichever way it slides, it pushes the hand that it reaches by one bead, and leaves any other alone. A slide empties a hand only at an end of the body. | That the knot lies against the fingers in the picture is only tested. |
+| Only the knot wipes off slime. | The skin inside the knot is clean. Nothing changes the slime anywhere else, except that a pore adds to its own bead's. | When the pores fire, and the threads in the water, are only tested. |
+| A taut body is pulled through the other hand. | When it backs a bead through the rear hand, it goes a bead through the front hand if it's taut, and otherwise doesn't. With no knot, the front hand moves only then. | When it counts as taut, and two hands on one bead, are only tested. |
 
-**Only tested:** that the animal does get free (from one hand or two, at several places, and after
-rough handling at random), that it does run a given-up knot off its tail, that a knot's path fits in
-the stretch that it's given, that the body lies on the rocks and not in them, the threads of slime, the
-gestures, and all that the page draws and says. That includes the skin, the shadow and the coat of slime
-being round wherever the body bends, even straight toward the visitor or away.
+**Also only tested:** that the animal does get free (from one hand or two, at several places, and after
+rough handling at random), that the body lies on the rocks and not in them, the gestures, and all that
+the page draws and says. That includes the skin, the shadow and the coat of slime being round wherever
+the body bends, even straight toward the visitor or away.
 
-The rules are about the line down the middle of the body. Its flesh is soft, and two strands may
-squash into each other a little under a hard pull.
+The reading of crossings is compared with a plain reader on generated tangles. Whether the body is
+really tied is tested apart from that reading, by pulling its line straight in three dimensions. In the
+escapes that the tests play out, it can't be while the knot is whole, and it can as soon as the knot has
+slipped off the head, been given up or been backed off the tail.
 
 ### A half-tied knot
 
@@ -69,6 +75,10 @@ front hand stays where it is. It counts as an escape only when both hands are em
   unless it has only just been picked up.
 - A grab on the knot itself skids to one side of it. A knot that jams is backed off the tail, and
   counts as half tied again once it hangs off the tip.
+- A visitor who swings the body about can, rarely, throw a knot into it by hand. That isn't the
+  animal's knot, so it isn't listed or kept.
+- Where two strands are exactly level in the picture, as on the sand, the one nearer the head counts as
+  a hair lower.
 - If it's put down slimy, it soon ties a knot just to wipe itself.
 - If the window changes so much that the glass or the rocks would crush it, it starts afresh.
 - If the device asks for less motion, the page starts paused. Taking hold ends a pause.
@@ -79,7 +89,7 @@ All of it is in `site/src`.
 
 | Part | Files |
 |-|-|
-| The rules | `point`, `body`, `passing`, `crossings`, `knots`, `hagfish` |
+| The rules | `point`, `body`, `passing`, `crossings`, `knots`, `true_knots`, `hagfish` |
 | The simulation | `vector`, `tank`, `physics`, `muscles`, `instinct`, `hands`, `slime`, `aquarium` |
 | The visitor | `gestures`, `commentary`, and `exhibit`, which has the page's state |
 | The page | `app`, `stage`, `controls`, `placard`, `ruler`, `about`, and `draw/` for the canvas |
