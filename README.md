@@ -44,9 +44,9 @@ the page draws and says. That includes the skin, the shadow and the coat of slim
 the body bends, even straight toward the visitor or away.
 
 The reading of crossings is compared with a plain reader on generated tangles. Whether the body is
-really tied is tested apart from that reading, by pulling its line straight in three dimensions. In the
-escapes that the tests play out, it can't be while the knot is whole, and it can as soon as the knot has
-slipped off the head, been given up or been backed off the tail.
+really tied is tested apart from that reading, by trying to pull its line straight in three dimensions.
+In the escapes that the tests play out, it stays tied while the knot is whole, and comes straight as
+soon as the knot has slipped off the head, been given up or been backed off the tail.
 
 ### A half-tied knot
 
