@@ -134,7 +134,6 @@ proof fn beads_keep_order(now: Instant, a: Bead, b: Bead) {
     stride_keeps_order(a_is, b_was, b_is, progress(now, b), now.whole, b == a + 1)
   } else {
     stride_keeps_order(b_was, a_was, a_is, progress(now, a), now.whole, b == a + 1)
-    prove bead_at(now, b) == along(b_was, b_was, 0, now.whole)
   }
 }
 
