@@ -351,6 +351,27 @@ test "if it's put down slimy, it ties a knot just to wipe itself" {
   expect not aquarium.fish.is_slimy() and aquarium.escapes == 0
 }
 
+test "it gets free even when its knot has jammed against a stray one, behind a rock" {
+  set_time_limit(2m)
+
+  // As the tail is hauled over the rocks, it goes through a loop of the body. That takes these very
+  // numbers, so if the physics changes, search for others that jam the knot.
+  var aquarium = held_at([], aspect: 1.0)
+  aquarium.advance(13.468803338153444)
+  aquarium.grab(0, 74)
+  aquarium.aim(0, Vector { x: -103.92502729572978, y: 68.4166745021656 })
+  aquarium.grab(1, 10)
+  aquarium.aim(1, Vector { x: -317.0088676026847, y: -31.759014737432867 })
+  var has_jammed = false
+  while aquarium.fish.is_held() {
+    expect aquarium.seconds < 75.0
+    aquarium.advance(frame)
+    has_jammed = has_jammed or aquarium.activity() == :backing_off
+  }
+
+  expect has_jammed and aquarium.escapes == 1
+}
+
 // The least distance between parts of the body that aren't neighbors, found by brute force.
 fn narrowest_gap(places: [Vector]) -> F64 {
   var least = F64.infinity()
