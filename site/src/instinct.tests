@@ -13,6 +13,27 @@ test "a knot that won't form is backed off the tail and tried again" {
   expect story == [:startled, :tying, :backing_off, :startled, :tying]
 }
 
+// With no physics, the body keeps its shape. So a knot either never forms, or forms and then jams.
+type Start = Int where 0 <= it <= 3
+
+test "it gets out of any hands within a minute, even if every knot that it tries jams" (
+  first: Bead,
+  second: Bead?,
+  shape: Kind?,
+  start: Start,
+) {
+  var fish = Hagfish(if shape is some(kind) { body_shaped(kind, start) } else { straight_body() })
+  fish.grab(0, first)
+  if second is some(bead) { fish.grab(1, bead) }
+  var instinct = Instinct()
+  for _ in 0..360 * 60 {
+    if not fish.is_held() { break }
+    instinct.act(edit fish, false)
+  }
+
+  expect not fish.is_held()
+}
+
 test "a whole knot that's sent back as jammed runs off the tail, and leaves the body untied" {
   kind = each(Kind.overhand, Kind.figure_eight)
   tank = Tank { width: 3000.0, depth: 1000.0, rocks: [] }
