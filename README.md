@@ -74,7 +74,8 @@ front hand stays where it is. It counts as an escape only when both hands are em
 - A knot that's given up stays so, even if the hand lets go. The hagfish then tries again at once,
   unless it has only just been picked up.
 - A grab on the knot itself skids to one side of it. A knot that jams is backed off the tail, and
-  counts as half tied again once it hangs off the tip.
+  counts as half tied again once it hangs off the tip. The hagfish then backs about 13 cm through
+  the rear hand before it tries again, so it gets out in the end even if every knot jams.
 - A visitor who swings the body about can, rarely, throw a knot into it by hand. That isn't the
   animal's knot, so it isn't listed or kept.
 - Where two strands are exactly level in the picture, as on the sand, the one nearer the head counts as

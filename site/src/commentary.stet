@@ -31,6 +31,10 @@ pub fn caption(aquarium: Aquarium) -> Caption {
       "No room for a knot",
       "A knot takes {centimeters(Kind.overhand.size)} cm of free tail, so it backs through your fingers until it has that much.",
     )
+    :shifting => (
+      "Trying another spot",
+      "Its last knot jammed there, so it backs a little way through your fingers before it ties the next.",
+    )
     :tying => (
       "Tying {knot_name}",
       "The tail curls into a loop, and its tip threads through. With no backbone, that's easy.",

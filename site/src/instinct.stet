@@ -26,11 +26,15 @@ const squirming_speed = 12.0
 // A knot that has been stuck for this many seconds is sent back the way it came.
 const stubbornness = 1.5
 
+// A new knot in the same place would only jam again, so it first squirms for this many seconds.
+const shifting_time = 1.5
+
 pub type Activity =
   | resting
   | swimming
   | startled
   | squirming
+  | shifting
   | tying
   | sliding
   | levering
@@ -46,6 +50,7 @@ pub type Instinct {
   // The part of a bead by which it has squirmed, and which the rules haven't yet heard about.
   squirmed: F64 = 0.0,
   last_kind: Kind? = none,
+  has_jammed: Bool = false,
   // Where the knot starts, to a fraction of a bead.
   phase: F64 = 0.0,
   way: Way = :headward,
@@ -72,8 +77,11 @@ pub fn Instinct.activity(self, fish: Hagfish) -> Activity {
     return if @alone_for < swim_time { :swimming } else { :resting }
   }
 
-  if @held_for < patience { :startled } else { :squirming }
+  if @held_for < patience { return :startled }
+  if @is_shifting() { :shifting } else { :squirming }
 }
+
+fn Instinct.is_shifting(self) -> Bool { @has_jammed and @held_for < patience + shifting_time }
 
 pub fn Instinct.act(edit self, edit fish: Hagfish, is_carried: Bool) {
   // By its own efforts, it moves only a hand that its knot reaches, or else the rearmost by a bead.
@@ -90,7 +98,7 @@ pub fn Instinct.act(edit self, edit fish: Hagfish, is_carried: Bool) {
   if fish.knot is some(knot) { @work_knot(edit fish, knot) }
   if fish.knot is none {
     if @held_for >= patience {
-      if not @start_knot(edit fish) { @squirm(edit fish) }
+      if @is_shifting() or not @start_knot(edit fish) { @squirm(edit fish) }
     } else if @alone_for > swim_time + fussiness and fish.is_slimy() {
       _ = @start_knot(edit fish)
     }
@@ -103,7 +111,7 @@ pub fn Instinct.act(edit self, edit fish: Hagfish, is_carried: Bool) {
 }
 
 fn Instinct.keep_time(edit self, fish: Hagfish, is_carried: Bool) {
-  if not fish.is_held() { @held_for = 0.0 }
+  if not fish.is_held() { (@held_for, @has_jammed) = (0.0, false) }
   if fish.knot is not none { return }
   if fish.is_held() {
     @held_for += if is_carried { 0.4 * tick } else { tick }
@@ -128,7 +136,7 @@ fn Instinct.start_knot(edit self, edit fish: Hagfish) -> Bool {
   true
 }
 
-// With too little tail to tie, it backs through the hand until it has enough.
+// With too little tail to tie, or after a jam, it backs through the hand.
 fn Instinct.squirm(edit self, edit fish: Hagfish) {
   @squirmed += squirming_speed * tick
   if @squirmed < 1.0 { return }
@@ -156,7 +164,11 @@ fn Instinct.work_knot(edit self, edit fish: Hagfish, knot: Knot) {
   if (@phase - F64(knot.start)) * step < 0.5 { return }
   if fish.slide_knot(@way) {
     // It takes a breather after a knot, unless it had to give that one up.
-    if fish.knot is none and not knot.is_given_up { @held_for = 0.0 }
+    if fish.knot is none and not knot.is_given_up {
+      @held_for = 0.0
+      @has_jammed = @way == :tailward
+    }
+
     @stuck_for = 0.0
     return
   }
@@ -208,7 +220,7 @@ pub fn Instinct.flex(
     :resting => (0.0, 0.0)
     :swimming => (@swimming_vigor(), 0.8 * @swimming_vigor())
     :startled => (0.0, 0.4 * @held_for / patience)
-    :squirming => (0.7, 1.0)
+    :squirming | :shifting => (0.7, 1.0)
     :tying | :sliding | :levering | :slipping_off | :backing_off | :giving_up => (0.85, 0.3)
   }
 

@@ -1,16 +1,28 @@
 import ./helpers { body_shaped, straight_body, tangle_of }
 import ./physics { Physics }
 
-test "a knot that won't form is backed off the tail and tried again" {
+test "a knot that won't form is backed off the tail, and tried again further along" {
   // With no physics, the body stays straight however hard the muscles work.
   var fish = Hagfish(straight_body()), instinct = Instinct(), story = List<Activity>()
   fish.grab(0, 40)
-  for _ in 0..360 * 10 {
+  for _ in 0..360 * 11 {
     instinct.act(edit fish, false)
     if story.last() != instinct.activity(fish) { story.push(instinct.activity(fish)) }
   }
 
-  expect story == [:startled, :tying, :backing_off, :startled, :tying]
+  expect story == [:startled, :tying, :backing_off, :startled, :shifting, :tying]
+  expect fish.grips[0] == 57
+}
+
+test "a jam is forgotten once it's let go, so the next grip gets a knot where it is" {
+  var fish = Hagfish(straight_body()), instinct = Instinct()
+  fish.grab(0, 40)
+  while instinct.activity(fish) != :shifting { instinct.act(edit fish, false) }
+  fish.release(0)
+  instinct.act(edit fish, false)
+  fish.grab(0, 50)
+  while fish.knot is none { instinct.act(edit fish, false) }
+  expect fish.grips[0] == 50
 }
 
 // With no physics, the body keeps its shape. So a knot either never forms, or forms and then jams.
