@@ -60,6 +60,29 @@ test "a third tap moves the hand on that side" {
   expect aquarium.fish.grips == [some(10), some(50)]
 }
 
+// In a narrow tank it starts in deep waves, so parts of the body are above others.
+fn phone() -> Aquarium { Aquarium(Tank.shaped(0.6)) }
+
+// The middle of a glove's palm, measured on a screenshot.
+fn palm_of(aquarium: Aquarium, hand: Hand) -> Vector {
+  aquarium.gloves[hand].place + Vector { x: if hand == 0 { -35.0 } else { 35.0 }, y: -125.0 }
+}
+
+test "when the hands are close together, a tap on the right one lets go of the right one" {
+  var aquarium = laptop(), gestures = Gestures()
+  aquarium.grab(0, 40)
+  aquarium.grab(1, 41)
+  tap(edit gestures, edit aquarium, palm_of(aquarium, 1))
+  expect aquarium.fish.grips == [some(40), none]
+}
+
+test "a tap on the body where it lies across a glove takes a second grip" {
+  var aquarium = phone(), gestures = Gestures()
+  aquarium.grab(0, 39)
+  tap(edit gestures, edit aquarium, aquarium.physics.places[33])
+  expect aquarium.fish.grips == [some(39), some(33)]
+}
+
 test "the arrow keys move the latest hand, and then the other once that one has let go" {
   var aquarium = laptop(), gestures = Gestures()
   gestures.hold(edit aquarium, 8)
