@@ -83,6 +83,42 @@ test "a tap on the body where it lies across a glove takes a second grip" {
   expect aquarium.fish.grips == [some(39), some(33)]
 }
 
+fn is_clear_of(place: Vector, others: [Vector]) -> Bool {
+  others.all(other => (other - place).flat().length() > 40.0)
+}
+
+test "wherever the hands are, a tap on a pinch or a palm that's in plain sight empties that hand" (
+  left: Bead,
+  right: Bead,
+) {
+  var aquarium = phone(), gestures = Gestures()
+  aquarium.grab(0, left)
+  aquarium.grab(1, right)
+  (hand, is_palm): (Hand, Bool) = (each(0, 1), each(false, true))
+  place = if is_palm { palm_of(aquarium, hand) } else { aquarium.gloves[hand].place }
+  if not is_clear_of(place, [aquarium.gloves[1 - hand].place, palm_of(aquarium, 1 - hand)])
+      or (is_palm and not is_clear_of(place, aquarium.physics.places)) {
+    return
+  }
+
+  tap(edit gestures, edit aquarium, place)
+  expect aquarium.fish.grips[hand] is none and aquarium.fish.grips[1 - hand] is not none
+}
+
+test "wherever one hand is, a tap on any of the body that's clear of its pinch is a second grip" (
+  hand: Hand,
+  held: Bead,
+) {
+  var holding = phone()
+  holding.grab(hand, held)
+  for bead, place in holding.physics.places {
+    if not is_clear_of(place, [holding.gloves[hand].place]) { continue }
+    var aquarium = copy holding, gestures = Gestures()
+    tap(edit gestures, edit aquarium, place)
+    expect aquarium.fish.grips[hand] == held and aquarium.fish.grips[1 - hand] == bead
+  }
+}
+
 test "the arrow keys move the latest hand, and then the other once that one has let go" {
   var aquarium = laptop(), gestures = Gestures()
   gestures.hold(edit aquarium, 8)
