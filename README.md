@@ -73,6 +73,8 @@ front hand stays where it is. It counts as an escape only when both hands are em
 - After an overhand knot, even one that it gave up, it ties a figure-eight if it has the 35 cm for one.
 - A knot that's given up stays so, even if the hand lets go. The hagfish then tries again at once,
   unless it has only just been picked up.
+- Where the gloves overlap, a press goes to the one whose pinch or palm is nearer. Where the body lies
+  across a glove, a press takes hold of the body, except at the pinch.
 - A grab on the knot itself skids to one side of it. A knot that jams is backed off the tail, and
   counts as half tied again once it hangs off the tip. The hagfish then backs about 13 cm through
   the rear hand before it tries again, so it gets out in the end even if every knot jams.

@@ -146,13 +146,19 @@ pub fn Aquarium.bead_at(self, place: Vector) -> Bead? {
   best
 }
 
-// The hand that's holding on here, by its pinch or by the rest of its glove.
+// The hand that's holding on here, by its pinch or by the rest of its glove, unless the body is in
+// front of that. Where the gloves overlap, it's the nearer one.
 pub fn Aquarium.hand_at(self, place: Vector) -> Hand? {
-  for hand in 0..hand_count {
-    if @fish.grips[hand] is not none and @gloves[hand].covers(hand, place) { return hand }
+  is_on_body = @physics.places.any(center => (center - place).flat().length() < body_radius)
+  var best: Hand? = none, best_distance = F64.infinity()
+  for hand, glove in @gloves {
+    if @fish.grips[hand] is none { continue }
+    is_here = glove.pinches(place) or (glove.covers(hand, place) and not is_on_body)
+    distance = glove.distance_to(hand, place)
+    if is_here and distance < best_distance { (best, best_distance) = (some(hand), distance) }
   }
 
-  none
+  best
 }
 
 pub fn Aquarium.grab(edit self, hand: Hand, bead: Bead) {

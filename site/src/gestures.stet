@@ -18,7 +18,7 @@ data Press {
   pointer: Int,
   start: Vector,
   time: F64,
-  // From the pointer to the pinch, so that a glove that's picked up by its cuff doesn't jump.
+  // From the pointer to the pinch, so that a glove that's picked up by its palm doesn't jump.
   offset: Vector = Vector {},
   has_moved: Bool = false,
   was_holding: Bool = false,

@@ -25,9 +25,17 @@ pub fn side_of(hand: Hand) -> F64 {
   if hand == 0 { -1.0 } else { 1.0 }
 }
 
+pub fn Glove.pinches(self, place: Vector) -> Bool { (place - @place).flat().length() < 36.0 }
+
+// Whether the place is on the rest of the glove, above the pinch.
 pub fn Glove.covers(self, hand: Hand, place: Vector) -> Bool {
+  (place - @place - Vector { x: 15.0 * side_of(hand), y: -100.0 }).flat().length() < 70.0
+}
+
+// How far the place is from the pinch or the middle of the palm, whichever is nearer.
+pub fn Glove.distance_to(self, hand: Hand, place: Vector) -> F64 {
   offset = (place - @place).flat()
-  offset.length() < 36.0 or (offset - Vector { x: 15.0 * side_of(hand), y: -100.0 }).length() < 70.0
+  min(offset.length(), (offset - Vector { x: 35.0 * side_of(hand), y: -128.0 }).length())
 }
 
 pub fn Glove.follow(edit self, spot: F64?, places: [Vector]) {
