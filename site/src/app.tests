@@ -285,6 +285,17 @@ test "it fits a phone, upright or on its side" {
   }
 }
 
+test "it still works after its window has been squeezed to a sliver" {
+  tab = open_exhibit()
+  for (width, height) in [(100, 2000), (1280, 800)] {
+    tab.resize(width, height)
+    wait(200ms)
+  }
+
+  tab.click("Hold its head")
+  expect comes_to(tab, "Tying an overhand knot")
+}
+
 test "random clicks and keys never break it" {
   set_time_limit(3m)
   tab = open_exhibit()
