@@ -42,6 +42,24 @@ test "the hagfish starts in open water, whatever the shape of the tank" {
   }
 }
 
+type Pixels = Int where 1 <= it <= 16_384
+
+test "a picture of any size has a hagfish in its water, from the start or after a change" (
+  width: Pixels,
+  height: Pixels,
+) {
+  shaped = Tank.shaped(F64(width) / F64(height))
+  var refitted = laptop()
+  refitted.refit(shaped)
+  for aquarium in [Aquarium(shaped), refitted] {
+    var played = copy aquarium
+    played.advance(0.1)
+    for place in played.physics.places {
+      expect (shaped.nearest_water(place, body_radius) - place).length() < 1.0
+    }
+  }
+}
+
 test "two hands can stretch the body a little, and no further" {
   var aquarium = laptop()
   aquarium.grab(0, 45)
