@@ -46,7 +46,9 @@ fn wavy_body(tank: Tank) -> Body {
     places.push(places[bead - 1] + Vector.at_angle(angle) * link_length)
   }
 
-  shift = Vector { x: -places[bead_count - 1].x / 2.0, y: -max(340.0, tank.depth * 0.5) }
+  // A very tall tank goes higher than a Point can.
+  height = (tank.depth * 0.5).clamp(340.0, 0.5 * F64(point.farthest / point.grains_per_unit))
+  shift = Vector { x: -places[bead_count - 1].x / 2.0, y: -height }
   var beads = [Point { x: 0, y: 0, z: 0 }; bead_count]
   for bead, place in places { beads[bead] = (place + shift).nearest_point() }
   Body.of(beads) else panic("the first pose breaks the body's rules")
