@@ -159,6 +159,17 @@ test "Let go and Escape each empty both hands" {
   }
 }
 
+test "the keyboard can hold the very tip of the tail, and let go with just that hand" {
+  tab = open_exhibit()
+  tab.click("Hold its head")
+  tab.click("Hold its tail")
+  tab.click("Pause")
+  for _ in 0..9 { tab.press("shift+left") }
+  expect tab.texts(css(".ruler output")) == ["0 cm"]
+  tab.press("backspace")
+  expect tab.count(css(".grip")) == 1 and tab.texts(css(".ruler output")) == ["55 cm"]
+}
+
 test "a pause stops it until it's grabbed, and slow motion takes four times as long" {
   set_time_limit(2m)
   tab = open_exhibit()
