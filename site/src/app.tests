@@ -170,6 +170,29 @@ test "the keyboard can hold the very tip of the tail, and let go with just that 
   expect tab.count(css(".grip")) == 1 and tab.texts(css(".ruler output")) == ["55 cm"]
 }
 
+fn hands_on(tab: BrowserTab, bead: Int) -> Int {
+  tab.count(css(".grip[transform='translate({bead} 0)']"))
+}
+
+test "the keyboard can put either hand on any bead, and empty it, and leave the other be" {
+  set_time_limit(3m)
+  (switches, start, other) = each((0, 74, 8), (1, 8, 74), (2, 74, 8))
+  tab = open_exhibit()
+  for button in ["Hold its tail", "Hold its head", "Pause"] { tab.click(button) }
+  for _ in 0..switches { tab.press("shift+up") }
+
+  // Each way, it goes one press too far, and has to stop at the end of the body.
+  for _ in 0..=start { tab.press("shift+left") }
+  for bead in 0..=80 {
+    expect hands_on(tab, bead) == if bead == other { 2 } else { 1 }
+    tab.press("shift+right")
+  }
+
+  expect hands_on(tab, 80) == 1 and hands_on(tab, other) == 1
+  tab.press("backspace")
+  expect hands_on(tab, 80) == 0 and hands_on(tab, other) == 1
+}
+
 test "a pause stops it until it's grabbed, and slow motion takes four times as long" {
   set_time_limit(2m)
   tab = open_exhibit()
