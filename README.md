@@ -15,7 +15,9 @@ It's written in Stet, whose pages are experimental. It has only been tried in Ch
 - **Drag** the hagfish to carry it, and let go to drape it over the rocks.
 - **Tap** it, and a hand keeps hold. Drag that hand about, or tap it to let go.
 - Take a **second grip**, with another drag or another finger, to stretch it.
-- With a **keyboard**, the buttons take hold, the arrow keys move the latest hand, and Escape lets go.
+- With a **keyboard**, the buttons take hold, and the arrow keys move the latest hand. Shift with Left or
+  Right slides it along the body, and Shift with Up switches hands. Backspace lets go with that hand, and
+  Escape with both.
 - **Pause** and **Slow motion** let you follow the knot, and **Numbers** labels its crossings.
 
 ## The rules
@@ -95,9 +97,8 @@ All of it is in `site/src`.
 | The rules | `point`, `body`, `passing`, `crossings`, `knots`, `true_knots`, `hagfish` |
 | The simulation | `vector`, `tank`, `physics`, `muscles`, `instinct`, `hands`, `slime`, `aquarium` |
 | The visitor | `gestures`, `commentary`, and `exhibit`, which has the page's state |
-| The page | `app`, `stage`, `controls`, `placard`, `ruler`, `about`, and `draw/` for the canvas |
+| The page | `app`, `stage`, `controls`, `keys`, `placard`, `ruler`, `about`, and `draw/` for the canvas |
 
-The page uses Stet's look, icons and dialog. It leaves out extra/gestures, which merges all fingers
-into one pan or pinch where each needs a grip of its own here, and widgets/shortcuts, whose palette and
-help sheet are more than five keys need. Every button has its words beside it on a wide screen, so
-there are no tooltips.
+The page uses Stet's look, icons, dialog and shortcuts. It leaves out extra/gestures, which merges all
+fingers into one pan or pinch where each needs a grip of its own here. Every button has its words beside
+it on a wide screen, so there are no tooltips.

@@ -1,5 +1,7 @@
 import widgets/dialog
+import widgets/shortcuts
 import ./exhibit
+import ./keys
 
 pub view About() {
   var is_open = false
@@ -19,9 +21,11 @@ pub view About() {
         <li>"Hold the tip of its tail, so that it has no room for a knot."</li>
         <li>"Hold its head twice running. It knows a second knot."</li>
       </ul>
-      <p>
-        "With a keyboard, use the buttons to take hold. The arrow keys move the latest hand, and Escape lets go."
-      </p>
+      <details>
+        <summary>"With a keyboard"</summary>
+        <p>"Use the buttons to take hold, and then these keys. You can slide a hand while it's paused."</p>
+        <shortcuts.Sheet commands={keys.commands}/>
+      </details>
       <footer>
         <button
           on.click={

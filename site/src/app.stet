@@ -2,28 +2,14 @@
 import ./about { About }
 import ./controls { Controls }
 import ./exhibit
+import ./keys
 import ./placard { Placard }
 import ./stage { Stage }
-import ./vector { Vector }
-
-fn press_key(event: KeyEvent) {
-  if not exhibit.is_held or event.alt or event.ctrl or event.meta { return }
-  match event.key {
-    "ArrowLeft" => exhibit.nudge(Vector { x: -1.0 })
-    "ArrowRight" => exhibit.nudge(Vector { x: 1.0 })
-    "ArrowUp" => exhibit.nudge(Vector { y: -1.0 })
-    "ArrowDown" => exhibit.nudge(Vector { y: 1.0 })
-    "Escape" => exhibit.let_go()
-    else => return
-  }
-
-  event.prevent_default()
-}
 
 view Page() {
   live escapes = exhibit.aquarium.escapes
 
-  <main class="dark" on.keydown={press_key(event)}>
+  <main class="dark" on.keydown={keys.press(event)}>
     <div class="stage">
       <Stage/>
       <header>

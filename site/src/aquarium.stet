@@ -1,6 +1,6 @@
 // Everything in the tank, and how it moves on in time. This knows nothing about the page.
 import ./body { Bead, Body, bead_count }
-import ./hagfish { Hagfish, Hand, hand_count }
+import ./hagfish { Hagfish, Hand, Way, hand_count }
 import ./hands { Glove }
 import ./instinct { Activity, Instinct }
 import ./physics { Physics, are_places_of, body_radius, link_length, tick }
@@ -170,6 +170,19 @@ pub fn Aquarium.grab(edit self, hand: Hand, bead: Bead) {
   @gloves[hand] = Glove { place, position: F64(held) }
   @aim(hand, place)
   @slime.spurt_from(held)
+}
+
+// To the rules this is a grab of the next bead, so it can't get into the knot either.
+pub fn Aquarium.slide_grip(edit self, hand: Hand, way: Way) {
+  bead = @fish.grips[hand] else return
+  next = Bead.of(bead + way.step) else return
+  @fish.grab(hand, next)
+  held = @fish.grips[hand] else panic("a grab always takes hold")
+  if held == bead { return }
+
+  // The glove goes there at once, so that it can be placed during a pause.
+  @gloves[hand].place = @physics.places[held]
+  @gloves[hand].position = F64(held)
 }
 
 pub fn Aquarium.aim(edit self, hand: Hand, target: Vector) {

@@ -1,4 +1,4 @@
-// The buttons along the foot of the tank, which do all that a pointer can and set the pace.
+// The buttons along the foot of the tank, which take hold, let go and set the pace.
 import icons { Icon }
 import ./exhibit { Pace }
 

@@ -2,6 +2,7 @@
 import ./aquarium { Aquarium }
 import ./body { Bead }
 import ./gestures { Gestures }
+import ./hagfish { Way }
 import ./tank { Tank }
 import ./vector { Vector }
 
@@ -71,6 +72,12 @@ pub fn hold(bead: Bead) {
 }
 
 pub fn nudge(direction: Vector) { @gestures.nudge(edit @aquarium, direction) }
+
+pub fn slide_grip(way: Way) { @gestures.slide_grip(edit @aquarium, way) }
+
+pub fn switch_hands() { @gestures.switch_hands() }
+
+pub fn let_one_go() { @gestures.let_one_go(edit @aquarium) }
 
 pub fn let_go() { @gestures.let_go(edit @aquarium) }
 

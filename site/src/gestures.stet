@@ -4,7 +4,7 @@
 // for a second grip. That hand can be dragged about, and another tap on it lets go.
 import ./aquarium { Aquarium }
 import ./body { Bead }
-import ./hagfish { Hand, hand_count }
+import ./hagfish { Hand, Way, hand_count }
 import ./vector { Vector }
 
 // In the tank's units and in milliseconds. A press that goes further or lasts longer is no tap.
@@ -101,10 +101,27 @@ pub fn Gestures.hold(edit self, edit aquarium: Aquarium, bead: Bead) {
   @latest = hand
 }
 
-// Moves the hand that took hold last, or the other if that one's empty.
+// The keys work the hand that took hold or was switched to last, or the other if that one's empty.
+fn Gestures.keyed_hand(self, aquarium: Aquarium) -> Hand {
+  if aquarium.fish.grips[@latest] is not none { @latest } else { 1 - @latest }
+}
+
+pub fn Gestures.switch_hands(edit self) { @latest = 1 - @latest }
+
 pub fn Gestures.nudge(self, edit aquarium: Aquarium, direction: Vector) {
-  hand = if aquarium.fish.grips[@latest] is not none { @latest } else { 1 - @latest }
+  hand = @keyed_hand(aquarium)
   aquarium.aim(hand, aquarium.gloves[hand].target + direction * nudge_distance)
+}
+
+pub fn Gestures.slide_grip(self, edit aquarium: Aquarium, way: Way) {
+  hand = @keyed_hand(aquarium)
+  aquarium.slide_grip(hand, way)
+}
+
+pub fn Gestures.let_one_go(edit self, edit aquarium: Aquarium) {
+  hand = @keyed_hand(aquarium)
+  aquarium.release(hand)
+  @forget_empty_hands(aquarium)
 }
 
 pub fn Gestures.let_go(edit self, edit aquarium: Aquarium) {

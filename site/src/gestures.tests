@@ -130,3 +130,24 @@ test "the arrow keys move the latest hand, and then the other once that one has 
   expect aquarium.gloves[0].target == left + Vector { x: 60.0 }
   expect aquarium.gloves[1].target == right + Vector { y: -60.0 }
 }
+
+test "the keys slide a hand up to a knot, and never into it or past it" {
+  var aquarium = laptop(), gestures = Gestures()
+  gestures.hold(edit aquarium, 74)
+  while aquarium.activity() != :sliding { aquarium.advance(0.1) }
+  knot = copy aquarium.fish.knot else panic("it's sliding")
+  for _ in 0..81 { gestures.slide_grip(edit aquarium, :tailward) }
+  expect aquarium.fish.grips == [none, some(knot.end())] and aquarium.fish.knot == knot
+  expect aquarium.gloves[1].place == aquarium.physics.places[knot.end()]
+}
+
+test "after a switch, the arrow keys move the other hand" {
+  var aquarium = laptop(), gestures = Gestures()
+  gestures.hold(edit aquarium, 8)
+  gestures.hold(edit aquarium, 74)
+  (left, right) = (aquarium.gloves[0].target, aquarium.gloves[1].target)
+  gestures.switch_hands()
+  gestures.nudge(edit aquarium, Vector { y: -1.0 })
+  expect aquarium.gloves[0].target == left + Vector { y: -60.0 }
+  expect aquarium.gloves[1].target == right
+}
