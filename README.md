@@ -31,7 +31,7 @@ fresh start, which replaces the whole animal.
 |-|-|-|
 | The body never passes through itself. | It changes only by moves, in which the beads take turns to go one short stride. At every moment of every stride, no two links touch anywhere, except that neighbors share a bead. Between strides, links with two or more others between them are over three strides apart (`passing.stet`). | This is about the line down the middle. The flesh is soft, and two strands may squash into each other a little under a hard pull. |
 | The page shows that body. | The places that the painter is given are always those of the body's beads, to a millionth of a pixel, and the slime that it's given is the body's. | What it paints from them is only tested. |
-| A sliding knot keeps its crossings until it slips off an end. | After every change, a whole knot's stretch reads as exactly the overs and unders of its kind. A knot keeps its kind, goes a bead at a time, and leaves only by an end. The reading always returns, finds every pair of links that cut through each other in the picture, and finds none that miss. | Which strand is on top, the order and numbering of the list, and links that only just touch are only tested. The rest of the body may lie across the knot, and isn't read. |
+| A sliding knot keeps its crossings until it slips off an end. | After every change, a whole knot's stretch reads as exactly the overs and unders of its kind, and that's the list that the placard is given. A knot keeps its kind, goes a bead at a time, and leaves only by an end. Taking hold, moving a hand and letting go never move it or take it away. The reading always returns, finds every pair of links that cut through each other in the picture, and finds none that miss. | Which strand is on top, the order and numbering of the list, and links that only just touch are only tested. The rest of the body may lie across the knot, and isn't read. |
 | Each knot is a true knot. | Each kind's list passes Fox's coloring test, with three colors for the overhand and five for the figure-eight. Its path has just those crossings, and keeps the body's rules, wherever it's laid on a straight body (`true_knots.stet`). | That the test shows a true knot is taken from knot theory. That the whole moving body is really tied, and really untied afterward, is only tested. |
 | A knot starts only on a free stretch that's long enough. | A knot appears only at the tip of the tail. An attempt succeeds if and only if there's no other knot, and no hand is on the stretch that it needs, which is as long as its path. | When the animal makes an attempt is only tested. |
 | A half-tied knot is given up if a hand takes its room. | A grab gives a knot up if and only if it's half tied, and the grab is on the stretch of tail that it needs. While it's half tied, no hand is on that stretch unless it has been given up. From then on the knot can always slide toward the tail and never toward the head, and a slide removes it only at the tip. | That the animal does run it off is only tested. |

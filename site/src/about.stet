@@ -23,7 +23,9 @@ pub view About() {
       </ul>
       <details>
         <summary>"With a keyboard"</summary>
-        <p>"Use the buttons to take hold, and then these keys. You can slide a hand while it's paused."</p>
+        <p>
+          "Use the buttons to take hold, and then these keys. You can slide a hand while it's paused."
+        </p>
         <shortcuts.Sheet commands={keys.commands}/>
       </details>
       <footer>

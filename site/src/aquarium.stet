@@ -31,6 +31,12 @@ pub type Aquarium {
   claim are_places_of(@physics.places, @fish.body)
   // Only a tick moves the body, and only a fresh start replaces it.
   claim every method except [advance, advance_one_tick, refit] { @fish.body == old @fish.body }
+  // Nothing that the visitor does with a hand takes a knot away, moves it or wipes off any slime.
+  claim every method except [advance, advance_one_tick, struggle, refit] {
+    @fish.knot?.kind == old @fish.knot?.kind
+      and @fish.knot?.start == old @fish.knot?.start
+      and @fish.coat == old @fish.coat
+  }
 
 pub fn Aquarium.new(tank: Tank) -> Aquarium {
   body = wavy_body(tank)

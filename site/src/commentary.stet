@@ -64,6 +64,8 @@ pub fn caption(aquarium: Aquarium) -> Caption {
 
 // These are read from the body as it lies, and not from what the knot is meant to be.
 pub fn knot_passes(aquarium: Aquarium) -> List<Pass> {
+  claim if aquarium.fish.knot is some(knot) and knot.is_whole() { result == knot.kind.passes() }
+
   knot = aquarium.fish.knot else return []
   crossings.passes(aquarium.fish.body.beads, knot.start, knot.end())
 }
