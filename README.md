@@ -10,6 +10,20 @@ It's written in Stet, whose pages are experimental. It has only been tried in Ch
     stet prove          # proves the rules
     stet test           # needs Chromium, for the page's tests
 
+## Questions for the owner
+
+1. **Should a stray knot be prevented, or shown?** The proofs are about the knot's own stretch, and the
+   rest of the body can get tangled. Swinging it, or hauling it over the rocks with two hands, can rarely
+   throw a second knot into it. Most slip out in a few seconds. If the animal's own knot jams against
+   one, the page says that its knot has backed off while the body is still tied, and it can stay tied
+   for over a minute after it's free. It can also tie its knot round another strand, so that the whole
+   is a slipknot. Today none of that is listed or refused. The placard could say that it's tangled, or
+   the rules could read the whole body and refuse such moves, which would stop it against the visitor's
+   hand.
+2. **May turning a phone end a knot?** If the window changes so much that the glass or the rocks would
+   crush the hagfish, it starts afresh and keeps just the score, even in mid-knot. A tank of one fixed
+   shape would avoid that, but wouldn't fill the screen.
+
 ## Using it
 
 - **Drag** the hagfish to carry it, and let go to drape it over the rocks.
@@ -31,8 +45,8 @@ fresh start, which replaces the whole animal.
 |-|-|-|
 | The body never passes through itself. | It changes only by moves, in which the beads take turns to go one short stride. At every moment of every stride, no two links touch anywhere, except that neighbors share a bead. Between strides, links with two or more others between them are over three strides apart (`passing.stet`). | This is about the line down the middle. The flesh is soft, and two strands may squash into each other a little under a hard pull. |
 | The page shows that body. | The places that the painter is given are always those of the body's beads, to a millionth of a pixel, and the slime that it's given is the body's. | What it paints from them is only tested. |
-| A sliding knot keeps its crossings until it slips off an end. | After every change, a whole knot's stretch reads as exactly the overs and unders of its kind, and that's the list that the placard is given. A knot keeps its kind, goes a bead at a time, and leaves only by an end. Taking hold, moving a hand and letting go never move it or take it away. The reading always returns, finds every pair of links that cut through each other in the picture, and finds none that miss. | Which strand is on top, the order and numbering of the list, and links that only just touch are only tested. The rest of the body may lie across the knot, and isn't read. |
-| Each knot is a true knot. | Each kind's list passes Fox's coloring test, with three colors for the overhand and five for the figure-eight. Its path has just those crossings, and keeps the body's rules, wherever it's laid on a straight body (`true_knots.stet`). | That the test shows a true knot is taken from knot theory. That the whole moving body is really tied, and really untied afterward, is only tested. |
+| A sliding knot keeps its crossings until it slips off an end. | After every change, a whole knot's stretch reads as exactly the overs and unders of its kind, and that's the list that the placard is given. A knot keeps its kind, goes a bead at a time, and leaves only by an end. Taking hold, moving a hand and letting go never move it or take it away. The reading always returns, finds every pair of links that cut through each other in the picture, and finds none that miss. | Which strand is on top, the order and numbering of the list, and links that only just touch are only tested. The rest of the body may lie across the knot or go through it, and isn't read. Nor are the crossings of a knot that hangs off an end checked. |
+| Each knot is a true knot. | Each kind's list passes Fox's coloring test, with three colors for the overhand and five for the figure-eight. Its path has just those crossings, and keeps the body's rules, wherever it's laid on a straight body (`true_knots.stet`). | That the test shows a true knot is taken from knot theory. That the whole moving body is really tied, and really untied afterward, is only tested, and rarely isn't so (question 1). |
 | A knot starts only on a free stretch that's long enough. | A knot appears only at the tip of the tail. An attempt succeeds if and only if there's no other knot, and no hand is on the stretch that it needs, which is as long as its path. | When the animal makes an attempt is only tested. |
 | A half-tied knot is given up if a hand takes its room. | A grab gives a knot up if and only if it's half tied, and the grab is on the stretch of tail that it needs. While it's half tied, no hand is on that stretch unless it has been given up. From then on the knot can always slide toward the tail and never toward the head, and a slide removes it only at the tip. | That the animal does run it off is only tested. |
 | Only a whole knot levers. | A slide moves a hand only if the knot is whole both before and after it. The animal counts as levering only while its knot is whole. | The placard's words for that are only tested. |
@@ -40,15 +54,17 @@ fresh start, which replaces the whole animal.
 | Only the knot wipes off slime. | The skin inside the knot is clean. Nothing changes the slime anywhere else, except that a pore adds to its own bead's. | When the pores fire, and the threads in the water, are only tested. |
 | A taut body is pulled through the other hand. | When it backs a bead through the rear hand, it goes a bead through the front hand if it's taut, and otherwise doesn't. With no knot, the front hand moves only then. | When it counts as taut, and two hands on one bead, are only tested. |
 
-**Also only tested:** that the animal does get free (from one hand or two, at several places, and after
-rough handling at random), that the body lies on the rocks and not in them, the gestures, and all that
-the page draws and says. That includes the skin, the shadow and the coat of slime being round wherever
-the body bends, even straight toward the visitor or away.
+**Also only tested:** that the animal does get free (from one hand or two, at several places, after
+rough handling at random, and even if every knot jams and is backed off), that the body lies on the
+rocks and not in them, the gestures and the keys, and all that the page draws and says. That includes the
+skin, the shadow and the coat of slime being round wherever the body bends, even straight toward the
+visitor or away.
 
 The reading of crossings is compared with a plain reader on generated tangles. Whether the body is
 really tied is tested apart from that reading, by trying to pull its line straight in three dimensions.
-In the escapes that the tests play out, it stays tied while the knot is whole, and comes straight as
-soon as the knot has slipped off the head, been given up or been backed off the tail.
+In the escapes that the tests play out, other than one with a stray knot, it stays tied while the knot is
+whole, and comes straight as soon as the knot has slipped off the head, been given up or been backed off
+the tail.
 
 ### A half-tied knot
 
@@ -80,12 +96,9 @@ front hand stays where it is. It counts as an escape only when both hands are em
 - A grab on the knot itself skids to one side of it. A knot that jams is backed off the tail, and
   counts as half tied again once it hangs off the tip. The hagfish then backs about 13 cm through
   the rear hand before it tries again, so it gets out in the end even if every knot jams.
-- A visitor who swings the body about can, rarely, throw a knot into it by hand. That isn't the
-  animal's knot, so it isn't listed or kept.
 - Where two strands are exactly level in the picture, as on the sand, the one nearer the head counts as
-  a hair lower.
+  a hair lower. Two crossings at exactly the same spot are listed in the order of their links.
 - If it's put down slimy, it soon ties a knot just to wipe itself.
-- If the window changes so much that the glass or the rocks would crush it, it starts afresh.
 - If the device asks for less motion, the page starts paused. Taking hold ends a pause.
 
 ## The code
