@@ -330,6 +330,29 @@ test "it still works after its window has been squeezed to a sliver" {
   expect comes_to(tab, "Tying an overhand knot")
 }
 
+fn turn(tab: BrowserTab, window: (Int, Int)) {
+  tab.resize(window.0, window.1)
+  wait(200ms)
+}
+
+const upright = (390, 800)
+const sideways = (800, 390)
+
+fn score(tab: BrowserTab) -> Text { tab.texts(css("hgroup p")).join("") }
+
+test "turning a phone there and back during a pause keeps the score" {
+  set_time_limit(2m)
+  tab = open_exhibit()
+  turn(tab, upright)
+  tab.click("Hold its head")
+  expect comes_to(tab, "It got away")
+  tab.click("Pause")
+  for window in [sideways, upright] {
+    turn(tab, window)
+    expect score(tab) == "Hagfish 1, visitor 0"
+  }
+}
+
 test "random clicks and keys never break it" {
   set_time_limit(3m)
   tab = open_exhibit()
