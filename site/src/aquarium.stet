@@ -37,6 +37,8 @@ pub type Aquarium {
       and @fish.knot?.start == old @fish.knot?.start
       and @fish.coat == old @fish.coat
   }
+  // Only its own struggles change the score.
+  claim every method except [advance, advance_one_tick, struggle] { @escapes == old @escapes }
 
 pub fn Aquarium.new(tank: Tank) -> Aquarium {
   body = wavy_body(tank)

@@ -36,6 +36,8 @@ pub live can_grab = @hover is some(place)
   and (@aquarium.hand_at(place) is not none or @aquarium.bead_at(place) is not none)
 
 pub fn fit_tank(aspect: F64) {
+  claim @aquarium.escapes == old @aquarium.escapes
+
   tank = Tank.shaped(aspect)
   if @aquarium.seconds == 0.0 { @aquarium = Aquarium(tank) } else { @aquarium.refit(tank) }
 }
