@@ -62,11 +62,15 @@ fn wavy_body(tank: Tank) -> Body {
   Body.of(beads) else panic("the first pose breaks the body's rules")
 }
 
-// The hagfish starts afresh if the new glass or rocks would crush it.
+// The hagfish starts afresh if it hasn't moved yet, or if the new glass or rocks would crush it.
 pub fn Aquarium.refit(edit self, tank: Tank) {
   is_crushed =
     @physics.places.any(place => (tank.nearest_water(place, body_radius) - place).length() > 30.0)
-  if is_crushed { self = Aquarium { ..Aquarium(tank), escapes: @escapes } } else { @tank = tank }
+  if @seconds == 0.0 or is_crushed {
+    self = Aquarium { ..Aquarium(tank), escapes: @escapes }
+  } else {
+    @tank = tank
+  }
 }
 
 pub fn Aquarium.advance(edit self, seconds: F64) {

@@ -50,6 +50,7 @@ test "a picture of any size has a hagfish in its water, from the start or after 
 ) {
   shaped = Tank.shaped(F64(width) / F64(height))
   var refitted = laptop()
+  refitted.advance(tick)
   refitted.refit(shaped)
   for aquarium in [Aquarium(shaped), refitted] {
     var played = copy aquarium
@@ -73,6 +74,7 @@ test "two hands can stretch the body a little, and no further" {
 
 test "a small change of size leaves the hagfish be, and one that would crush it keeps just the score" {
   var aquarium = Aquarium { ..laptop(), escapes: 2 }
+  aquarium.advance(tick)
   aquarium.grab(0, 40)
   aquarium.refit(Tank.shaped(1.8))
   expect aquarium.fish.is_held() and aquarium.tank == Tank.shaped(1.8)

@@ -38,8 +38,7 @@ pub live can_grab = @hover is some(place)
 pub fn fit_tank(aspect: F64) {
   claim @aquarium.escapes == old @aquarium.escapes
 
-  tank = Tank.shaped(aspect)
-  if @aquarium.seconds == 0.0 { @aquarium = Aquarium(tank) } else { @aquarium.refit(tank) }
+  @aquarium.refit(Tank.shaped(aspect))
 }
 
 pub fn advance(seconds: F64) {
