@@ -340,10 +340,45 @@ const sideways = (800, 390)
 
 fn score(tab: BrowserTab) -> Text { tab.texts(css("hgroup p")).join("") }
 
+fn open_phone(window: (Int, Int)) -> BrowserTab {
+  tab = open_exhibit()
+  turn(tab, window)
+  tab
+}
+
+// A coarse grid of both canvases' pixels, on an upright phone.
+fn upright_picture(tab: BrowserTab) -> List<TestColor> {
+  var colors = List<TestColor>()
+  for layer in [tank, "#scenery"] {
+    for x in 5..390 by 30 {
+      for y in 5..560 by 30 { colors.push(tab.color_at(css(layer), F64(x), F64(y))) }
+    }
+  }
+
+  colors
+}
+
+test "turning a phone leaves a sliding knot as it was" {
+  set_time_limit(2m)
+  tab = open_phone(upright)
+  tab.click("Hold its head")
+  expect comes_to(tab, "Sliding the knot along")
+  wait(500ms)
+  tab.click("Pause")
+  wait(100ms)
+  before = upright_picture(tab)
+
+  turn(tab, sideways)
+  expect headline(tab) == "Sliding the knot along"
+
+  turn(tab, upright)
+  expect upright_picture(tab) == before
+  expect listed_crossings(tab) == "over 1, under 2, over 3, under 1, over 2, under 3"
+}
+
 test "turning a phone there and back during a pause keeps the score" {
   set_time_limit(2m)
-  tab = open_exhibit()
-  turn(tab, upright)
+  tab = open_phone(upright)
   tab.click("Hold its head")
   expect comes_to(tab, "It got away")
   tab.click("Pause")
