@@ -37,6 +37,10 @@ pub type Aquarium {
       and @fish.knot?.start == old @fish.knot?.start
       and @fish.coat == old @fish.coat
   }
+  // A knot is moved or ended only by the hagfish itself.
+  claim every method except [advance, advance_one_tick, struggle] {
+    @fish.knot?.kind == old @fish.knot?.kind and @fish.knot?.start == old @fish.knot?.start
+  }
   // Only its own struggles change the score.
   claim every method except [advance, advance_one_tick, struggle] { @escapes == old @escapes }
 
@@ -64,6 +68,8 @@ fn wavy_body(tank: Tank) -> Body {
 
 // The hagfish starts afresh if it hasn't moved yet, or if the new glass or rocks would crush it.
 pub fn Aquarium.refit(edit self, tank: Tank) {
+  claim if old @fish.is_held() or old @fish.knot is not none { identical(self, old self) }
+
   is_crushed =
     @physics.places.any(place => (tank.nearest_water(place, body_radius) - place).length() > 30.0)
   if @seconds == 0.0 or is_crushed {

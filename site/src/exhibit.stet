@@ -37,6 +37,8 @@ pub live can_grab = @hover is some(place)
 
 pub fn fit_tank(aspect: F64) {
   claim @aquarium.escapes == old @aquarium.escapes
+  claim @aquarium.fish.knot == old @aquarium.fish.knot
+  claim @aquarium.fish.grips == old @aquarium.fish.grips
 
   @aquarium.refit(Tank.shaped(aspect))
 }
