@@ -20,9 +20,16 @@ It's written in Stet, whose pages are experimental. It has only been tried in Ch
    is a slipknot. Today none of that is listed or refused. The placard could say that it's tangled, or
    the rules could read the whole body and refuse such moves, which would stop it against the visitor's
    hand.
-2. **May turning a phone end a knot?** If the window changes so much that the glass or the rocks would
-   crush the hagfish, it starts afresh and keeps just the score, even in mid-knot. A tank of one fixed
-   shape would avoid that, but wouldn't fill the screen.
+
+## When the window changes
+
+- While the hagfish is held, or has a knot of its own (whole or not), no change of the window's size
+  alters its shape, its knot, its slime, the grips or the score. That goes for a pause too.
+- Meanwhile the tank keeps its old shape. It's shown whole, centered, undistorted and as large as fits,
+  and a press lands on what's under the pointer.
+- As soon as it's free with no knot of its own, the tank fills the window again. If the new glass or
+  rocks would crush it, it then starts afresh and keeps just the score.
+- **Start over** always gives a tank that fills the window.
 
 ## Using it
 

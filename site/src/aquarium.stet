@@ -31,11 +31,9 @@ pub type Aquarium {
   claim are_places_of(@physics.places, @fish.body)
   // Only a tick moves the body, and only a fresh start replaces it.
   claim every method except [advance, advance_one_tick, refit] { @fish.body == old @fish.body }
-  // Nothing that the visitor does with a hand takes a knot away, moves it or wipes off any slime.
+  // Nothing that the visitor does with a hand wipes off any slime.
   claim every method except [advance, advance_one_tick, struggle, refit] {
-    @fish.knot?.kind == old @fish.knot?.kind
-      and @fish.knot?.start == old @fish.knot?.start
-      and @fish.coat == old @fish.coat
+    @fish.coat == old @fish.coat
   }
   // A knot is moved or ended only by the hagfish itself.
   claim every method except [advance, advance_one_tick, struggle] {
@@ -66,10 +64,16 @@ fn wavy_body(tank: Tank) -> Body {
   Body.of(beads) else panic("the first pose breaks the body's rules")
 }
 
-// The hagfish starts afresh if it hasn't moved yet, or if the new glass or rocks would crush it.
+// Changes the tank, unless the hagfish is held or has a knot of its own. It starts afresh if it
+// hasn't moved yet, or if the new glass or rocks would crush it.
 pub fn Aquarium.refit(edit self, tank: Tank) {
-  claim if old @fish.is_held() or old @fish.knot is not none { identical(self, old self) }
+  claim if old @fish.is_held() or old @fish.knot is not none {
+    identical(self, old self)
+  } else {
+    @tank == tank or identical(@tank, tank)
+  }
 
+  if @fish.is_held() or @fish.knot is not none or tank == @tank { return }
   is_crushed =
     @physics.places.any(place => (tank.nearest_water(place, body_radius) - place).length() > 30.0)
   if @seconds == 0.0 or is_crushed {

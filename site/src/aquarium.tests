@@ -72,12 +72,13 @@ test "two hands can stretch the body a little, and no further" {
   expect 1.04 < span / (30.0 * link_length) < 1.25
 }
 
-test "a small change of size leaves the hagfish be, and one that would crush it keeps just the score" {
+test "a small change of size leaves a free hagfish be, and one that would crush it keeps just the score" {
   var aquarium = Aquarium { ..laptop(), escapes: 2 }
   aquarium.advance(tick)
-  aquarium.grab(0, 40)
+  fish = copy aquarium.fish
   aquarium.refit(Tank.shaped(1.8))
-  expect aquarium.fish.is_held() and aquarium.tank == Tank.shaped(1.8)
+  expect aquarium.fish == fish and aquarium.tank == Tank.shaped(1.8)
   aquarium.refit(Tank.shaped(0.6))
-  expect not aquarium.fish.is_held() and aquarium.tank == Tank.shaped(0.6) and aquarium.escapes == 2
+  expect aquarium.fish == Aquarium(Tank.shaped(0.6)).fish
+  expect aquarium.tank == Tank.shaped(0.6) and aquarium.escapes == 2
 }

@@ -6,8 +6,11 @@ import ./hagfish { Way }
 import ./tank { Tank }
 import ./vector { Vector }
 
-// This is replaced as soon as the picture's shape is known.
-pub var aquarium = Aquarium(Tank.shaped(2.0))
+// The tank that fills the picture, once the picture's shape is known. The aquarium may have kept
+// an older one.
+var full_tank = Tank.shaped(2.0)
+
+pub var aquarium = Aquarium(@full_tank)
 
 pub table Pace | rate: F64 {
   paused       | 0.0
@@ -40,7 +43,8 @@ pub fn fit_tank(aspect: F64) {
   claim @aquarium.fish.knot == old @aquarium.fish.knot
   claim @aquarium.fish.grips == old @aquarium.fish.grips
 
-  @aquarium.refit(Tank.shaped(aspect))
+  @full_tank = Tank.shaped(aspect)
+  @aquarium.refit(@full_tank)
 }
 
 pub fn advance(seconds: F64) {
@@ -49,9 +53,7 @@ pub fn advance(seconds: F64) {
 }
 
 fn place_of(event: PointerEvent) -> Vector {
-  tank = @aquarium.tank
-  Vector { x: event.x, y: event.y } * (tank.width / event.width)
-    - Vector { x: tank.width / 2.0, y: tank.depth }
+  @aquarium.tank.framed_in(event.width, event.height).place_at(Vector { x: event.x, y: event.y })
 }
 
 pub fn press(event: PointerEvent) {
@@ -85,7 +87,7 @@ pub fn let_one_go() { @gestures.let_one_go(edit @aquarium) }
 pub fn let_go() { @gestures.let_go(edit @aquarium) }
 
 pub fn start_over() {
-  @aquarium = Aquarium(@aquarium.tank)
+  @aquarium = Aquarium(@full_tank)
   @gestures = Gestures()
 }
 

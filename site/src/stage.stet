@@ -26,11 +26,14 @@ pub view Stage() {
 fn animate(canvas: HTMLCanvasElement) {
   pen = canvas.get_context("2d") else return
   var last_frame = await Window.next_frame()
-  var size = (0, 0)
+  var size = (0, 0), tank = exhibit.aquarium.tank
   loop {
-    if sharp_size(canvas) != size {
-      size = sharp_size(canvas)
-      resize(canvas, size.0, size.1)
+    // A tank that has kept its old shape can change at any frame, even during a pause.
+    (width, height) = sharp_size(canvas)
+    exhibit.fit_tank(F64(width) / F64(height))
+    if (width, height) != size or exhibit.aquarium.tank != tank {
+      (size, tank) = ((width, height), exhibit.aquarium.tank)
+      resize(canvas, width, height)
     }
 
     scene.paint(pen, exhibit.aquarium, exhibit.shows_numbers)
@@ -50,7 +53,6 @@ fn sharp_size(canvas: HTMLCanvasElement) -> (Int, Int) {
 }
 
 fn resize(canvas: HTMLCanvasElement, width: Int, height: Int) {
-  exhibit.fit_tank(F64(width) / F64(height))
   backdrop = document.element("canvas#scenery")
   for layer in [canvas, backdrop] {
     layer.width = width

@@ -51,6 +51,22 @@ pub fn Tank.shaped(aspect: F64) -> Tank {
   Tank { width, depth: width / aspect - sand_height, rocks }
 }
 
+// With the sand.
+pub fn Tank.height(self) -> F64 { @depth + sand_height }
+
+// Where a tank lies in a picture: the pixels to one of its units, and the pixel at its origin.
+pub data Framing { scale: F64, origin: Vector }
+
+// The whole tank shows, in the middle of the picture and as large as fits. The drawing and the
+// pointer both go by this.
+pub fn Tank.framed_in(self, width: F64, height: F64) -> Framing {
+  scale = min(width / @width, height / @height())
+  top = (height - scale * @height()) / 2.0
+  Framing { scale, origin: Vector { x: width / 2.0, y: top + scale * @depth } }
+}
+
+pub fn Framing.place_at(self, pixel: Vector) -> Vector { (pixel - @origin) / @scale }
+
 // The nearest place at which a ball of this radius is in open water.
 pub fn Tank.nearest_water(self, place: Vector, radius: F64) -> Vector {
   var moved = place

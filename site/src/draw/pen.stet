@@ -1,17 +1,17 @@
 // Small helpers that let the canvas take Vectors.
 import browser
 import math { tau }
-import ../tank { Tank }
+import ../tank { Framing, Tank }
 import ../vector { Vector }
 
 pub type Pen = CanvasRenderingContext2D
 
 // Wipes the canvas, and sets its pen to draw in the tank's units.
 pub fn begin(pen: Pen, tank: Tank) {
-  scale = F64(pen.canvas.width) / tank.width
+  Framing { scale, origin } = tank.framed_in(F64(pen.canvas.width), F64(pen.canvas.height))
   pen.reset_transform()
   pen.clear_rect(0, 0, pen.canvas.width, pen.canvas.height)
-  pen.set_transform(scale, 0, 0, scale, scale * tank.width / 2.0, scale * tank.depth)
+  pen.set_transform(scale, 0, 0, scale, origin.x, origin.y)
   pen.line_cap = :round
   pen.line_join = :round
 }

@@ -1,4 +1,4 @@
-// The water, the sand and the rocks, which are painted only when the tank changes size.
+// The water, the sand and the rocks, which are painted only when the tank or the picture changes.
 import browser
 import math { tau }
 import random { Rng }
@@ -9,6 +9,10 @@ import ./pen { Pen, begin, dot, glow, gradient, outline, stroke_curve }
 pub fn paint(pen: Pen, tank: Tank) {
   var rng = random.new(7)
   begin(pen, tank)
+  pen.save()
+  pen.begin_path()
+  pen.rect(-tank.width / 2.0, -tank.depth, tank.width, tank.height())
+  pen.clip()
   paint_water(pen, tank)
   paint_ridge(pen, tank, 210.0, 0.0, "rgb(8 40 56 / 0.5)")
   paint_ridge(pen, tank, 110.0, 2.0, "rgb(6 30 43 / 0.7)")
@@ -20,6 +24,7 @@ pub fn paint(pen: Pen, tank: Tank) {
 
   for rock in tank.rocks { paint_rock(pen, rock, edit rng) }
   paint_sand(pen, tank, edit rng)
+  pen.restore()
 }
 
 fn paint_water(pen: Pen, tank: Tank) {
