@@ -26,7 +26,7 @@ It's written in Stet, whose pages are experimental. It has only been tried in Ch
 - While the hagfish is held, or has a knot of its own (whole or not), no change of the window's size
   alters its shape, its knot, its slime, the grips or the score. That goes for a pause too.
 - Meanwhile the tank keeps its old shape. It's shown whole, centered, undistorted and as large as fits,
-  and a press lands on what's under the pointer.
+  in a frame on a dark wall, and a press lands on what's under the pointer.
 - As soon as it's free with no knot of its own, the tank fills the window again. If the new glass or
   rocks would crush it, it then starts afresh and keeps just the score.
 - **Start over** always gives a tank that fills the window.

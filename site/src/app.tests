@@ -376,6 +376,84 @@ test "turning a phone leaves a sliding knot as it was" {
   expect listed_crossings(tab) == "over 1, under 2, over 3, under 1, over 2, under 3"
 }
 
+// The tank's scenery is opaque, and the wall beside its frame isn't.
+fn is_in_tank(tab: BrowserTab, x: F64, y: F64) -> Bool {
+  tab.color_at(css("#scenery"), x, y).a == 255
+}
+
+fn tank_fills_window(tab: BrowserTab) -> Bool {
+  box = tab.bounding_box(css(tank))
+  is_in_tank(tab, 2.0, 2.0) and is_in_tank(tab, box.width - 2.0, box.height - 2.0)
+}
+
+test "turned while it's tying, it finishes in its old tank, and then the tank fills the window" {
+  set_time_limit(2m)
+  tab = open_phone(sideways)
+  tab.click("Hold its middle")
+  expect comes_to(tab, "Tying an overhand knot")
+  turn(tab, upright)
+
+  // A picture of 800 by 326 shrinks to 390 by 159, which lies from 202.5 to 361.5, in a thin frame.
+  expect is_in_tank(tab, 2.0, 203.0) and is_in_tank(tab, 388.0, 360.0)
+  expect not is_in_tank(tab, 195.0, 195.0) and not is_in_tank(tab, 195.0, 369.0)
+  expect comes_to(tab, "Levering itself free") and comes_to(tab, "Slipping the knot off")
+  expect not tank_fills_window(tab)
+  expect comes_to(tab, "It got away") and becomes_true(1s, () => tank_fills_window(tab))
+  expect score(tab) == "Hagfish 1, visitor 0"
+
+  turn(tab, sideways)
+  expect tank_fills_window(tab) and score(tab) == "Hagfish 1, visitor 0"
+}
+
+// Where a pixel of an upright phone's picture, 390 by 564, is in a sideways one of 800 by 326.
+fn turned(spot: (F64, F64)) -> (F64, F64) {
+  (400.0 + (spot.0 - 195.0) * 326.0 / 564.0, spot.1 * 326.0 / 564.0)
+}
+
+test "in a tank that has kept its shape, a tap lands on what's drawn there" {
+  tab = open_phone(upright)
+  for button in ["About", "Start over", "Hold its head", "Pause"] { tab.click(button) }
+
+  // These are beads 4 and 74 of the first pose.
+  (tail_spot, pinch) = (turned((45.0, 291.0)), turned((321.0, 292.0)))
+  turn(tab, sideways)
+  skin = tab.color_at(css(tank), tail_spot.0, tail_spot.1)
+  expect skin.a > 240 and skin.r > skin.g + 20
+  tap(tab, tail_spot)
+  expect hands_on(tab, 74) == 1 and hands_on(tab, 4) == 1
+  tap(tab, pinch)
+  expect hands_on(tab, 74) == 0 and hands_on(tab, 4) == 1
+}
+
+test "a knot that's wiping it goes on when the phone turns, and slips off the head" {
+  set_time_limit(2m)
+  tab = open_phone(upright)
+  tab.click("Hold its middle")
+  wait(500ms)
+  tab.click("Let go")
+  expect comes_to(tab, "Tying an overhand knot")
+  turn(tab, sideways)
+  expect comes_to(tab, "Sliding the knot along") and comes_to(tab, "Slipping the knot off")
+  expect not tank_fills_window(tab)
+  expect comes_to(tab, "Go on, grab it") and becomes_true(1s, () => tank_fills_window(tab))
+}
+
+test "letting go or starting over makes the tank fill the window, even during a pause" {
+  tab = open_phone(upright)
+  tab.click("Hold its head")
+  tab.click("Pause")
+  turn(tab, sideways)
+  expect not tank_fills_window(tab)
+  if each(false, true) {
+    tab.click("Let go")
+  } else {
+    // This takes hold again before the next frame.
+    for button in ["About", "Start over", "Hold its head"] { tab.click(button) }
+  }
+
+  expect becomes_true(1s, () => tank_fills_window(tab))
+}
+
 test "turning a phone there and back during a pause keeps the score" {
   set_time_limit(2m)
   tab = open_phone(upright)

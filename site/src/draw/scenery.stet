@@ -9,9 +9,9 @@ import ./pen { Pen, begin, dot, glow, gradient, outline, stroke_curve }
 pub fn paint(pen: Pen, tank: Tank) {
   var rng = random.new(7)
   begin(pen, tank)
+  paint_frame(pen, tank)
   pen.save()
-  pen.begin_path()
-  pen.rect(-tank.width / 2.0, -tank.depth, tank.width, tank.height())
+  trace_glass(pen, tank, 0.0)
   pen.clip()
   paint_water(pen, tank)
   paint_ridge(pen, tank, 210.0, 0.0, "rgb(8 40 56 / 0.5)")
@@ -25,6 +25,30 @@ pub fn paint(pen: Pen, tank: Tank) {
   for rock in tank.rocks { paint_rock(pen, rock, edit rng) }
   paint_sand(pen, tank, edit rng)
   pen.restore()
+}
+
+fn trace_glass(pen: Pen, tank: Tank, margin: F64) {
+  corner = Vector { x: -tank.width / 2.0 - margin, y: -tank.depth - margin }
+  pen.begin_path()
+  pen.rect(corner.x, corner.y, tank.width + 2.0 * margin, tank.height() + 2.0 * margin)
+}
+
+// A tank that doesn't fill the picture is set in the gallery's dark wall, which it lights a little.
+fn paint_frame(pen: Pen, tank: Tank) {
+  for ring in 1..=20 {
+    paint_border(pen, tank, 16.0 + 0.5 * F64(ring * ring), "rgb(60 160 175 / 0.012)")
+  }
+
+  paint_border(pen, tank, 16.0, "#4a6770")
+  paint_border(pen, tank, 13.0, "#1b303a")
+  paint_border(pen, tank, 3.0, "#040c12")
+}
+
+fn paint_border(pen: Pen, tank: Tank, width: F64, color: Str) {
+  trace_glass(pen, tank, width / 2.0)
+  pen.line_width = width
+  pen.stroke_style = color
+  pen.stroke()
 }
 
 fn paint_water(pen: Pen, tank: Tank) {
