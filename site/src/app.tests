@@ -425,6 +425,16 @@ test "in a tank that has kept its shape, a tap lands on what's drawn there" {
   expect hands_on(tab, 74) == 0 and hands_on(tab, 4) == 1
 }
 
+test "no button covers an upright tank on a phone that's been turned" {
+  tab = open_phone(upright)
+  tab.click("Hold its head")
+  turn(tab, sideways)
+  (left, right) = (turned((0.0, 0.0)).0, turned((390.0, 0.0)).0)
+  for group in tab.bounding_boxes(css(".controls .group")) {
+    expect group.x + group.width < left or group.x > right
+  }
+}
+
 test "a knot that's wiping it goes on when the phone turns, and slips off the head" {
   set_time_limit(2m)
   tab = open_phone(upright)

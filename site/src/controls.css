@@ -25,3 +25,12 @@
   .group { gap: 0.25rem }
   button { padding-inline: 0.6rem }
 }
+
+/* An upright tank on a phone that's been turned has too thin a strip of sand for these to lie on,
+   so they shrink into the room at its sides. */
+@media (max-height: 30rem) {
+  .beside-tank { padding-inline: 0.75rem }
+  .beside-tank .group { gap: 0.25rem }
+  .beside-tank button { padding-inline: 0.6rem }
+  .beside-tank .wide-only { display: none }
+}

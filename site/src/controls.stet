@@ -3,7 +3,9 @@ import icons { Icon }
 import ./exhibit { Pace }
 
 pub view Controls() {
-  <div class="controls">
+  live is_tank_narrow = exhibit.aquarium.tank.width < 1.5 * exhibit.aquarium.tank.height()
+
+  <div class="controls" class.beside-tank={@is_tank_narrow}>
     <div class="group" role="group" aria-label="Hands">
       <span class="wide-only">"Hold its"</span>
       for (part, bead) in [("Tail", 8), ("Middle", 44), ("Head", 74)] key part {
