@@ -351,17 +351,21 @@ test "if it's put down slimy, it ties a knot just to wipe itself" {
   expect not aquarium.fish.is_slimy() and aquarium.escapes == 0
 }
 
-test "it gets free even when its knot has jammed against a stray one, behind a rock" {
-  set_time_limit(2m)
-
-  // As the tail is hauled over the rocks, it goes through a loop of the body. That takes these very
-  // numbers, so if the physics changes, search for others that jam the knot.
+// As the tail is hauled over the rocks, it goes through a loop of the body. That takes these very
+// numbers, so if the physics changes, search for others that jam the knot.
+fn hauled_into_a_stray_knot() -> Aquarium {
   var aquarium = held_at([], aspect: 1.0)
   aquarium.advance(13.468803338153444)
   aquarium.grab(0, 74)
   aquarium.aim(0, Vector { x: -103.92502729572978, y: 68.4166745021656 })
   aquarium.grab(1, 10)
   aquarium.aim(1, Vector { x: -317.0088676026847, y: -31.759014737432867 })
+  aquarium
+}
+
+test "it gets free even when its knot has jammed against a stray one, behind a rock" {
+  set_time_limit(2m)
+  var aquarium = hauled_into_a_stray_knot()
   var has_jammed = false
   while aquarium.fish.is_held() {
     expect aquarium.seconds < 75.0
@@ -370,6 +374,23 @@ test "it gets free even when its knot has jammed against a stray one, behind a r
   }
 
   expect has_jammed and aquarium.escapes == 1
+}
+
+fn headline_at(edit aquarium: Aquarium, seconds: F64) -> Text {
+  while aquarium.seconds < seconds { aquarium.advance(frame) }
+  commentary.caption(aquarium).headline
+}
+
+test "the placard owns up to a stray knot, except while the hagfish has one of its own" {
+  set_time_limit(2m)
+  var aquarium = hauled_into_a_stray_knot()
+  expect headline_at(edit aquarium, 30.0) == "Tying a figure-eight knot"
+  expect headline_at(edit aquarium, 50.0) == "In a tangle"
+  expect headline_at(edit aquarium, 58.0) == "In a tangle"
+
+  // Its third try at wiping itself takes the stray knot off too.
+  expect headline_at(edit aquarium, 99.0) == "It got away"
+  expect tangle_of(aquarium.physics.places) == :untied and aquarium.escapes == 1
 }
 
 test "however the window changes, an escape or a wiping goes just as if it hadn't" {
