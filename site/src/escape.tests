@@ -453,3 +453,44 @@ test "however roughly it's handled, it stays whole and gets free in the end" {
 
   _ = play_out(edit aquarium, within: 30.0)
 }
+
+// Plays for 40 s with one calm hand, or for an odd seed with rough handling, and checks the placard
+// against the body at every frame. Returns whether the placard ever spoke of a tangle.
+fn play_and_check_placard(seed: u64) -> Bool {
+  var rng = random.new(seed)
+  var aquarium = held_at([], aspect: 0.5 + 2.0 * rng.float())
+  aquarium.advance(14.0 * rng.float())
+  aquarium.grab(0, rng.below(81))
+  aquarium.aim(0, Vector { x: 1600.0 * (rng.float() - 0.5), y: -800.0 * rng.float() })
+
+  // The frames for which it has been tangled, and for which it hasn't.
+  var tangled = 0, clear = 0, has_said_so = false
+  for step in 0..1200 {
+    if seed % 2 == 1 and step < 360 and step % 12 == 0 { meddle(edit aquarium, edit rng) }
+    aquarium.advance(frame)
+    has_knot = aquarium.fish.knot is not none
+    is_tangled = not has_knot and tangle_of(aquarium.physics.places) == :tied
+    (tangled, clear) = if is_tangled { (tangled + 1, 0) } else { (0, clear + 1) }
+    says_so = commentary.caption(aquarium).headline == "In a tangle"
+    if tangled > 15 { expect says_so }
+    if clear > 15 or has_knot { expect not says_so }
+    has_said_so = has_said_so or says_so
+  }
+
+  has_said_so
+}
+
+test "the placard speaks of a tangle after half a second of one, and stops as soon after" {
+  set_time_limit(5m)
+
+  // Tangles are rare, so these seeds were searched for. In 2401 the tip of the tail lies on the
+  // sand beside a strand, and only just makes one.
+  expect play_and_check_placard(each(1363, 2401, 3031, 6183))
+}
+
+test "the placard doesn't take a heap, a loose end or a brief snag for a tangle" {
+  set_time_limit(5m)
+
+  // 5085 piles up 33 crossings, 2479 only just misses a tangle, and 766 has one for 0.4 s.
+  expect not play_and_check_placard(each(2, 3, 766, 2479, 5085))
+}
