@@ -10,16 +10,15 @@ It's written in Stet, whose pages are experimental. It has only been tried in Ch
     stet prove          # proves the rules
     stet test           # needs Chromium, for the page's tests
 
-## Questions for the owner
+## Using it
 
-1. **Should a stray knot be prevented, or shown?** The proofs are about the knot's own stretch, and the
-   rest of the body can get tangled. Swinging it, or hauling it over the rocks with two hands, can rarely
-   throw a second knot into it. Most slip out in a few seconds. If the animal's own knot jams against
-   one, the page says that its knot has backed off while the body is still tied, and it can stay tied
-   for over a minute after it's free. It can also tie its knot round another strand, so that the whole
-   is a slipknot. Today none of that is listed or refused. The placard could say that it's tangled, or
-   the rules could read the whole body and refuse such moves, which would stop it against the visitor's
-   hand.
+- **Drag** the hagfish to carry it, and let go to drape it over the rocks.
+- **Tap** it, and a hand keeps hold. Drag that hand about, or tap it to let go.
+- Take a **second grip**, with another drag or another finger, to stretch it.
+- With a **keyboard**, the buttons take hold, and the arrow keys move the latest hand. Shift with Left or
+  Right slides it along the body, and Shift with Up switches hands. Backspace lets go with that hand, and
+  Escape with both.
+- **Pause** and **Slow motion** let you follow the knot, and **Numbers** labels its crossings.
 
 ## When the window changes
 
@@ -31,15 +30,20 @@ It's written in Stet, whose pages are experimental. It has only been tried in Ch
   rocks would crush it, it then starts afresh and keeps just the score.
 - **Start over** always gives a tank that fills the window.
 
-## Using it
+## Tangles
 
-- **Drag** the hagfish to carry it, and let go to drape it over the rocks.
-- **Tap** it, and a hand keeps hold. Drag that hand about, or tap it to let go.
-- Take a **second grip**, with another drag or another finger, to stretch it.
-- With a **keyboard**, the buttons take hold, and the arrow keys move the latest hand. Shift with Left or
-  Right slides it along the body, and Shift with Up switches hands. Backspace lets go with that hand, and
-  Escape with both.
-- **Pause** and **Slow motion** let you follow the knot, and **Numbers** labels its crossings.
+Swinging it, or hauling it over the rocks, can throw a stray knot into the body. That's shown and not
+prevented, and the hagfish takes no notice. Most slip out in a few seconds, but one can last a minute.
+
+- It's **tangled** when it has no knot of its own and the body is really tied: it stays knotted whether
+  both ends are pulled toward the visitor or away. A loop, a coil or a loose end is no tangle.
+- Once it has been tangled for half a second, the headline is "In a tangle", whether or not it's held.
+  The words below say that the knot is an accident, and the list says that a tangle's crossings aren't
+  listed.
+- The usual words come back after half a second with no tangle, and at once if it starts a knot of its
+  own. These times are the tank's, so they stretch in slow motion and stop during a pause.
+- A tangle isn't a knot of its own, so it doesn't keep the tank's shape. If no hand holds the hagfish, a
+  resize that starts it afresh ends the tangle too.
 
 ## The rules
 
@@ -53,7 +57,7 @@ fresh start, which replaces the whole animal.
 | The body never passes through itself. | It changes only by moves, in which the beads take turns to go one short stride. At every moment of every stride, no two links touch anywhere, except that neighbors share a bead. Between strides, links with two or more others between them are over three strides apart (`passing.stet`). | This is about the line down the middle. The flesh is soft, and two strands may squash into each other a little under a hard pull. |
 | The page shows that body. | The places that the painter is given are always those of the body's beads, to a millionth of a pixel, and the slime that it's given is the body's. | What it paints from them is only tested. |
 | A sliding knot keeps its crossings until it slips off an end. | After every change, a whole knot's stretch reads as exactly the overs and unders of its kind, and that's the list that the placard is given. A knot keeps its kind, goes a bead at a time, and leaves only by an end. Taking hold, moving a hand and letting go never move it or take it away. The reading always returns, finds every pair of links that cut through each other in the picture, and finds none that miss. | Which strand is on top, the order and numbering of the list, and links that only just touch are only tested. The rest of the body may lie across the knot or go through it, and isn't read. Nor are the crossings of a knot that hangs off an end checked. |
-| Each knot is a true knot. | Each kind's list passes Fox's coloring test, with three colors for the overhand and five for the figure-eight. Its path has just those crossings, and keeps the body's rules, wherever it's laid on a straight body (`true_knots.stet`). | That the test shows a true knot is taken from knot theory. That the whole moving body is really tied, and really untied afterward, is only tested, and rarely isn't so (question 1). |
+| Each knot is a true knot. | Each kind's list passes Fox's coloring test, with three colors for the overhand and five for the figure-eight. Its path has just those crossings, and keeps the body's rules, wherever it's laid on a straight body (`true_knots.stet`). | That the test shows a true knot is taken from knot theory. That the whole moving body is really tied, and really untied afterward, is only tested, and rarely isn't so (see Tangles and Limits). |
 | A knot starts only on a free stretch that's long enough. | A knot appears only at the tip of the tail. An attempt succeeds if and only if there's no other knot, and no hand is on the stretch that it needs, which is as long as its path. | When the animal makes an attempt is only tested. |
 | A half-tied knot is given up if a hand takes its room. | A grab gives a knot up if and only if it's half tied, and the grab is on the stretch of tail that it needs. While it's half tied, no hand is on that stretch unless it has been given up. From then on the knot can always slide toward the tail and never toward the head, and a slide removes it only at the tip. | That the animal does run it off is only tested. |
 | Only a whole knot levers. | A slide moves a hand only if the knot is whole both before and after it. The animal counts as levering only while its knot is whole. | The placard's words for that are only tested. |
@@ -90,6 +94,15 @@ one through the front hand too, so the head can leave that hand with no knot. Wh
 front hand stays where it is. It counts as an escape only when both hands are empty. To see it, press
 **Head**, and **Tail** two seconds later.
 
+## Limits
+
+- It can tie a knot of its own round another strand, so that the whole is a slipknot. The page lists
+  that as an ordinary knot.
+- The crossings of a knot that hangs off an end are listed, but no rule checks them.
+- Two crossings at exactly the same spot are listed in the order of their links.
+- In a picture more than about 13 times as wide as it's tall, or 6 times as tall as it's wide, the body
+  meets an unseen wall.
+
 ## Choices that the brief left open
 
 - "Free" means that no hand is on it. An overhand knot needs 26 cm of the 60 cm body.
@@ -104,7 +117,7 @@ front hand stays where it is. It counts as an escape only when both hands are em
   counts as half tied again once it hangs off the tip. The hagfish then backs about 13 cm through
   the rear hand before it tries again, so it gets out in the end even if every knot jams.
 - Where two strands are exactly level in the picture, as on the sand, the one nearer the head counts as
-  a hair lower. Two crossings at exactly the same spot are listed in the order of their links.
+  a hair lower.
 - If it's put down slimy, it soon ties a knot just to wipe itself.
 - If the device asks for less motion, the page starts paused. Taking hold ends a pause.
 
@@ -115,7 +128,7 @@ All of it is in `site/src`.
 | Part | Files |
 |-|-|
 | The rules | `point`, `body`, `passing`, `crossings`, `knots`, `true_knots`, `hagfish` |
-| The simulation | `vector`, `tank`, `physics`, `muscles`, `instinct`, `hands`, `slime`, `aquarium` |
+| The simulation | `vector`, `tank`, `physics`, `muscles`, `instinct`, `hands`, `slime`, `tangle`, `lookout`, `aquarium` |
 | The visitor | `gestures`, `commentary`, and `exhibit`, which has the page's state |
 | The page | `app`, `stage`, `controls`, `keys`, `placard`, `ruler`, `about`, and `draw/` for the canvas |
 

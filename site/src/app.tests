@@ -51,6 +51,21 @@ test "a tap leads to a whole escape, and the crossings stay the same all the way
   expect listed_crossings(tab) == ""
 }
 
+test "a plain escape is never called a tangle, even just after the knot slips off" {
+  set_time_limit(2m)
+  tab = open_exhibit()
+  tab.click("Hold its head")
+  always(
+    () => headline(tab) != "In a tangle",
+    () => {
+      expect comes_to(tab, "It got away")
+      wait(2s)
+    },
+  )
+
+  expect tab.has_text(css(".crossings"), "None just now")
+}
+
 test "held by the tail, it says why there's no knot yet" {
   tab = open_exhibit()
   tap(tab, tail)

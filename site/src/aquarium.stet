@@ -3,9 +3,11 @@ import ./body { Bead, Body, bead_count }
 import ./hagfish { Hagfish, Hand, Way, hand_count }
 import ./hands { Glove }
 import ./instinct { Activity, Instinct }
+import ./lookout { Lookout }
 import ./physics { Physics, are_places_of, body_radius, link_length, tick }
 import ./point { Point }
 import ./slime { Slime }
+import ./tangle
 import ./tank { Tank }
 import ./vector { Vector }
 
@@ -21,6 +23,7 @@ pub type Aquarium {
   pub readonly physics: Physics,
   instinct: Instinct = Instinct(),
   pub readonly slime: Slime = Slime(),
+  pub readonly lookout: Lookout = Lookout(),
   pub readonly escapes: Int = 0,
   pub readonly gloves: [Glove; hand_count] = [Glove {}; hand_count],
   pub readonly seconds: F64 = 0.0,
@@ -98,6 +101,7 @@ pub fn Aquarium.advance(edit self, seconds: F64) {
 
 fn Aquarium.advance_one_tick(edit self) {
   claim physics.are_two_moves(old @fish.body, @fish.body)
+  claim if @fish.knot is not none { not @lookout.sees_tangle }
 
   @struggle()
   @instinct.steer(@physics.places[bead_count - 1], @tank)
@@ -113,6 +117,12 @@ fn Aquarium.advance_one_tick(edit self) {
       if grips[hand] is not none { @gloves[hand].pull(edit next) }
     }
   })
+
+  @lookout = if @fish.knot is none {
+    @lookout.after_tick(() => tangle.is_tied(@physics.places))
+  } else {
+    Lookout()
+  }
 }
 
 pub fn Aquarium.activity(self) -> Activity { @instinct.activity(@fish) }

@@ -1,3 +1,6 @@
+import math
+import ./commentary
+import ./crossings
 import ./physics { body_radius }
 
 fn laptop() -> Aquarium { Aquarium(Tank.shaped(1.9)) }
@@ -81,4 +84,27 @@ test "a small change of size leaves a free hagfish be, and one that would crush 
   aquarium.refit(Tank.shaped(0.6))
   expect aquarium.fish == Aquarium(Tank.shaped(0.6)).fish
   expect aquarium.tank == Tank.shaped(0.6) and aquarium.escapes == 2
+}
+
+test "laid across itself in a plain loop and left, it's never said to be in a tangle" {
+  var beads = [Point { x: 0, y: 0, z: 0 }; bead_count], place = Vector { x: -300.0, y: -300.0 }
+  for bead in 0..bead_count {
+    turned = (F64(bead - 25) / 30.0).clamp(0.0, 1.0)
+    place += Vector.at_angle(-math.tau * turned) * link_length
+    beads[bead] = Vector { ..place, z: 30.0 * turned }.nearest_point()
+  }
+
+  body = Body.of(beads) else panic("the loop keeps the body's rules")
+  expect crossings.find(beads, 0, bead_count).size == 1
+  var aquarium = Aquarium { ..laptop(), fish: Hagfish(body), physics: Physics(body) }
+
+  // It stays where it's put only once it has been let go. As it slumps, it gains crossings.
+  aquarium.grab(0, 40)
+  aquarium.advance(tick)
+  aquarium.release(0)
+  for _ in 0..50 {
+    aquarium.advance(0.1)
+    expect not crossings.find(aquarium.fish.body.beads, 0, bead_count).is_empty()
+    expect commentary.caption(aquarium).headline == "Limp, and covered in slime"
+  }
 }

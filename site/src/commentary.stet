@@ -13,6 +13,10 @@ pub fn caption(aquarium: Aquarium) -> Caption {
   fish = aquarium.fish
   knot_name = fish.knot?.kind.title else "a knot"
   (headline, detail): (Text, Text) = match aquarium.activity() {
+    _ if aquarium.lookout.sees_tangle => (
+      "In a tangle",
+      "This knot is an accident, and not one that it tied. Its body has strayed through a loop of itself.",
+    )
     :resting if fish.is_slimy() => (
       "Limp, and covered in slime",
       "Leave it be, and it will tie a knot just to wipe itself clean.",
@@ -60,6 +64,15 @@ pub fn caption(aquarium: Aquarium) -> Caption {
   }
 
   Caption { headline, detail }
+}
+
+// What stands in for an empty list of crossings.
+pub fn why_no_passes(aquarium: Aquarium) -> Str {
+  if aquarium.lookout.sees_tangle {
+    "A tangle's crossings aren't listed."
+  } else {
+    "None just now. As a knot slides, this list never changes."
+  }
 }
 
 // These are read from the body as it lies, and not from what the knot is meant to be.

@@ -27,7 +27,7 @@ view Crossings() {
   <section class="crossings">
     <h3>"Crossings" <span class="wide-only">", from tail to head"</span></h3>
     if @passes.is_empty() {
-      <p>"None just now. As a knot slides, this list never changes."</p>
+      <p>{commentary.why_no_passes(exhibit.aquarium)}</p>
     } else {
       <ol>
         for i, pass in @passes key i {
