@@ -440,6 +440,13 @@ test "in a tank that has kept its shape, a tap lands on what's drawn there" {
   expect hands_on(tab, 74) == 0 and hands_on(tab, 4) == 1
 }
 
+test "a finger that's dragging it keeps hold when the window changes" {
+  tab = open_exhibit()
+  tab.finger_down(css(tank), neck.0, neck.1)
+  turn(tab, upright)
+  expect tab.count(css(".grip")) == 1 and not tank_fills_window(tab)
+}
+
 test "no button covers an upright tank on a phone that's been turned" {
   tab = open_phone(upright)
   tab.click("Hold its head")
@@ -477,6 +484,34 @@ test "letting go or starting over makes the tank fill the window, even during a 
   }
 
   expect becomes_true(1s, () => tank_fills_window(tab))
+}
+
+test "in a tangle, the placard says that it's an accident and lists no crossings" {
+  set_time_limit(2m)
+  tab = open_phone(upright)
+
+  // These steps were searched for, so if the physics changes, search again. At this rate, each
+  // frame is exactly the longest that the page plays.
+  tab.set_frame_rate(10)
+  wait(200ms)
+  for button in ["About", "Start over"] { tab.click(button) }
+  for (frames, button, keys) in [
+    (22, "Hold its head", [("left", 3), ("down", 8)]),
+    (30, "Hold its tail", [("right", 7), ("down", 9)]),
+  ] {
+    wait(100ms * frames)
+    tab.click(button)
+    for (key, times) in keys {
+      for _ in 0..times { tab.press(key) }
+    }
+  }
+
+  expect comes_to(tab, "In a tangle") and tab.count(css(".grip")) > 0
+  expect tab.has_text(css(".commentary"), "This knot is an accident, and not one that it tied.")
+  expect tab.texts(css(".crossings p")) == ["A tangle's crossings aren't listed."]
+
+  expect becomes_true(3s, () => headline(tab) != "In a tangle")
+  expect tab.has_text(css(".crossings"), "None just now")
 }
 
 test "turning a phone there and back during a pause keeps the score" {
