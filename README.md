@@ -64,6 +64,8 @@ fresh start, which replaces the whole animal.
 | The knot presses on a hand. | No hand is ever inside the knot, or stops a whole one from sliding. Whichever way it slides, it pushes the hand that it reaches by one bead, and leaves any other alone. A slide empties a hand only at an end of the body. | That the knot lies against the fingers in the picture is only tested. |
 | Only the knot wipes off slime. | The skin inside the knot is clean. Nothing changes the slime anywhere else, except that a pore adds to its own bead's. | When the pores fire, and the threads in the water, are only tested. |
 | A taut body is pulled through the other hand. | When it backs a bead through the rear hand, it goes a bead through the front hand if it's taut, and otherwise doesn't. With no knot, the front hand moves only then. | When it counts as taut, and two hands on one bead, are only tested. |
+| Resizing never ends or changes a knot of its own, and never empties a hand. | Fitting the tank to the window never changes that knot, the grips or the score. While the hagfish is held or has such a knot, it changes nothing at all in the aquarium. Otherwise the aquarium takes the tank that it's offered. | That the page offers one at every frame, how a kept tank is drawn, where a press lands in it, and Start over are only tested. |
+| The placard owns up to a tangle. | The lookout that the placard goes by is right once it has been given the same answer for 180 ticks, which is half a second, whatever came before (`lookout.stet`). It sees no tangle after any tick that ends with a knot of the hagfish's own. | Whether the body is tied, that the lookout is told so, that it doesn't speak too soon, and the placard's words are only tested. |
 
 **Also only tested:** that the animal does get free (from one hand or two, at several places, after
 rough handling at random, and even if every knot jams and is backed off), that the body lies on the
@@ -76,6 +78,11 @@ really tied is tested apart from that reading, by trying to pull its line straig
 In the escapes that the tests play out, other than one with a stray knot, it stays tied while the knot is
 whole, and comes straight as soon as the knot has slipped off the head, been given up or been backed off
 the tail.
+
+The page tells whether the body is tied in another way, by the determinant of its crossings
+(`tangle.stet`), which would miss only a few knots of ten crossings or more. The tests compare the two
+ways on zigzags, and at every frame of runs that tangle or nearly do. Pulling the line straight can get
+stuck on a heap that isn't tied, and there the page is right to say nothing.
 
 ### A half-tied knot
 
@@ -102,6 +109,8 @@ front hand stays where it is. It counts as an escape only when both hands are em
 - Two crossings at exactly the same spot are listed in the order of their links.
 - In a picture more than about 13 times as wide as it's tall, or 6 times as tall as it's wide, the body
   meets an unseen wall.
+- If a phone interrupts a touch as it turns, a finger that's dragging lets go, as it does after any
+  interrupted touch. The knot goes on, and a hand that a tap or a button left there keeps hold.
 
 ## Choices that the brief left open
 
