@@ -19,6 +19,31 @@ It's written in Stet, whose pages are experimental. It has only been tried in Ch
   Right slides it along the body, and Shift with Up switches hands. Backspace lets go with that hand, and
   Escape with both.
 - **Pause** and **Slow motion** let you follow the knot, and **Numbers** labels its crossings.
+- **Watch again** replays the latest struggle, and **Close-up** magnifies the knot.
+
+## Watching again
+
+- A **struggle** runs from a grab until the hagfish is next free with no knot of its own. The page
+  remembers the latest one that has had a knot, finished or not, and of a longer one the last 30 s of the
+  tank's time. Start over forgets it, and a resize never does.
+- **Watch again** plays it from its start and stops at its end. The body, gloves, slime and placard are as
+  they were then, in the tank that they had, and the score is the live one.
+- The **slider** and the arrow keys wind it and pause it. The slider has a mark at each change of
+  headline. **Previous** and **Next** go to the nearest mark that way, or else to that end, and pause.
+- Meanwhile the live tank stands still, and no press, key or resize reaches it. A hand that was being
+  dragged keeps hold. **Back to the tank**, or Escape, returns to it as it was left, at the pace that it
+  had.
+- **Carry on from here** makes the moment shown the live one, paused, with the hands that held then and
+  the score as it is now. The remembered struggle goes on from there, and what had followed is forgotten.
+
+## The close-up
+
+- While the hagfish has a knot of its own, live or in a replay, an inset follows that knot, with the
+  slime, any fingers that it presses on, and the numbers if they're on.
+- It's drawn at twice the tank's scale or more. A whole knot fits inside it, and is at least 100 pixels
+  across.
+- It keeps clear of the knot, the pinches and the buttons, without jumping about. A press on it goes to
+  the tank beneath.
 
 ## When the window changes
 
