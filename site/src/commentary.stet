@@ -68,10 +68,12 @@ pub fn caption(aquarium: Aquarium) -> Caption {
 
 // What stands in for an empty list of crossings.
 pub fn why_no_passes(aquarium: Aquarium) -> Str {
-  if aquarium.lookout.sees_tangle {
-    "A tangle's crossings aren't listed."
-  } else {
-    "None just now. As a knot slides, this list never changes."
+  match aquarium.activity() {
+    _ if aquarium.lookout.sees_tangle => "A tangle's crossings aren't listed."
+    :tying => "None yet. They appear as the tail threads through its loop."
+    :slipping_off => "None left. The last of the loop is slipping off the head."
+    :backing_off | :giving_up => "None left. The loop is running back off the tail."
+    else => "None just now. As a knot slides, this list never changes."
   }
 }
 

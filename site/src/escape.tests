@@ -64,6 +64,33 @@ test "held by the neck, it ties a knot, slides it up, levers itself free and unt
   expect crossings.passes(aquarium.fish.body.beads, 0, 81) == []
 }
 
+// What stands in for the list of crossings whenever that's empty, until the hagfish is free.
+fn words_for_no_crossings(edit aquarium: Aquarium) -> List<Text> {
+  var said = List<Text>()
+  while is_struggling(aquarium) {
+    words: Text = commentary.why_no_passes(aquarium)
+    if commentary.knot_passes(aquarium).is_empty() and said.last() != words { said.push(words) }
+    aquarium.advance(frame)
+  }
+
+  said
+}
+
+test "an empty list of crossings says whether a knot is on its way, or on its way off" {
+  var aquarium = held_at([74])
+  expect words_for_no_crossings(edit aquarium) == [
+    "None just now. As a knot slides, this list never changes.",
+    "None yet. They appear as the tail threads through its loop.",
+    "None left. The last of the loop is slipping off the head.",
+  ]
+
+  aquarium.grab(0, 74)
+  tie_until(edit aquarium, 20)
+  aquarium.grab(1, 8)
+  expect words_for_no_crossings(edit aquarium)[0]
+    == "None left. The loop is running back off the tail."
+}
+
 test "held by the tail, it first backs through the hand until it has room" {
   var aquarium = held_at([4])
   play_until(edit aquarium, :tying)
