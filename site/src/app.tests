@@ -267,6 +267,19 @@ test "draped so that it doubles back toward the glass, it has a round fold with 
   expect red_at(tab, tip - 2, 410) < red_at(tab, tip - 10, 410) - 30
 }
 
+test "a stretched body casts no shadow on open water" {
+  tab = open_exhibit()
+  for button in ["Hold its head", "Hold its tail"] { tab.click(button) }
+  wait(1.4s)
+
+  // Each column crosses the body. All else that's drawn there is slime or snow, which are pale.
+  for x in [380.0, 640.0, 940.0] {
+    column = List.filled_by(110, step => tab.color_at(css(tank), x, 240.0 + 2.0 * F64(step)))
+    expect column.any(color => color.a == 255)
+    expect not column.any(color => color.a > 20 and color.r < 55)
+  }
+}
+
 // Drags the neck to a spot in open water, and keeps hold of it there.
 fn hold_in_the_open(tab: BrowserTab) {
   tab.point_at(css(tank), neck.0, neck.1)

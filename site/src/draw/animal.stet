@@ -6,7 +6,7 @@ import ../body { bead_count }
 import ../hagfish { Coat, full_coat }
 import ../physics { body_radius, link_length }
 import ../vector { Vector, along }
-import ./pen { Pen, dot, glow, gradient, outline, stroke_curve }
+import ./pen { Pen, dot, fade, gradient, outline, stroke_curve }
 import ./sleeve { Disc }
 
 const head = F64(bead_count - 1)
@@ -51,7 +51,7 @@ pub fn paint(pen: Pen, places: [Vector], coat: [Coat], seconds: F64) {
   for layer in back_to_front(rings) {
     (rear, front) = (rings[layer.slice], rings[layer.slice + 1])
     if layer.is_shadow {
-      paint_shadow(pen, rear, front)
+      paint_shadow(pen, rings, layer)
       continue
     }
 
@@ -162,8 +162,9 @@ data Band { rear: Ring, front: Ring }
 
 // Most slices are one band, but those in a sharp bend are several. The furthest comes first.
 fn bands_of(rear: Ring, front: Ring) -> List<Band> {
-  (turn, fade) = ((front.forward - rear.forward).length(), (front.dimness() - rear.dimness()).abs())
-  count = max(turn / 0.22, fade / 0.06).ceil().to_int_clamped(1)
+  (turn, dimming) =
+    ((front.forward - rear.forward).length(), (front.dimness() - rear.dimness()).abs())
+  count = max(turn / 0.22, dimming / 0.06).ceil().to_int_clamped(1)
   if count == 1 { return [Band { rear, front }] }
   bands = List.filled_by(count, index => Band {
     rear: rear.toward(front, F64(index) / F64(count)),
@@ -230,15 +231,31 @@ fn level(value: F64, light: F64, slime: F64) -> Int {
   (lit + (240.0 - lit) * 0.3 * slime).to_int_clamped(0, 255)
 }
 
-// A strand that's lifted toward the visitor darkens whatever lies just behind it.
-fn paint_shadow(pen: Pen, rear: Ring, front: Ring) {
-  if shadow_of(rear, front) is some(shadow) {
-    glow(pen, shadow.center, shadow.radius, "14 8 22", shadow.opacity)
+// A strand that's lifted toward the visitor darkens any just behind it, and not the water.
+fn paint_shadow(pen: Pen, rings: [Ring], layer: Layer) {
+  shadow = shadow_of(rings[layer.slice], rings[layer.slice + 1]) else return
+  shaded = shadow.falls_on(rings, layer.depth)
+  if shaded.is_empty() { return }
+  pen.begin_path()
+  for ring in shaded {
+    pen.move_to(ring.center.x + ring.radius, ring.center.y)
+    pen.arc(ring.center.x, ring.center.y, ring.radius, 0, tau)
   }
+
+  pen.fill_style = fade(pen, shadow.center, shadow.radius, "14 8 22", shadow.opacity)
+  pen.fill()
 }
 
 // Each slice casts a soft, round blot, and the blots run together.
 data Shadow { center: Vector, radius: F64, opacity: F64 }
+
+// The rings that it reaches, of those behind this depth.
+fn Shadow.falls_on(self, rings: [Ring], depth: F64) -> List<Ring> {
+  rings.filter(ring => {
+    (x, y, reach) = (ring.center.x - @center.x, ring.center.y - @center.y, @radius + ring.radius)
+    ring.center.z < depth and x * x + y * y < reach * reach
+  })
+}
 
 fn shadow_of(rear: Ring, front: Ring) -> Shadow? {
   if rear.center.z < 1.0 { return none }

@@ -29,6 +29,8 @@ test "at each of a knot's crossings, the upper strand's shadow falls on the lowe
     expect painted.map(layer => (layer.slice, layer.is_shadow))
       == [(under, false), (over, true), (over, false)]
     for side in [-1.1, 1.1] { expect darkness_at(rings, over, rings[over].at(side)) > 0.3 }
+    shadow = shadow_of(rings[over], rings[over + 1]) else panic("the upper strand is lifted")
+    expect shadow.falls_on(rings, painted[1].depth).has(rings[under])
   }
 }
 

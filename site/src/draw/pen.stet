@@ -54,11 +54,16 @@ pub fn gradient(pen: Pen, from: Vector, to: Vector, stops: [(F64, Str)]) -> Canv
   blend
 }
 
-// A round patch of color that fades out toward its edge. `rgb` is like "255 240 200".
+// A color that fades out toward the edge of a circle. `rgb` is like "255 240 200".
+pub fn fade(pen: Pen, center: Vector, radius: F64, rgb: Str, opacity: F64) -> CanvasGradient {
+  blend = pen.create_radial_gradient(center.x, center.y, 0, center.x, center.y, radius)
+  blend.add_color_stop(0, "rgb({rgb} / {opacity.to_fixed(3)})")
+  blend.add_color_stop(1, "rgb({rgb} / 0)")
+  blend
+}
+
+// A round patch of such a color.
 pub fn glow(pen: Pen, center: Vector, radius: F64, rgb: Str, opacity: F64) {
-  fade = pen.create_radial_gradient(center.x, center.y, 0, center.x, center.y, radius)
-  fade.add_color_stop(0, "rgb({rgb} / {opacity.to_fixed(3)})")
-  fade.add_color_stop(1, "rgb({rgb} / 0)")
-  pen.fill_style = fade
+  pen.fill_style = fade(pen, center, radius, rgb, opacity)
   pen.fill_rect(center.x - radius, center.y - radius, 2.0 * radius, 2.0 * radius)
 }
