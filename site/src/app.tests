@@ -374,6 +374,36 @@ fn open_phone(window: (Int, Int)) -> BrowserTab {
   tab
 }
 
+fn expect_on_screen(tab: BrowserTab, selector: Str, window: (Int, Int)) {
+  boxes = tab.bounding_boxes(css(selector))
+  expect not boxes.is_empty()
+  for box in boxes {
+    expect box.width > 0.0 and box.x >= 0.0 and box.x + box.width <= F64(window.0)
+    expect box.height > 0.0 and box.y >= 0.0 and box.y + box.height <= F64(window.1)
+  }
+}
+
+test "on a phone, either way up, the list of crossings shows beside all of the placard's words" {
+  set_time_limit(2m)
+  window = each(upright, sideways)
+  tab = open_phone(window)
+  expect_on_screen(tab, ".commentary p, .crossings p", window)
+  tab.click("Hold its head")
+  expect comes_to(tab, "Sliding the knot along")
+  expect tab.count(css(".crossings li")) == 6
+  expect_on_screen(tab, ".commentary p, .crossings li", window)
+}
+
+test "on an upright phone, the ruler's labels are large enough to read, and clear of a grip's mark" {
+  tab = open_phone(upright)
+  tab.click("Hold its middle")
+  expect_on_screen(tab, ".need .words", upright)
+  for label in tab.bounding_boxes(css(".need .words")) {
+    expect label.height >= 14.0 and label.width >= 80.0
+    expect not label.overlaps(tab.bounding_box(css(".grip")))
+  }
+}
+
 // A coarse grid of both canvases' pixels, on an upright phone.
 fn upright_picture(tab: BrowserTab) -> List<TestColor> {
   var colors = List<TestColor>()

@@ -76,8 +76,21 @@ li.under b { border-style: dotted }
   li b { width: 1.3rem; font-size: 0.7rem; line-height: calc(1.3rem - 4px) }
 }
 
-/* A phone on its side has room for little but the tank. */
+/* A phone on its side has no room for the ruler. */
 @media (max-height: 30rem) {
-  footer { display: block; height: 4rem; padding-top: 0.4rem }
-  footer > :global(section:not(.commentary)) { display: none }
+  footer {
+    grid-template: 100% / minmax(0, 1fr) min(16rem, 42%);
+    height: 4rem;
+    padding: 0.25rem 0.75rem 0;
+  }
+
+  footer > :global(.ruler) { display: none }
+  .commentary { grid-column: auto }
+  h2 { margin: 0; font-size: 1.15rem; line-height: 1.25 }
+  footer h3 { margin: 0.1rem 0; font-size: 0.65rem }
+  p { font-size: 0.8rem; line-height: 1.25 }
+  ol { gap: 0 }
+  li span { font-size: 0.65rem; line-height: 1.1 }
+  li b { width: 1.3rem; font-size: 0.7rem; line-height: calc(1.3rem - 4px) }
+  li.under { margin-top: 0.6rem }
 }

@@ -1,7 +1,8 @@
+.ruler { max-width: 22.5rem }
+
 svg {
   display: block;
   width: 100%;
-  max-height: 4.9rem;
 }
 
 output {
@@ -20,13 +21,27 @@ output {
   stroke-width: 0.35;
 }
 
-.need { color: #6f8b94 }
+.need {
+  display: flex;
+  align-items: center;
+  font-size: 0.75rem;
+  line-height: 1.5;
+  white-space: nowrap;
+  color: #7f9ba4;
+}
+
+/* The margin is one bead of the drawing, where the tail starts. */
+.bar { flex: none; margin: 0 0.5rem 0 calc(100% / 86); border-top: 2px dashed }
 .need.fits { color: #8fe3d4 }
-.need path { stroke: currentColor; stroke-width: 0.6 }
-.need:not(.fits) path { stroke-dasharray: 1 1 }
-.need text { fill: currentColor; font-size: 3px }
+.need.fits .bar { border-top-style: solid }
 
 @media (max-width: 62rem) {
-  svg { max-height: 4rem }
-  .need text { font-size: 4px }
+  .ruler { max-width: 18.5rem }
+  .need { line-height: 1.2 }
+}
+
+/* On an upright phone, there's no room for the words beside their bar. */
+@media (max-width: 36rem) {
+  .ruler { max-width: 13rem }
+  .need { flex-direction: column; align-items: start; margin-top: 0.3rem }
 }

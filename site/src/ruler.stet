@@ -14,8 +14,7 @@ pub view Ruler() {
   <section class="ruler">
     <h3>"Free tail: " <output aria-live="off">"{centimeters(@free_tail)} cm"</output></h3>
     <svg
-      preserveAspectRatio="xMinYMin"
-      viewBox="-1 -5 86 18.5"
+      viewBox="-1 -5 86 10"
       role="img"
       aria-label="The hagfish laid out straight, from tail to head"
     >
@@ -53,16 +52,17 @@ pub view Ruler() {
           />
         }
       }
-      <Need kind={:overhand} name="overhand" y={6.5} free_tail={@free_tail}/>
-      <Need kind={:figure_eight} name="figure-eight" y={11.0} free_tail={@free_tail}/>
     </svg>
+    <Need kind={:overhand} name="overhand" free_tail={@free_tail}/>
+    <Need kind={:figure_eight} name="figure-eight" free_tail={@free_tail}/>
   </section>
 }
 
 // A bar as long as the stretch that a knot takes, which is lit while there's that much free.
-view Need(kind: Kind, name: Str, y: F64, free_tail: Int) {
-  <g class="need" class.fits={free_tail >= kind.size} transform="translate(0 {y})">
-    <path d="M0 0H{kind.size}"/>
-    <text x={kind.size + 2} y="1">"{name}, {centimeters(kind.size)} cm"</text>
-  </g>
+// It's outside the drawing, so that its words don't shrink with that.
+view Need(kind: Kind, name: Str, free_tail: Int) {
+  <div class="need" class.fits={free_tail >= kind.size}>
+    <span class="bar" style.width="{F64(kind.size) * 100.0 / 86.0}%"></span>
+    <span class="words">"{name}, {centimeters(kind.size)} cm"</span>
+  </div>
 }
