@@ -27,23 +27,38 @@ pub type Aquarium {
   pub readonly escapes: Int = 0,
   pub readonly gloves: [Glove; hand_count] = [Glove {}; hand_count],
   pub readonly seconds: F64 = 0.0,
+  // The same time, as a count that names each moment exactly.
+  pub readonly ticks: Int = 0,
+  // How often the visitor has taken hold, slid a hand along or let go.
+  pub readonly grip_changes: Int = 0,
   // Time that has passed, but is too short for a tick.
   spare_seconds: F64 = 0.0,
 }
   // The places that the page draws are those of the body that the rules are about.
   claim are_places_of(@physics.places, @fish.body)
   // Only a tick moves the body, and only a fresh start replaces it.
-  claim every method except [advance, advance_one_tick, refit] { @fish.body == old @fish.body }
+  claim every method except [advance, advance_while, advance_one_tick, refit] { @fish.body == old @fish.body }
   // Nothing that the visitor does with a hand wipes off any slime.
-  claim every method except [advance, advance_one_tick, struggle, refit] {
+  claim every method except [advance, advance_while, advance_one_tick, struggle, refit] {
     @fish.coat == old @fish.coat
   }
   // A knot is moved or ended only by the hagfish itself.
-  claim every method except [advance, advance_one_tick, struggle] {
+  claim every method except [advance, advance_while, advance_one_tick, struggle] {
     @fish.knot?.kind == old @fish.knot?.kind and @fish.knot?.start == old @fish.knot?.start
   }
   // Only its own struggles change the score.
-  claim every method except [advance, advance_one_tick, struggle] { @escapes == old @escapes }
+  claim every method except [advance, advance_while, advance_one_tick, struggle] { @escapes == old @escapes }
+  // Whatever the visitor does is counted, unless it only aims a hand. A record relies on that.
+  claim every pub method except [advance, advance_while, refit] {
+    @grip_changes > old @grip_changes or differ_only_in_aims(old self, self)
+  }
+
+pub spec fn differ_only_in_aims(before: Aquarium, after: Aquarium) -> Bool {
+  identical(after, Aquarium { ..before, gloves: after.gloves })
+    and every hand in 0..hand_count {
+      identical(after.gloves[hand], Glove { ..before.gloves[hand], target: after.gloves[hand].target })
+    }
+}
 
 pub fn Aquarium.new(tank: Tank) -> Aquarium {
   body = wavy_body(tank)
@@ -89,10 +104,19 @@ pub fn Aquarium.refit(edit self, tank: Tank) {
 pub fn Aquarium.advance(edit self, seconds: F64) {
   claim never uses Hagfish.new
 
+  @advance_while(seconds, _ => true)
+}
+
+// `goes_on` is shown the aquarium before each tick, and can stop it just as it is then.
+pub fn Aquarium.advance_while(edit self, seconds: F64, goes_on: fn(Aquarium) -> Bool) {
+  claim never uses Hagfish.new
+
   @spare_seconds += seconds
   while @spare_seconds >= tick {
+    if not goes_on(self) { return }
     @spare_seconds -= tick
     @seconds += tick
+    @ticks += 1
     @advance_one_tick()
   }
 
@@ -126,6 +150,9 @@ fn Aquarium.advance_one_tick(edit self) {
 }
 
 pub fn Aquarium.activity(self) -> Activity { @instinct.activity(@fish) }
+
+// Whether it's held or has a knot of its own.
+pub fn Aquarium.is_struggling(self) -> Bool { @fish.is_held() or @fish.knot is not none }
 
 fn Aquarium.is_carried(self) -> Bool {
   @fish.grips.any(grip => grip is some(bead) and @physics.velocities[bead].flat().length() > 120.0)
@@ -196,6 +223,7 @@ pub fn Aquarium.hand_at(self, place: Vector) -> Hand? {
 }
 
 pub fn Aquarium.grab(edit self, hand: Hand, bead: Bead) {
+  @grip_changes += 1
   @fish.grab(hand, bead)
   held = @fish.grips[hand] else panic("a grab always takes hold")
   place = @physics.places[held]
@@ -208,6 +236,7 @@ pub fn Aquarium.grab(edit self, hand: Hand, bead: Bead) {
 pub fn Aquarium.slide_grip(edit self, hand: Hand, way: Way) {
   bead = @fish.grips[hand] else return
   next = Bead.of(bead + way.step) else return
+  @grip_changes += 1
   @fish.grab(hand, next)
   held = @fish.grips[hand] else panic("a grab always takes hold")
   if held == bead { return }
@@ -221,10 +250,22 @@ pub fn Aquarium.aim(edit self, hand: Hand, target: Vector) {
   @gloves[hand].target = @tank.nearest_water(Vector { ..target, z: held_depth }, body_radius)
 }
 
+// Where each hand is pulling to.
+pub type Aims = [Vector; hand_count]
+
+pub fn Aquarium.aims(self) -> Aims { [@gloves[0].target, @gloves[1].target] }
+
+pub fn Aquarium.repeat_aims(edit self, aims: Aims) {
+  for hand in 0..hand_count { @gloves[hand].target = aims[hand] }
+}
+
 // Lifts what a hand holds clear of the rocks, where a knot is easy to see.
 pub fn Aquarium.hold_up(edit self, hand: Hand) {
   place = @gloves[hand].place
   @aim(hand, Vector { x: place.x, y: min(place.y, -max(0.62 * @tank.depth, 390.0)) })
 }
 
-pub fn Aquarium.release(edit self, hand: Hand) { @fish.release(hand) }
+pub fn Aquarium.release(edit self, hand: Hand) {
+  @grip_changes += 1
+  @fish.release(hand)
+}

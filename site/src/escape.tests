@@ -1,11 +1,11 @@
 // Whole escapes, with the rules, the physics and the animal's instincts all at work.
-import random { Rng }
+import random
 import ./aquarium { Aquarium }
 import ./body { Bead }
 import ./commentary
 import ./crossings
 import ./hagfish { Hand }
-import ./helpers { tangle_of }
+import ./helpers { meddle, tangle_of }
 import ./instinct { Activity }
 import ./knots { Kind }
 import ./physics { tick }
@@ -18,10 +18,6 @@ fn held_at(beads: [Bead], aspect: F64 = 2.0) -> Aquarium {
   var aquarium = Aquarium(Tank.shaped(aspect))
   for hand, bead in beads { aquarium.grab(hand, bead) }
   aquarium
-}
-
-fn is_struggling(aquarium: Aquarium) -> Bool {
-  aquarium.fish.is_held() or aquarium.fish.knot is not none
 }
 
 // Plays a frame. The body has to be really knotted while it has a whole knot, and really untied as
@@ -40,7 +36,7 @@ fn play_frame(edit aquarium: Aquarium) {
 fn play_out(edit aquarium: Aquarium, within: F64 = 16.0) -> List<Activity> {
   var story = List<Activity>()
   deadline = aquarium.seconds + within
-  while is_struggling(aquarium) {
+  while aquarium.is_struggling() {
     expect aquarium.seconds < deadline
     if story.last() != aquarium.activity() { story.push(aquarium.activity()) }
     play_frame(edit aquarium)
@@ -67,7 +63,7 @@ test "held by the neck, it ties a knot, slides it up, levers itself free and unt
 // What stands in for the list of crossings whenever that's empty, until the hagfish is free.
 fn words_for_no_crossings(edit aquarium: Aquarium) -> List<Text> {
   var said = List<Text>()
-  while is_struggling(aquarium) {
+  while aquarium.is_struggling() {
     words: Text = commentary.why_no_passes(aquarium)
     if commentary.knot_passes(aquarium).is_empty() and said.last() != words { said.push(words) }
     aquarium.advance(frame)
@@ -431,7 +427,7 @@ test "however the window changes, an escape or a wiping goes just as if it hadn'
   }
 
   var resized = copy calm
-  while is_struggling(calm) {
+  while calm.is_struggling() {
     expect calm.seconds < 30.0
     resized.refit(Tank.shaped((6.0 * (rng.float() - 0.5)).exp()))
     calm.advance(frame)
@@ -451,16 +447,6 @@ fn narrowest_gap(places: [Vector]) -> F64 {
   }
 
   least
-}
-
-fn meddle(edit aquarium: Aquarium, edit rng: Rng) {
-  hand = rng.below(2)
-  match rng.below(12) {
-    0..=2 => aquarium.grab(hand, rng.below(81))
-    3 => aquarium.release(hand)
-    4 => aquarium.refit(Tank.shaped(0.5 + 2.0 * rng.float()))
-    else => aquarium.aim(hand, Vector { x: 1600.0 * (rng.float() - 0.5), y: -800.0 * rng.float() })
-  }
 }
 
 test "however roughly it's handled, it stays whole and gets free in the end" {

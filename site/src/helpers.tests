@@ -1,5 +1,8 @@
+import random { Rng }
+import ./aquarium { Aquarium }
 import ./body { Body, bead_count }
 import ./knots { Kind }
+import ./tank { Tank }
 import ./true_knots
 import ./vector { Vector }
 
@@ -13,6 +16,23 @@ pub fn body_shaped(kind: Kind, start: Int, height: F64 = 0.0) -> Body {
 }
 
 pub fn straight_body() -> Body { body_shaped(:overhand, bead_count) }
+
+// `==` can't compare the slime's random numbers, so this compares all that can be seen.
+pub fn are_alike(a: Aquarium, b: Aquarium) -> Bool {
+  (a.tank, a.fish, a.physics, a.gloves) == (b.tank, b.fish, b.physics, b.gloves)
+    and (a.slime.threads, a.lookout, a.activity()) == (b.slime.threads, b.lookout, b.activity())
+    and (a.escapes, a.seconds, a.ticks) == (b.escapes, b.seconds, b.ticks)
+}
+
+pub fn meddle(edit aquarium: Aquarium, edit rng: Rng) {
+  hand = rng.below(2)
+  match rng.below(12) {
+    0..=2 => aquarium.grab(hand, rng.below(81))
+    3 => aquarium.release(hand)
+    4 => aquarium.refit(Tank.shaped(0.5 + 2.0 * rng.float()))
+    else => aquarium.aim(hand, Vector { x: 1600.0 * (rng.float() - 0.5), y: -800.0 * rng.float() })
+  }
+}
 
 // A line with loose ends is only knotted or not once you say how they're pulled. It's `loose` if
 // that matters, as it does when an end lies just behind a loop.

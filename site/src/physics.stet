@@ -7,7 +7,8 @@ import ./tank { Tank }
 import ./vector { Vector }
 
 // In seconds. Many short ticks keep the body firm, and keep its strides within the rules.
-pub const tick = 1.0 / 360.0
+pub const tick = 1.0 / F64(ticks_per_second)
+pub const ticks_per_second = 360
 
 pub const link_length = 13.0
 pub const body_radius = 13.5
