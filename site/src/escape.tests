@@ -5,7 +5,7 @@ import ./body { Bead }
 import ./commentary
 import ./crossings
 import ./hagfish { Hand }
-import ./helpers { meddle, tangle_of }
+import ./helpers { haul_over_the_rocks, meddle, tangle_of, time_to_haul }
 import ./instinct { Activity }
 import ./knots { Kind }
 import ./physics { tick }
@@ -374,15 +374,10 @@ test "if it's put down slimy, it ties a knot just to wipe itself" {
   expect not aquarium.fish.is_slimy() and aquarium.escapes == 0
 }
 
-// As the tail is hauled over the rocks, it goes through a loop of the body. That takes these very
-// numbers, so if the physics changes, search for others that jam the knot.
 fn hauled_into_a_stray_knot() -> Aquarium {
   var aquarium = held_at([], aspect: 1.0)
-  aquarium.advance(13.468803338153444)
-  aquarium.grab(0, 74)
-  aquarium.aim(0, Vector { x: -103.92502729572978, y: 68.4166745021656 })
-  aquarium.grab(1, 10)
-  aquarium.aim(1, Vector { x: -317.0088676026847, y: -31.759014737432867 })
+  aquarium.advance(time_to_haul)
+  haul_over_the_rocks(edit aquarium)
   aquarium
 }
 

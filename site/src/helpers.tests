@@ -34,6 +34,17 @@ pub fn meddle(edit aquarium: Aquarium, edit rng: Rng) {
   }
 }
 
+// As the tail is hauled over the rocks of a square tank, it goes through a loop of the body. That
+// takes these very numbers, so if the physics changes, search for others that jam the knot.
+pub const time_to_haul = 13.468803338153444
+
+pub fn haul_over_the_rocks(edit aquarium: Aquarium) {
+  aquarium.grab(0, 74)
+  aquarium.aim(0, Vector { x: -103.92502729572978, y: 68.4166745021656 })
+  aquarium.grab(1, 10)
+  aquarium.aim(1, Vector { x: -317.0088676026847, y: -31.759014737432867 })
+}
+
 // A line with loose ends is only knotted or not once you say how they're pulled. It's `loose` if
 // that matters, as it does when an end lies just behind a loop.
 pub type Tangle = untied | loose | tied

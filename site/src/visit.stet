@@ -1,0 +1,139 @@
+// The live aquarium, the struggle that's remembered, and the replay of it if one is being watched.
+import ./aquarium { Aquarium }
+import ./physics { ticks_per_second }
+import ./struggle { Playhead, Struggle }
+import ./tank { Tank }
+
+pub table Pace | rate: F64 {
+  paused       | 0.0
+  slow         | 0.25
+  normal       | 1.0
+}
+
+pub type Direction = back | on
+
+// `spare_ticks` is time that has passed, but is too short for a tick.
+data Replay { playhead: Playhead, pace: Pace, spare_ticks: F64 = 0.0 }
+
+pub type Visit {
+  pub readonly aquarium: Aquarium,
+  live_pace: Pace,
+  pub readonly remembered: Struggle? = none,
+  // A struggle that has begun, and will be the remembered one if it gets as far as a knot.
+  knotless: Struggle? = none,
+  replay: Replay? = none,
+}
+
+pub fn Visit.new(tank: Tank, pace: Pace) -> Visit {
+  Visit { aquarium: Aquarium(tank), live_pace: pace }
+}
+
+pub fn Visit.is_replaying(self) -> Bool { @replay is not none }
+
+// What the page shows, which is a moment of the replay or else the live aquarium.
+pub fn Visit.shown(self) -> read Aquarium {
+  if @replay is some(replay) { replay.playhead.moment } else { @aquarium }
+}
+
+pub fn Visit.pace(self) -> Pace { @replay?.pace else @live_pace }
+
+pub fn Visit.toggle_pace(edit self, pace: Pace) {
+  next = if @pace() == pace { Pace.normal } else { pace }
+  if edit @replay is some(replay) { replay.pace = next } else { @live_pace = next }
+}
+
+// Taking hold ends a pause.
+pub fn Visit.resume(edit self) {
+  if @replay is none and @live_pace == :paused { @live_pace = :normal }
+}
+
+pub fn Visit.start_over(edit self, tank: Tank) { self = Visit(tank, @live_pace) }
+
+pub fn Visit.refit(edit self, tank: Tank) {
+  if @replay is none { @aquarium.refit(tank) }
+}
+
+// All that the visitor does with a hand goes through here, and does nothing during a replay.
+pub fn Visit.handle(edit self, act: fn(edit Aquarium)) {
+  if @replay is not none { return }
+  act(edit @aquarium)
+  if edit @knotless is some(struggle) {
+    struggle.note_handling(@aquarium)
+  } else if edit @remembered is some(struggle) and not struggle.is_over() {
+    struggle.note_handling(@aquarium)
+  } else if @aquarium.fish.is_held() {
+    @knotless = Struggle(@aquarium)
+  }
+
+  @judge_knotless()
+}
+
+// Lets this much real time pass, in the replay or else in the live tank.
+pub fn Visit.advance(edit self, seconds: F64) {
+  if @pace() == :paused { return }
+  tank_seconds = seconds * @pace().rate
+  if @replay is not none {
+    @play_on(tank_seconds)
+  } else if edit @knotless is some(struggle) {
+    struggle.advance(edit @aquarium, tank_seconds)
+    @judge_knotless()
+  } else if edit @remembered is some(struggle) and not struggle.is_over() {
+    struggle.advance(edit @aquarium, tank_seconds)
+  } else {
+    @aquarium.advance(tank_seconds)
+  }
+}
+
+fn Visit.judge_knotless(edit self) {
+  if @aquarium.fish.knot is not none and @knotless is not none { @remembered = @knotless.take() }
+  if @knotless?.is_over() == true { @knotless = none }
+}
+
+// Plays the remembered struggle from its start, in slow motion if that's on.
+pub fn Visit.watch_again(edit self) {
+  struggle = @remembered else return
+  @replay = Replay {
+    playhead: struggle.playhead_at_start(),
+    pace: if @pace() == :slow { :slow } else { :normal },
+  }
+}
+
+fn Visit.play_on(edit self, seconds: F64) {
+  struggle = @remembered else return
+  edit replay = @replay else return
+  due = replay.spare_ticks + seconds * F64(ticks_per_second)
+  replay.spare_ticks = due - due.floor()
+  ticks = due.floor().to_int_clamped(0, struggle.last_tick() - replay.playhead.moment.ticks)
+  if ticks > 0 {
+    struggle.wind(edit replay.playhead, replay.playhead.moment.ticks + ticks)
+  }
+}
+
+// Pauses the replay at this tick, or at the nearer end if it's beyond one.
+pub fn Visit.wind_to(edit self, tick: Int) {
+  struggle = @remembered else return
+  edit replay = @replay else return
+  struggle.wind(edit replay.playhead, tick.clamp(struggle.first_tick, struggle.last_tick()))
+  replay.pace = :paused
+}
+
+// Pauses the replay at the nearest mark that way, or else at that end.
+pub fn Visit.jump(edit self, direction: Direction) {
+  struggle = @remembered else return
+  now = @shown().ticks
+  @wind_to(match direction {
+    :back => struggle.marks().last_where(mark => mark < now) else struggle.first_tick
+    :on => struggle.marks().first_where(mark => mark > now) else struggle.last_tick()
+  })
+}
+
+pub fn Visit.back_to_tank(edit self) { @replay = none }
+
+// Makes the moment shown the live one, paused, with the score as it is now.
+pub fn Visit.carry_on(edit self) {
+  replay = @replay.take() else return
+  @aquarium = replay.playhead.moment.revived(@aquarium.escapes)
+  @live_pace = :paused
+  @knotless = none
+  if edit @remembered is some(struggle) { struggle.go_on_from(@aquarium) }
+}
