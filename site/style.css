@@ -7,6 +7,7 @@
   --deep: #07151e;
   --pale: #f6e4df;
   --dim: #9db8bf;
+  --amber: #ffd98a;
 }
 
 body { background: var(--deep) }
@@ -28,6 +29,14 @@ main {
   height: 100%;
 }
 
+main.replaying::after {
+  content: "";
+  position: fixed;
+  inset: 0;
+  border: 3px solid var(--amber);
+  pointer-events: none;
+}
+
 #tank { touch-action: none; user-select: none }
 #tank.can-grab { cursor: grab }
 #tank.dragging { cursor: grabbing }
@@ -40,6 +49,14 @@ main {
   justify-content: space-between;
   gap: 1rem;
   pointer-events: none;
+}
+
+.corner {
+  display: flex;
+  flex-direction: column;
+  align-items: end;
+  gap: 0.4rem;
+  white-space: nowrap;
 }
 
 h1 {

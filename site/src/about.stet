@@ -20,6 +20,7 @@ pub view About() {
         <li>"Take a second grip and pull the two apart."</li>
         <li>"Hold the tip of its tail, so that it has no room for a knot."</li>
         <li>"Hold its head twice running. It knows a second knot."</li>
+        <li>"Watch an escape again, and carry on from part way with another grip."</li>
       </ul>
       <details>
         <summary>"With a keyboard"</summary>
@@ -27,6 +28,8 @@ pub view About() {
           "Use the buttons to take hold, and then these keys. You can slide a hand while it's paused."
         </p>
         <shortcuts.Sheet commands={keys.commands}/>
+        <p>"In a replay:"</p>
+        <shortcuts.Sheet commands={keys.replay_commands}/>
       </details>
       <footer>
         <button
@@ -37,7 +40,9 @@ pub view About() {
         >
           "Start over"
         </button>
-        <button class="primary" autofocus on.click={@is_open = false}>"Back to the tank"</button>
+        <button class="primary" autofocus on.click={@is_open = false}>
+          if exhibit.is_replaying { "Back to the replay" } else { "Back to the tank" }
+        </button>
       </footer>
     </dialog.Dialog>
   }

@@ -4,26 +4,31 @@ import ./controls { Controls }
 import ./exhibit
 import ./keys
 import ./placard { Placard }
+import ./replay_controls { ReplayBadge }
 import ./stage { Stage }
 
 view Page() {
-  live escapes = exhibit.aquarium.escapes
-
-  <main class="dark" on.keydown={keys.press(event)}>
+  <main class="dark" class.replaying={exhibit.is_replaying} on.keydown={keys.press(event)}>
     <div class="stage">
       <Stage/>
       <header>
         <hgroup>
           <h1>"A Hagfish in the Hand"</h1>
           <p>
-            if @escapes == 0 {
+            if exhibit.escapes == 0 {
               "Nobody holds one for long."
             } else {
-              "Hagfish {@escapes}, visitor 0"
+              "Hagfish {exhibit.escapes}, visitor 0"
             }
           </p>
+          if exhibit.is_replaying { <ReplayBadge/> }
         </hgroup>
-        <About/>
+        <div class="corner">
+          <About/>
+          if exhibit.is_replaying {
+            <button class="primary" on.click={exhibit.back_to_tank()}>"Back to the tank"</button>
+          }
+        </div>
       </header>
     </div>
     <Controls/>

@@ -1,32 +1,11 @@
 import test_tabs { BrowserTab, TestColor, becomes_true, css, open_blank_tab, open_tab, wait }
+import ./page_helpers {
+  comes_to, expect_on_screen, hands_on, headline, is_badge, is_in_tank, listed_crossings, neck,
+  open_exhibit, open_phone, score, sideways, tail, tank, tank_fills_window, tap, turn, upright,
+  upright_picture,
+}
 
 with test_tabs
-
-const tank = "#tank"
-
-// The hagfish starts stretched across the tank, and these pixels are on it.
-const tail = (265.0, 290.0)
-const neck = (940.0, 290.0)
-
-// A low frame rate makes a whole escape quick to test.
-fn open_exhibit() -> BrowserTab {
-  tab = open_tab("/")
-  tab.set_frame_rate(20)
-  wait(100ms)
-  tab
-}
-
-fn tap(tab: BrowserTab, spot: (F64, F64)) {
-  tab.point_at(css(tank), spot.0, spot.1)
-  tab.pointer_down()
-  tab.pointer_up()
-}
-
-fn headline(tab: BrowserTab) -> Text { tab.texts(css("footer h2")).join("") }
-
-fn comes_to(tab: BrowserTab, words: Str) -> Bool { becomes_true(12s, () => headline(tab) == words) }
-
-fn listed_crossings(tab: BrowserTab) -> Text { tab.texts(css(".crossings li")).join(", ") }
 
 test "the page opens on a tank, and says what to do" {
   tab = open_exhibit()
@@ -185,10 +164,6 @@ test "the keyboard can hold the very tip of the tail, and let go with just that 
   expect tab.count(css(".grip")) == 1 and tab.texts(css(".ruler output")) == ["55 cm"]
 }
 
-fn hands_on(tab: BrowserTab, bead: Int) -> Int {
-  tab.count(css(".grip[transform='translate({bead} 0)']"))
-}
-
 test "the keyboard can put either hand on any bead, and empty it, and leave the other be" {
   set_time_limit(3m)
   (switches, start, other) = each((0, 74, 8), (1, 8, 74), (2, 74, 8))
@@ -301,9 +276,6 @@ fn count_pixels(tab: BrowserTab, matches: fn(TestColor) -> Bool) -> Int {
 
 fn is_haze(color: TestColor) -> Bool { 0 < color.a < 200 and color.g > 200 and color.b > 200 }
 
-// This is the color of the number 2.
-fn is_badge(color: TestColor) -> Bool { color == TestColor { r: 255, g: 217, b: 138, a: 255 } }
-
 test "slime is drawn in the water, and the crossings are numbered unless that's turned off" {
   set_time_limit(3m)
   tab = open_exhibit()
@@ -358,31 +330,6 @@ test "it still works after its window has been squeezed to a sliver" {
   expect comes_to(tab, "Tying an overhand knot")
 }
 
-fn turn(tab: BrowserTab, window: (Int, Int)) {
-  tab.resize(window.0, window.1)
-  wait(200ms)
-}
-
-const upright = (390, 800)
-const sideways = (800, 390)
-
-fn score(tab: BrowserTab) -> Text { tab.texts(css("hgroup p")).join("") }
-
-fn open_phone(window: (Int, Int)) -> BrowserTab {
-  tab = open_exhibit()
-  turn(tab, window)
-  tab
-}
-
-fn expect_on_screen(tab: BrowserTab, selector: Str, window: (Int, Int)) {
-  boxes = tab.bounding_boxes(css(selector))
-  expect not boxes.is_empty()
-  for box in boxes {
-    expect box.width > 0.0 and box.x >= 0.0 and box.x + box.width <= F64(window.0)
-    expect box.height > 0.0 and box.y >= 0.0 and box.y + box.height <= F64(window.1)
-  }
-}
-
 test "on a phone, either way up, the list of crossings shows beside all of the placard's words" {
   set_time_limit(2m)
   window = each(upright, sideways)
@@ -404,18 +351,6 @@ test "on an upright phone, the ruler's labels are large enough to read, and clea
   }
 }
 
-// A coarse grid of both canvases' pixels, on an upright phone.
-fn upright_picture(tab: BrowserTab) -> List<TestColor> {
-  var colors = List<TestColor>()
-  for layer in [tank, "#scenery"] {
-    for x in 5..390 by 30 {
-      for y in 5..560 by 30 { colors.push(tab.color_at(css(layer), F64(x), F64(y))) }
-    }
-  }
-
-  colors
-}
-
 test "turning a phone leaves a sliding knot as it was" {
   set_time_limit(2m)
   tab = open_phone(upright)
@@ -432,16 +367,6 @@ test "turning a phone leaves a sliding knot as it was" {
   turn(tab, upright)
   expect upright_picture(tab) == before
   expect listed_crossings(tab) == "over 1, under 2, over 3, under 1, over 2, under 3"
-}
-
-// The tank's scenery is opaque, and the wall beside its frame isn't.
-fn is_in_tank(tab: BrowserTab, x: F64, y: F64) -> Bool {
-  tab.color_at(css("#scenery"), x, y).a == 255
-}
-
-fn tank_fills_window(tab: BrowserTab) -> Bool {
-  box = tab.bounding_box(css(tank))
-  is_in_tank(tab, 2.0, 2.0) and is_in_tank(tab, box.width - 2.0, box.height - 2.0)
 }
 
 test "turned while it's tying, it finishes in its old tank, and then the tank fills the window" {

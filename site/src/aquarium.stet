@@ -37,7 +37,9 @@ pub type Aquarium {
   // The places that the page draws are those of the body that the rules are about.
   claim are_places_of(@physics.places, @fish.body)
   // Only a tick moves the body, and only a fresh start replaces it.
-  claim every method except [advance, advance_while, advance_one_tick, refit] { @fish.body == old @fish.body }
+  claim every method except [advance, advance_while, advance_one_tick, refit] {
+    @fish.body == old @fish.body
+  }
   // Nothing that the visitor does with a hand wipes off any slime.
   claim every method except [advance, advance_while, advance_one_tick, struggle, refit] {
     @fish.coat == old @fish.coat
@@ -47,17 +49,21 @@ pub type Aquarium {
     @fish.knot?.kind == old @fish.knot?.kind and @fish.knot?.start == old @fish.knot?.start
   }
   // Only its own struggles change the score.
-  claim every method except [advance, advance_while, advance_one_tick, struggle] { @escapes == old @escapes }
+  claim every method except [advance, advance_while, advance_one_tick, struggle] {
+    @escapes == old @escapes
+  }
   // Whatever the visitor does is counted, unless it only aims a hand. A record relies on that.
   claim every pub method except [advance, advance_while, refit] {
     @grip_changes > old @grip_changes or differ_only_in_aims(old self, self)
   }
 
 pub spec fn differ_only_in_aims(before: Aquarium, after: Aquarium) -> Bool {
-  identical(after, Aquarium { ..before, gloves: after.gloves })
-    and every hand in 0..hand_count {
-      identical(after.gloves[hand], Glove { ..before.gloves[hand], target: after.gloves[hand].target })
-    }
+  identical(after, Aquarium { ..before, gloves: after.gloves }) and every hand in 0..hand_count {
+    identical(after.gloves[hand], Glove {
+      ..before.gloves[hand],
+      target: after.gloves[hand].target,
+    })
+  }
 }
 
 pub fn Aquarium.new(tank: Tank) -> Aquarium {
@@ -65,8 +71,8 @@ pub fn Aquarium.new(tank: Tank) -> Aquarium {
   Aquarium { tank, fish: Hagfish(body), physics: Physics(body) }
 }
 
-// A moment from the past, ready to go on with this score. It drops the rest of the frame that it was
-// stopped in.
+// A moment from the past, ready to go on with this score. It drops the rest of the frame that it
+// was stopped in.
 pub fn Aquarium.revived(self, escapes: Int) -> Aquarium {
   Aquarium { ..self, escapes, spare_seconds: 0.0 }
 }

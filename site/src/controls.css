@@ -1,10 +1,12 @@
-/* On a wide screen these lie on the sand. */
+/* On a wide screen these lie on the sand. The height is fixed and any second row goes above it, so
+   that a replay's picture is the same size as the live one. */
 .controls {
   position: relative;
-  display: flex;
-  flex-wrap: wrap;
-  justify-content: space-between;
-  gap: 0.4rem;
+  display: grid;
+  grid-template: "first again view" / minmax(0, 1fr) auto auto;
+  align-content: end;
+  gap: 0.25rem 1rem;
+  height: 2.25rem;
   margin-top: -2.5rem;
   padding: 0 1.75rem;
   pointer-events: none;
@@ -15,22 +17,45 @@
   align-items: center;
   gap: 0.4rem;
   color: var(--pale);
+  white-space: nowrap;
   pointer-events: auto;
 }
 
 .group > span { margin-right: 0.2rem }
+.first { grid-area: first; justify-self: start }
+.replaying .first { justify-self: stretch }
+.again { grid-area: again; justify-self: start }
+.view { grid-area: view; justify-self: end }
+
+/* Where there's too little room, a button that has an icon goes without its words. */
+@media (max-width: 78rem) {
+  .replaying :global(.words) { display: none }
+}
+
+@media (max-width: 64rem) {
+  .controls { column-gap: 0.5rem }
+  .controls :global(.words) { display: none }
+  .controls :global(button) { padding-inline: 0.6rem }
+}
 
 @media (max-width: 48rem) {
-  .controls { margin-top: 0; padding: 0.25rem 0.75rem 0 }
+  .controls { margin-top: 0; padding: 0 0.75rem }
   .group { gap: 0.25rem }
-  button { padding-inline: 0.6rem }
+}
+
+@media (max-width: 38rem) {
+  .controls { grid-template: "first first" auto "again view" auto / auto auto; column-gap: 0.25rem }
 }
 
 /* An upright tank on a phone that's been turned has too thin a strip of sand for these to lie on,
    so they shrink into the room at its sides. */
 @media (max-height: 30rem) {
-  .beside-tank { padding-inline: 0.75rem }
+  .controls { padding-inline: 0.75rem }
+}
+
+@media (max-height: 30rem) and (min-width: 38rem) {
+  .beside-tank { grid-template: ". . again" auto "first . view" auto / 34% 1fr auto }
+  .beside-tank .again { justify-self: end }
   .beside-tank .group { gap: 0.25rem }
-  .beside-tank button { padding-inline: 0.6rem }
   .beside-tank .wide-only { display: none }
 }

@@ -1,21 +1,40 @@
-// The buttons along the foot of the tank, which take hold, let go and set the pace.
+// The buttons along the foot of the tank, which take hold, let go, replay and set the pace.
 import icons { Icon }
-import ./exhibit { Pace }
+import ./exhibit
+import ./replay_controls { Winder }
 
 pub view Controls() {
-  live is_tank_narrow = exhibit.aquarium.tank.width < 1.5 * exhibit.aquarium.tank.height()
+  live is_tank_narrow = exhibit.shown.tank.width < 1.5 * exhibit.shown.tank.height()
 
-  <div class="controls" class.beside-tank={@is_tank_narrow}>
-    <div class="group" role="group" aria-label="Hands">
-      <span class="wide-only">"Hold its"</span>
-      for (part, bead) in [("Tail", 8), ("Middle", 44), ("Head", 74)] key part {
-        <button aria-label="Hold its {part.lower_ascii()}" on.click={exhibit.hold(bead)}>
-          {part}
-        </button>
+  <div class="controls" class.beside-tank={@is_tank_narrow} class.replaying={exhibit.is_replaying}>
+    if exhibit.is_replaying {
+      <div class="group first" role="group" aria-label="Winding"><Winder/></div>
+    } else {
+      <div class="group first" role="group" aria-label="Hands">
+        <span class="wide-only">"Hold its"</span>
+        for (part, bead) in [("Tail", 8), ("Middle", 44), ("Head", 74)] key part {
+          <button aria-label="Hold its {part.lower_ascii()}" on.click={exhibit.hold(bead)}>
+            {part}
+          </button>
+        }
+        <button aria-disabled={not exhibit.is_held} on.click={exhibit.let_go()}>"Let go"</button>
+      </div>
+    }
+    <div class="group again" role="group" aria-label="Replay">
+      <button
+        id="watch-again"
+        aria-label="Watch again"
+        disabled={exhibit.remembered is none}
+        on.click={exhibit.watch_again()}
+      >
+        <Icon name={icons.rotate_ccw}/>
+        <span class.words={exhibit.is_replaying}>"Watch again"</span>
+      </button>
+      if exhibit.is_replaying {
+        <button on.click={exhibit.carry_on()}>"Carry on from here"</button>
       }
-      <button aria-disabled={not exhibit.is_held} on.click={exhibit.let_go()}>"Let go"</button>
     </div>
-    <div class="group" role="group" aria-label="View">
+    <div class="group view" role="group" aria-label="View">
       <Toggle
         label="Pause"
         is_on={exhibit.pace == :paused}
@@ -40,6 +59,6 @@ pub view Controls() {
 view Toggle(label: Str, is_on: Bool, on.toggle, children: view()) {
   <button aria-label={label} aria-pressed={is_on} on.click={on.toggle()}>
     children()
-    <span class="wide-only">{label}</span>
+    <span class="words">{label}</span>
   </button>
 }

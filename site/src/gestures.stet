@@ -129,6 +129,9 @@ pub fn Gestures.let_go(edit self, edit aquarium: Aquarium) {
   @forget_empty_hands(aquarium)
 }
 
+// Ends every press, and leaves its hand holding on as a tap would.
+pub fn Gestures.leave_hands_holding(edit self) { @presses = [none; hand_count] }
+
 // Once the hagfish has got out of a hand, the pointer that was moving it has no more say.
 pub fn Gestures.forget_empty_hands(edit self, aquarium: Aquarium) {
   for hand in 0..hand_count {

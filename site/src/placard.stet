@@ -13,7 +13,7 @@ pub view Placard() {
 }
 
 view Commentary() {
-  live caption = commentary.caption(exhibit.aquarium)
+  live caption = commentary.caption(exhibit.shown)
 
   <section class="commentary" role="status">
     <h2>{@caption.headline}</h2>
@@ -22,12 +22,12 @@ view Commentary() {
 }
 
 view Crossings() {
-  live passes = commentary.knot_passes(exhibit.aquarium)
+  live passes = commentary.knot_passes(exhibit.shown)
 
   <section class="crossings">
     <h3>"Crossings" <span class="wide-only">", from tail to head"</span></h3>
     if @passes.is_empty() {
-      <p>{commentary.why_no_passes(exhibit.aquarium)}</p>
+      <p>{commentary.why_no_passes(exhibit.shown)}</p>
     } else {
       <ol>
         for i, pass in @passes key i {

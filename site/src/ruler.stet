@@ -6,10 +6,10 @@ import ./knots { Kind }
 
 // The drawing's unit is a bead.
 pub view Ruler() {
-  live free_tail = exhibit.aquarium.fish.free_tail()
-  live knot = exhibit.aquarium.fish.knot
-  live grips = exhibit.aquarium.fish.grips
-  live coat = exhibit.aquarium.fish.coat
+  live free_tail = exhibit.shown.fish.free_tail()
+  live knot = exhibit.shown.fish.knot
+  live grips = exhibit.shown.fish.grips
+  live coat = exhibit.shown.fish.coat
 
   <section class="ruler">
     <h3>"Free tail: " <output aria-live="off">"{centimeters(@free_tail)} cm"</output></h3>

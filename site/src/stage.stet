@@ -26,17 +26,17 @@ pub view Stage() {
 fn animate(canvas: HTMLCanvasElement) {
   pen = canvas.get_context("2d") else return
   var last_frame = await Window.next_frame()
-  var size = (0, 0), tank = exhibit.aquarium.tank
+  var size = (0, 0), tank = exhibit.shown.tank
   loop {
     // A tank that has kept its old shape can change at any frame, even during a pause.
     (width, height) = sharp_size(canvas)
     exhibit.fit_tank(F64(width) / F64(height))
-    if (width, height) != size or exhibit.aquarium.tank != tank {
-      (size, tank) = ((width, height), exhibit.aquarium.tank)
+    if (width, height) != size or exhibit.shown.tank != tank {
+      (size, tank) = ((width, height), exhibit.shown.tank)
       resize(canvas, width, height)
     }
 
-    scene.paint(pen, exhibit.aquarium, exhibit.shows_numbers)
+    scene.paint(pen, exhibit.shown, exhibit.shows_numbers)
     now = await Window.next_frame()
     exhibit.advance(min((now - last_frame) / 1000.0, longest_frame))
     last_frame = now
@@ -59,5 +59,5 @@ fn resize(canvas: HTMLCanvasElement, width: Int, height: Int) {
     layer.height = height
   }
 
-  if backdrop.get_context("2d") is some(pen) { scenery.paint(pen, exhibit.aquarium.tank) }
+  if backdrop.get_context("2d") is some(pen) { scenery.paint(pen, exhibit.shown.tank) }
 }
