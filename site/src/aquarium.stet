@@ -9,7 +9,7 @@ import ./point { Point }
 import ./slime { Slime }
 import ./tangle
 import ./tank { Tank }
-import ./vector { Vector }
+import ./vector { Vector, along }
 
 // A press this near to the middle of the body takes hold of it.
 const grab_reach = 48.0
@@ -162,6 +162,19 @@ fn Aquarium.advance_one_tick(edit self) {
 }
 
 pub fn Aquarium.activity(self) -> Activity { @instinct.activity(@fish) }
+
+// The middle of the part of the knot that's on the body. It glides as the knot does, and not a bead
+// at a time.
+pub fn Aquarium.knot_center(self) -> Vector? {
+  knot = try @fish.knot
+  var center = Vector {}
+  for step in 0..knot.kind.size {
+    position = (@instinct.phase + F64(step)).clamp(0.0, F64(bead_count - 1))
+    center += along(@physics.places, position).flat() / F64(knot.kind.size)
+  }
+
+  center
+}
 
 // Whether it's held or has a knot of its own.
 pub fn Aquarium.is_struggling(self) -> Bool { @fish.is_held() or @fish.knot is not none }

@@ -52,7 +52,7 @@ pub type Instinct {
   last_kind: Kind? = none,
   has_jammed: Bool = false,
   // Where the knot starts, to a fraction of a bead.
-  phase: F64 = 0.0,
+  pub readonly phase: F64 = 0.0,
   way: Way = :headward,
   stuck_for: F64 = 0.0,
   levered_for: F64 = 0.0,

@@ -67,6 +67,8 @@ pub fn Tank.framed_in(self, width: F64, height: F64) -> Framing {
 
 pub fn Framing.place_at(self, pixel: Vector) -> Vector { (pixel - @origin) / @scale }
 
+pub fn Framing.pixel_at(self, place: Vector) -> Vector { @origin + place.flat() * @scale }
+
 // The nearest place at which a ball of this radius is in open water.
 pub fn Tank.nearest_water(self, place: Vector, radius: F64) -> Vector {
   var moved = place
