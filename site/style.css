@@ -37,6 +37,17 @@ main.replaying::after {
   pointer-events: none;
 }
 
+#close-up {
+  z-index: 1;
+  inset: 0 auto auto 0;
+  max-width: none;
+  height: auto;
+  border-radius: 0.75rem;
+  background: linear-gradient(#134f60, #0a3043);
+  box-shadow: 0 0 0 2px rgb(246 228 223 / 0.7), 0 4px 16px rgb(0 0 0 / 0.45);
+  pointer-events: none;
+}
+
 #tank { touch-action: none; user-select: none }
 #tank.can-grab { cursor: grab }
 #tank.dragging { cursor: grabbing }
@@ -44,14 +55,16 @@ main.replaying::after {
 .stage header {
   position: absolute;
   inset: 1.25rem 1.75rem auto;
-  display: flex;
+  display: grid;
+  grid-template: "title corner" auto "badge corner" 1fr / auto auto;
   align-items: start;
   justify-content: space-between;
-  gap: 1rem;
+  gap: 0.4rem 1rem;
   pointer-events: none;
 }
 
 .corner {
+  grid-area: corner;
   display: flex;
   flex-direction: column;
   align-items: end;
@@ -74,7 +87,7 @@ footer h3 {
 }
 
 /* The shadow keeps the title readable when a glove passes behind it. */
-hgroup { text-shadow: 0 1px 6px rgb(7 21 30 / 0.8) }
+hgroup { grid-area: title; text-shadow: 0 1px 6px rgb(7 21 30 / 0.8) }
 hgroup p { color: #b5d6da }
 
 .stage header :is(button, dialog) { pointer-events: auto }
@@ -96,4 +109,12 @@ button[aria-pressed="true"] { background: #1d5a66 }
 
 @media (max-width: 48rem) {
   .stage header { inset: 0.75rem 0.75rem auto }
+}
+
+/* On a phone that's on its side, this leaves room for the close-up below the title. A replay's badge
+   takes the title's place. */
+@media (max-height: 30rem) {
+  .stage header { inset: 0.4rem 0.75rem auto; grid-template: "title corner" / auto auto }
+  .corner { flex-direction: row-reverse }
+  .replaying h1 { opacity: 0 }
 }

@@ -21,8 +21,8 @@ view Page() {
               "Hagfish {exhibit.escapes}, visitor 0"
             }
           </p>
-          if exhibit.is_replaying { <ReplayBadge/> }
         </hgroup>
+        if exhibit.is_replaying { <ReplayBadge/> }
         <div class="corner">
           <About/>
           if exhibit.is_replaying {

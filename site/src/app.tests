@@ -477,6 +477,7 @@ test "in a tangle, the placard says that it's an accident and lists no crossings
   expect comes_to(tab, "In a tangle") and tab.count(css(".grip")) > 0
   expect tab.has_text(css(".commentary"), "This knot is an accident, and not one that it tied.")
   expect tab.texts(css(".crossings p")) == ["A tangle's crossings aren't listed."]
+  expect not tab.is_visible(css("#close-up"))
 
   expect becomes_true(3s, () => headline(tab) != "In a tangle")
   expect tab.has_text(css(".crossings"), "None just now")

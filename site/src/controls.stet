@@ -52,6 +52,9 @@ pub view Controls() {
       <Toggle label="Numbers" is_on={exhibit.shows_numbers} on.toggle={exhibit.toggle_numbers()}>
         <Icon name={icons.hash}/>
       </Toggle>
+      <Toggle label="Close-up" is_on={exhibit.shows_close_up} on.toggle={exhibit.toggle_close_up()}>
+        <Icon name={icons.zoom_in}/>
+      </Toggle>
     </div>
   </div>
 }

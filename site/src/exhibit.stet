@@ -2,6 +2,7 @@
 import ./body { Bead }
 import ./gestures { Gestures }
 import ./hagfish { Way }
+import ./inset { Inset, Room }
 import ./tank { Tank }
 import ./vector { Vector }
 import ./visit { Direction, Pace, Visit }
@@ -17,6 +18,11 @@ var visit = Visit(
 )
 
 pub var shows_numbers = true
+pub var shows_close_up = true
+
+// Where the close-up is, and during a replay, where it was left in the live tank.
+pub var close_up: Inset? = none
+var live_close_up: Inset? = none
 
 var gestures = Gestures()
 
@@ -42,6 +48,10 @@ pub fn fit_tank(aspect: F64) {
 
   @full_tank = Tank.shaped(aspect)
   @visit.refit(@full_tank)
+}
+
+pub fn place_close_up(room: Room) {
+  @close_up = if @shows_close_up { inset.follow(@close_up, @shown, room) } else { none }
 }
 
 pub fn advance(seconds: F64) {
@@ -110,7 +120,10 @@ pub fn toggle_pace(pace: Pace) { @visit.toggle_pace(pace) }
 
 pub fn toggle_numbers() { @shows_numbers = not @shows_numbers }
 
+pub fn toggle_close_up() { @shows_close_up = not @shows_close_up }
+
 pub fn watch_again() {
+  if not @is_replaying { @live_close_up = @close_up }
   @visit.watch_again()
   @gestures.leave_hands_holding()
 }
@@ -121,6 +134,7 @@ pub fn jump(direction: Direction) { @visit.jump(direction) }
 
 pub fn back_to_tank() {
   @visit.back_to_tank()
+  @close_up = @live_close_up
   refocus()
 }
 

@@ -18,8 +18,8 @@ const upright = Room {
 const sideways = Room {
   width: 800,
   height: 326,
-  controls: [area(550, 6, 788, 38), area(664, 44, 788, 76), area(12, 290, 788, 322)],
-  title: area(12, 6, 217, 54),
+  controls: [area(12, 6, 178, 33), area(594, 6, 788, 38), area(12, 290, 788, 322)],
+  title: area(12, 6, 217, 57),
 }
 
 const laptop = Room {

@@ -37,7 +37,9 @@ pub fn tap(tab: BrowserTab, spot: (F64, F64)) {
 
 pub fn headline(tab: BrowserTab) -> Text { tab.texts(css("footer h2")).join("") }
 
-pub fn comes_to(tab: BrowserTab, words: Str) -> Bool { becomes_true(12s, () => headline(tab) == words) }
+pub fn comes_to(tab: BrowserTab, words: Str) -> Bool {
+  becomes_true(12s, () => headline(tab) == words)
+}
 
 pub fn listed_crossings(tab: BrowserTab) -> Text { tab.texts(css(".crossings li")).join(", ") }
 

@@ -1,16 +1,19 @@
 .replay-badge {
-  width: fit-content;
-  margin-top: 0.5rem;
+  grid-area: badge;
+  justify-self: start;
   padding: 0.2rem 0.7rem;
   border-radius: 0.3rem;
   background: var(--amber);
   color: var(--deep);
   font-variant-numeric: tabular-nums;
-  text-shadow: none;
   white-space: nowrap;
 }
 
 .replay-badge b { letter-spacing: 0.08em; text-transform: uppercase }
+
+@media (max-height: 30rem) {
+  .replay-badge { grid-area: title }
+}
 
 .winder {
   display: flex;

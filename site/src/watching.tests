@@ -77,7 +77,7 @@ test "nothing that's pressed in a replay reaches the live tank, which Escape goe
   wait(5s)
   tab.click("Pause")
   wait(100ms)
-  before = upright_picture(tab)
+  (before, close_up) = (upright_picture(tab), tab.bounding_box(css("#close-up")))
 
   tab.click("Watch again")
   for seconds in ["4", "0.5", "3", "0"] { tab.type(slider, seconds) }
@@ -96,6 +96,7 @@ test "nothing that's pressed in a replay reaches the live tank, which Escape goe
   tab.key_up("escape")
   wait(100ms)
   expect is_on(tab, "Pause") and upright_picture(tab) == before and hands_on(tab, 74) == 1
+  expect tab.bounding_box(css("#close-up")) == close_up
   tab.click("Pause")
   expect comes_to(tab, "It got away") and score(tab) == "Hagfish 1, visitor 0"
 }
@@ -194,7 +195,7 @@ test "a replay keeps its own tank's shape, and so does carrying on from it, unti
   // The upright tank lies from 287.3 to 512.7, and no button covers it.
   expect is_in_tank(tab, 289.0, 2.0) and is_in_tank(tab, 511.0, 324.0)
   expect not is_in_tank(tab, 278.0, 160.0) and not is_in_tank(tab, 522.0, 160.0)
-  expect tab.bounding_boxes(css("button, input"))
+  expect tab.bounding_boxes(css("button, input, .replay-badge"))
     .all(box => box.x + box.width < 287.0 or box.x > 513.0)
   expect_on_screen(tab, ".crossings li", sideways)
 
@@ -217,7 +218,7 @@ test "every control fits, live and in a replay, and the picture is the same size
       tab.click(button)
       expect tab.bounding_box(css(tank)) == picture
       expect_on_screen(tab, "button, input", window)
-      boxes = tab.bounding_boxes(css("button, input, h1, .replay-badge, footer h2"))
+      boxes = tab.bounding_boxes(css("button, input, hgroup p, .replay-badge, footer h2"))
       expect boxes.all(box => boxes.count(other => other.overlaps(box)) == 1)
       if button == "Watch again" { expect tab.bounding_box(css(".track")).width > 90.0 }
     }

@@ -6,7 +6,7 @@ import ../body { bead_count }
 import ../hagfish { Coat, full_coat }
 import ../physics { body_radius, link_length }
 import ../vector { Vector, along }
-import ./pen { Pen, dot, fade, gradient, outline, stroke_curve }
+import ./pen { Pen, View, dot, fade, gradient, outline, stroke_curve }
 import ./sleeve { Disc }
 
 const head = F64(bead_count - 1)
@@ -45,11 +45,12 @@ fn Ring.toward(self, other: Ring, share: F64) -> Ring {
   }
 }
 
-pub fn paint(pen: Pen, places: [Vector], coat: [Coat], seconds: F64) {
+pub fn paint(pen: Pen, places: [Vector], coat: [Coat], seconds: F64, view: View) {
   rings = cut_into_rings(places, coat)
   paint_coat(pen, rings, seconds)
   for layer in back_to_front(rings) {
     (rear, front) = (rings[layer.slice], rings[layer.slice + 1])
+    if not view.sees(rear.center, 2.5 * body_radius) { continue }
     if layer.is_shadow {
       paint_shadow(pen, rings, layer)
       continue
@@ -234,7 +235,7 @@ fn level(value: F64, light: F64, slime: F64) -> Int {
 // A strand that's lifted toward the visitor darkens any just behind it, and not the water.
 fn paint_shadow(pen: Pen, rings: [Ring], layer: Layer) {
   shadow = shadow_of(rings[layer.slice], rings[layer.slice + 1]) else return
-  shaded = shadow.falls_on(rings, layer.depth)
+  shaded = shadow.falls_on(rings, layer)
   if shaded.is_empty() { return }
   pen.begin_path()
   for ring in shaded {
@@ -249,11 +250,16 @@ fn paint_shadow(pen: Pen, rings: [Ring], layer: Layer) {
 // Each slice casts a soft, round blot, and the blots run together.
 data Shadow { center: Vector, radius: F64, opacity: F64 }
 
-// The rings that it reaches, of those behind this depth.
-fn Shadow.falls_on(self, rings: [Ring], depth: F64) -> List<Ring> {
+// The rings behind this layer that it darkens. Those just along its own strand are left out, and so
+// are those that it barely touches, since they'd take time and hardly show.
+fn Shadow.falls_on(self, rings: [Ring], layer: Layer) -> List<Ring> {
+  own = rings[layer.slice].position
   rings.filter(ring => {
-    (x, y, reach) = (ring.center.x - @center.x, ring.center.y - @center.y, @radius + ring.radius)
-    ring.center.z < depth and x * x + y * y < reach * reach
+    (x, y, reach) =
+      (ring.center.x - @center.x, ring.center.y - @center.y, @radius + 0.5 * ring.radius)
+    ring.center.z < layer.depth
+      and x * x + y * y < reach * reach
+      and (ring.position - own).abs() > 3.0
   })
 }
 

@@ -30,7 +30,7 @@ test "at each of a knot's crossings, the upper strand's shadow falls on the lowe
       == [(under, false), (over, true), (over, false)]
     for side in [-1.1, 1.1] { expect darkness_at(rings, over, rings[over].at(side)) > 0.3 }
     shadow = shadow_of(rings[over], rings[over + 1]) else panic("the upper strand is lifted")
-    expect shadow.falls_on(rings, painted[1].depth).has(rings[under])
+    expect shadow.falls_on(rings, painted[1]).has(rings[under])
   }
 }
 

@@ -3,13 +3,13 @@ import browser
 import ../crossings
 import ../hagfish { Hagfish }
 import ../vector { Vector, along }
-import ./pen { Pen, dot, stroke_curve }
+import ./pen { Pen, View, dot, stroke_curve }
 
 const colors: List<Literal> = ["#8fe3d4", "#ffd98a", "#b9c3ff", "#ffb0c8"]
 
 pub fn color_of(number: Int) -> Literal { colors[(number - 1) % colors.size] }
 
-pub fn paint(pen: Pen, fish: Hagfish, places: [Vector]) {
+pub fn paint(pen: Pen, fish: Hagfish, places: [Vector], view: View) {
   knot = fish.knot else return
   (from, to) = (max(knot.start, 0), min(knot.end(), places.size))
   var center = Vector {}
@@ -22,7 +22,7 @@ pub fn paint(pen: Pen, fish: Hagfish, places: [Vector]) {
     // The number stands off to one side, so that it hides neither the knot nor the fingers.
     spot = along(places, crossing.earlier).flat()
     outward = spot - center
-    badge = spot + (outward + outward.across() * 1.1).with_length(66.0)
+    badge = view.nearest_inside(spot + (outward + outward.across() * 1.1).with_length(66.0), 15.0)
     color = color_of(index + 1)
     stroke_curve(pen, [spot, badge], 1.3, color)
     dot(pen, spot, 2.8, color)

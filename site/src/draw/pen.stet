@@ -8,7 +8,37 @@ pub type Pen = CanvasRenderingContext2D
 
 // Wipes the canvas, and sets its pen to draw in the tank's units.
 pub fn begin(pen: Pen, tank: Tank) {
-  Framing { scale, origin } = tank.framed_in(F64(pen.canvas.width), F64(pen.canvas.height))
+  begin_framed(pen, tank.framed_in(F64(pen.canvas.width), F64(pen.canvas.height)))
+}
+
+// The square of the tank that a canvas shows. It goes `reach` each way from its center.
+pub data View { center: Vector, reach: F64 }
+
+pub const whole_view = View { center: Vector {}, reach: F64.infinity() }
+
+// Whether anything within `margin` of the place would show.
+pub fn View.sees(self, place: Vector, margin: F64) -> Bool {
+  max((place.x - @center.x).abs(), (place.y - @center.y).abs()) < @reach + margin
+}
+
+// The nearest place at which a dot of this radius shows whole.
+pub fn View.nearest_inside(self, place: Vector, radius: F64) -> Vector {
+  room = @reach - radius
+  Vector {
+    x: place.x.clamp(@center.x - room, @center.x + room),
+    y: place.y.clamp(@center.y - room, @center.y + room),
+  }
+}
+
+// The same as `begin`, for a square canvas that shows just this view.
+pub fn begin_view(pen: Pen, view: View) {
+  half = F64(pen.canvas.width) / 2.0
+  scale = half / view.reach
+  begin_framed(pen, Framing { scale, origin: Vector { x: half, y: half } - view.center * scale })
+}
+
+fn begin_framed(pen: Pen, framing: Framing) {
+  Framing { scale, origin } = framing
   pen.reset_transform()
   pen.clear_rect(0, 0, pen.canvas.width, pen.canvas.height)
   pen.set_transform(scale, 0, 0, scale, origin.x, origin.y)

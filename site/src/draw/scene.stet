@@ -9,31 +9,52 @@ import ./animal
 import ./glove
 import ./labels
 import ./threads
-import ./pen { Pen, begin, dot }
+import ./pen { Pen, View, begin, begin_view, dot, whole_view }
 
 pub fn paint(pen: Pen, aquarium: Aquarium, shows_numbers: Bool) {
   // The animal and its numbers are painted from the body and the slime that the rules are about.
-  claim before animal.paint(_, places, coat, _) {
+  claim before animal.paint(_, places, coat, _, _) {
     are_places_of(places, aquarium.fish.body) and coat == aquarium.fish.coat
   }
 
-  claim before labels.paint(_, fish, places) {
+  claim before labels.paint(_, fish, places, _) {
     identical(fish, aquarium.fish) and are_places_of(places, fish.body)
   }
 
   begin(pen, aquarium.tank)
   paint_marine_snow(pen, aquarium.tank, aquarium.seconds)
+  paint_struggle(pen, aquarium, shows_numbers, whole_view)
+}
+
+// Fills a square canvas with this view of the knot.
+pub fn paint_close_up(pen: Pen, aquarium: Aquarium, shows_numbers: Bool, view: View) {
+  // They're painted from the very same ones as the tank's, and so have its overs and unders.
+  claim before animal.paint(_, places, coat, _, _) {
+    are_places_of(places, aquarium.fish.body) and coat == aquarium.fish.coat
+  }
+
+  claim before labels.paint(_, fish, places, _) {
+    identical(fish, aquarium.fish) and are_places_of(places, fish.body)
+  }
+
+  begin_view(pen, view)
+  paint_struggle(pen, aquarium, shows_numbers, view)
+}
+
+fn paint_struggle(pen: Pen, aquarium: Aquarium, shows_numbers: Bool, view: View) {
   for hand in 0..hand_count {
     glove.paint_fingers(pen, hand, aquarium.gloves[hand], aquarium.fish.grips[hand] is none)
   }
 
-  threads.paint(pen, aquarium.slime.threads)
-  animal.paint(pen, aquarium.physics.places, aquarium.fish.coat, aquarium.seconds)
+  threads.paint(pen, aquarium.slime.threads, view)
+  animal.paint(pen, aquarium.physics.places, aquarium.fish.coat, aquarium.seconds, view)
   for hand in 0..hand_count {
     glove.paint_thumb(pen, hand, aquarium.gloves[hand], aquarium.fish.grips[hand] is none)
   }
 
-  if shows_numbers { labels.paint(pen, aquarium.fish, aquarium.physics.places) }
+  if shows_numbers {
+    labels.paint(pen, aquarium.fish, aquarium.physics.places, view)
+  }
 }
 
 // Each fleck's place follows from its number and the time, so there's nothing to remember.

@@ -1,10 +1,11 @@
 // Slime in the water: fine threads, each in a haze of mucus, with a film between neighbors.
 import browser
 import ../slime { Thread }
-import ./pen { Pen, dot, glow, outline, stroke_curve }
+import ./pen { Pen, View, dot, glow, outline, stroke_curve }
 
-pub fn paint(pen: Pen, threads: [Thread]) {
+pub fn paint(pen: Pen, threads: [Thread], view: View) {
   for index, thread in threads {
+    if not thread.nodes.any(node => view.sees(node, 60.0)) { continue }
     pen.global_alpha = thread.opacity
     if index >= 2 { paint_film(pen, threads[index - 2], thread) }
     glow(pen, thread.nodes[thread.slack.to_int_clamped() % 6 + 2], 52.0, "205 240 240", 0.06)
