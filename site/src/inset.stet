@@ -46,6 +46,20 @@ const pinch_radius = 24.0
 // Returns none if there's no knot, or no room anywhere. It stays where it was, or gives way a
 // little, for as long as it can.
 pub fn follow(previous: Inset?, aquarium: Aquarium, room: Room) -> Inset? {
+  claim if aquarium.fish.knot is none { result is none }
+  claim if result is some(inset) {
+    0 <= inset.left <= room.width - inset.side
+      and 0 <= inset.top <= room.height - inset.side
+      and every control in room.controls { not control.overlaps(inset.area()) }
+  }
+
+  // It covers neither the knot nor a pinch, and magnifies at least twice.
+  spec tank_framing = aquarium.tank.framed_in(F64(room.width), F64(room.height))
+  claim if result is some(inset) and aquarium.fish.knot is some(tied) {
+    not (inset.scale < 2.0 * tank_framing.scale)
+      and every busy in busy_areas(aquarium, tied, tank_framing) { not busy.overlaps(inset.area()) }
+  }
+
   knot = try aquarium.fish.knot
   framing = aquarium.tank.framed_in(F64(room.width), F64(room.height))
   (full_view, tight_view) = views_of(knot.kind)
@@ -112,6 +126,10 @@ fn Inset.is_clear(self, room: Room, obstacles: [Area]) -> Bool {
 
 // The spots that are clear, of those that are in line with this one or up against something.
 fn Inset.clear_spots(self, room: Room, obstacles: [Area]) -> List<Inset> {
+  claim every spot in result {
+    identical(spot.scale, @scale) and spot.is_clear(room, obstacles)
+  }
+
   var lefts: List<Int> = [@left, gap, room.width - gap - @side]
   var tops: List<Int> = [@top, gap, room.height - gap - @side]
   for obstacle in obstacles {
@@ -127,6 +145,10 @@ fn Inset.clear_spots(self, room: Room, obstacles: [Area]) -> List<Inset> {
 // Edges aside or shrinks by as little as will keep it clear, and grows back when it can. A short
 // way looks like being pushed, and not like a jump.
 fn Inset.giving_way(self, tight: Int, full: Int, room: Room, obstacles: [Area]) -> Inset? {
+  claim if result is some(spot) {
+    identical(spot.scale, @scale) and spot.is_clear(room, obstacles)
+  }
+
   avoided = if @area().overlaps(room.title) { obstacles.list() } else { obstacles + [room.title] }
   var side = min(@side + size_step, full)
   while side >= tight {
@@ -147,6 +169,10 @@ fn Inset.distance_to(self, other: Inset) -> Int {
 
 // The clear spot that's furthest from the knot's route, and off the title if there is such a spot.
 fn best_spot(side: Int, scale: F64, room: Room, obstacles: [Area], route: [Vector]) -> Inset? {
+  claim if result is some(spot) {
+    identical(spot.scale, scale) and spot.is_clear(room, obstacles)
+  }
+
   corner = Inset { left: gap, top: gap, side, scale }
   corner.clear_spots(room, obstacles + [room.title]).min_by(spot => spot.crowding(route))
     else corner.clear_spots(room, obstacles).min_by(spot => spot.crowding(route))

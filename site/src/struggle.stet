@@ -5,6 +5,7 @@
 // few of them whole, and gets to the others by playing the same frames again.
 import ./aquarium { Aims, Aquarium }
 import ./commentary
+import ./hagfish { Hagfish }
 import ./physics { ticks_per_second }
 
 // These are in ticks. Longer chapters would take less memory, and longer to wind through.
@@ -25,6 +26,12 @@ pub type Struggle {
   headlines: List<Headline> = [],
   pub readonly latest: Aquarium,
 }
+  // The aquariums that are kept whole are in the order in which they happened.
+  claim every later in 1..@chapters.size {
+    every earlier in 0..later {
+      @chapters[earlier].start.ticks < @chapters[later].start.ticks
+    }
+  }
 
 pub fn Struggle.new(grabbed: Aquarium) -> Struggle {
   var struggle = Struggle {
@@ -57,6 +64,9 @@ pub fn Struggle.note_handling(edit self, aquarium: Aquarium) {
 
 // Makes this the latest moment, and forgets any that it had from then on.
 pub fn Struggle.go_on_from(edit self, moment: Aquarium) {
+  claim identical(@latest, moment) and @first_tick == old @first_tick
+  claim every chapter in @chapters { chapter.start.ticks <= moment.ticks }
+
   @chapters.retain(chapter => chapter.start.ticks < moment.ticks)
   @chapters.push(Chapter { start: moment })
   @note_headline(moment)
@@ -65,6 +75,9 @@ pub fn Struggle.go_on_from(edit self, moment: Aquarium) {
 
 // Moves the live aquarium on, and records that up to the tick at which the struggle ends.
 pub fn Struggle.advance(edit self, edit aquarium: Aquarium, seconds: F64) {
+  // It lets go of just what's more than 30 s old.
+  claim @first_tick == max(old @first_tick, @last_tick() - 30 * 360)
+
   aims = aquarium.aims()
   aquarium.advance_while(seconds, moment => {
     if not @is_over() {
@@ -112,6 +125,11 @@ pub fn Struggle.playhead_at_start(self) -> Playhead {
 
 pub fn Struggle.wind(self, edit playhead: Playhead, tick: Int) {
   require @first_tick <= tick <= @last_tick()
+
+  // On the way to a moment, nothing is done to the hagfish that wasn't recorded.
+  claim never uses Hagfish.new
+  claim never uses Hagfish.grab
+  claim never uses Hagfish.release
 
   if tick == @last_tick() {
     playhead.moment = @latest

@@ -41,6 +41,17 @@ test "whichever way it's wound, each moment is the very aquarium that there was 
     }
 
     if struggle.is_over() { break }
+
+    // Now and then the visitor carries on from a little way back.
+    if moments.size > 200 and rng.chance(0.01) {
+      kept = moments.size - 1 - rng.below(200)
+      var rewound = struggle.playhead_at_start()
+      struggle.wind(edit rewound, moments[kept].ticks)
+      (live, plain) = (rewound.moment.revived(5), moments[kept].revived(5))
+      struggle.go_on_from(live)
+      moments.truncate(kept)
+    }
+
     seconds = 0.05 * rng.float().powi(2)
     struggle.advance(edit live, seconds)
     keep_every_moment(edit moments, edit plain, seconds)
@@ -99,4 +110,17 @@ test "dragging a hand about, or working it during a pause, doesn't make the reco
   }
 
   expect struggle.chapters.size <= 6
+}
+
+test "however long a struggle goes on, its record stops growing after 30 s" {
+  set_time_limit(2m)
+  var live = held_by_the_head()
+  var struggle = Struggle(live)
+  while live.seconds < 70.0 {
+    if not live.fish.is_held() { live.grab(0, 20) }
+    struggle.note_handling(live)
+    struggle.advance(edit live, 0.05)
+    expect not struggle.is_over() and struggle.chapters.size < 160 and struggle.headlines.size < 30
+    expect struggle.chapters.sum(chapter => chapter.frames.size) < 610
+  }
 }

@@ -23,6 +23,17 @@ pub type Visit {
   knotless: Struggle? = none,
   replay: Replay? = none,
 }
+  // During a replay, nothing changes the live tank, its pace or what's remembered, short of
+  // replacing the animal.
+  claim every pub method except [carry_on, start_over] {
+    if old @replay is not none { differ_only_in_replay(old self, self) }
+  }
+  // Once there's something to watch, only Start over leaves nothing.
+  claim every method except [start_over] { old @remembered is none or @remembered is not none }
+
+spec fn differ_only_in_replay(before: Visit, after: Visit) -> Bool {
+  identical(after, Visit { ..before, replay: after.replay })
+}
 
 pub fn Visit.new(tank: Tank, pace: Pace) -> Visit {
   Visit { aquarium: Aquarium(tank), live_pace: pace }
@@ -47,9 +58,15 @@ pub fn Visit.resume(edit self) {
   if @replay is none and @live_pace == :paused { @live_pace = :normal }
 }
 
-pub fn Visit.start_over(edit self, tank: Tank) { self = Visit(tank, @live_pace) }
+pub fn Visit.start_over(edit self, tank: Tank) {
+  claim @remembered is none and @knotless is none and @replay is none
+
+  self = Visit(tank, @live_pace)
+}
 
 pub fn Visit.refit(edit self, tank: Tank) {
+  claim identical(@remembered, old @remembered)
+
   if @replay is none { @aquarium.refit(tank) }
 }
 
@@ -91,6 +108,9 @@ fn Visit.judge_knotless(edit self) {
 
 // Plays the remembered struggle from its start, in slow motion if that's on.
 pub fn Visit.watch_again(edit self) {
+  claim differ_only_in_replay(old self, self)
+  claim if @remembered is not none { @replay is not none and @pace() != :paused }
+
   struggle = @remembered else return
   @replay = Replay {
     playhead: struggle.playhead_at_start(),
@@ -111,6 +131,8 @@ fn Visit.play_on(edit self, seconds: F64) {
 
 // Pauses the replay at this tick, or at the nearer end if it's beyond one.
 pub fn Visit.wind_to(edit self, tick: Int) {
+  claim if @replay is not none and @remembered is not none { @pace() == :paused }
+
   struggle = @remembered else return
   edit replay = @replay else return
   struggle.wind(edit replay.playhead, tick.clamp(struggle.first_tick, struggle.last_tick()))
@@ -127,10 +149,23 @@ pub fn Visit.jump(edit self, direction: Direction) {
   })
 }
 
-pub fn Visit.back_to_tank(edit self) { @replay = none }
+pub fn Visit.back_to_tank(edit self) {
+  claim identical(@shown(), old @aquarium) and @pace() == old @live_pace
+
+  @replay = none
+}
 
 // Makes the moment shown the live one, paused, with the score as it is now.
 pub fn Visit.carry_on(edit self) {
+  claim @aquarium.escapes == old @aquarium.escapes
+  claim if old @replay is some(replay) {
+    identical(@aquarium, replay.playhead.moment.revived(@aquarium.escapes))
+      and identical(@aquarium.fish, replay.playhead.moment.fish)
+      and @replay is none
+      and @pace() == :paused
+      and (if @remembered is some(struggle) { identical(struggle.latest, @aquarium) })
+  }
+
   replay = @replay.take() else return
   @aquarium = replay.playhead.moment.revived(@aquarium.escapes)
   @live_pace = :paused

@@ -28,7 +28,7 @@ pub fn paint(pen: Pen, aquarium: Aquarium, shows_numbers: Bool) {
 
 // Fills a square canvas with this view of the knot.
 pub fn paint_close_up(pen: Pen, aquarium: Aquarium, shows_numbers: Bool, view: View) {
-  // They're painted from the very same ones as the tank's, and so have its overs and unders.
+  // It's painted from the very same body as the tank is, and so has the same overs and unders.
   claim before animal.paint(_, places, coat, _, _) {
     are_places_of(places, aquarium.fish.body) and coat == aquarium.fish.coat
   }
