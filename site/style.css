@@ -69,8 +69,9 @@ main.replaying::after {
   flex-direction: column;
   align-items: end;
   gap: 0.4rem;
-  white-space: nowrap;
 }
+
+.corner > button { white-space: nowrap }
 
 h1 {
   font-size: clamp(1.4rem, 3vw, 2.3rem);

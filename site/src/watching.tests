@@ -224,3 +224,14 @@ test "every control fits, live and in a replay, and the picture is the same size
     }
   }
 }
+
+test "About fits a phone during a replay, and Escape there leaves the replay be" {
+  set_time_limit(2m)
+  tab = open_phone(upright)
+  tab.click("Hold its head")
+  wait(2s)
+  for button in ["Watch again", "About"] { tab.click(button) }
+  expect not tab.overflows_horizontally(css("dialog")) and tab.is_visible("Back to the replay")
+  tab.press("escape")
+  expect tab.count(css("dialog")) == 0 and badge(tab) != ""
+}
