@@ -28,11 +28,11 @@
 .view { grid-area: view; justify-self: end }
 
 /* Where there's too little room, a button that has an icon goes without its words. */
-@media (max-width: 78rem) {
+@media (max-width: 78rem), (pointer: coarse) and (max-width: 88rem) {
   .replaying :global(.words) { display: none }
 }
 
-@media (max-width: 64rem) {
+@media (max-width: 64rem), (pointer: coarse) and (max-width: 72rem) {
   .controls { column-gap: 0.5rem }
   .controls :global(.words) { display: none }
   .controls :global(button) { padding-inline: 0.6rem }
@@ -45,6 +45,16 @@
 
 @media (max-width: 38rem) {
   .controls { grid-template: "first first" auto "again view" auto / auto auto; column-gap: 0.25rem }
+  .again button { font-size: 0.875rem }
+}
+
+@media (max-width: 24rem) {
+  .controls :global(button) { padding-inline: 0.45rem }
+}
+
+/* A touch screen's buttons are too tall to lie on the sand without hiding a hagfish that's there. */
+@media (pointer: coarse) and (max-width: 48rem) and (min-height: 30.01rem) {
+  .controls { height: auto; padding-top: 0.25rem }
 }
 
 /* An upright tank on a phone that's been turned has too thin a strip of sand for these to lie on,

@@ -15,6 +15,13 @@ const upright = Room {
   title: area(12, 12, 203, 61),
 }
 
+const touch_screen = Room {
+  width: 390,
+  height: 504,
+  controls: [area(12, 71, 189, 100), area(236, 12, 378, 106)],
+  title: area(12, 12, 203, 65),
+}
+
 const sideways = Room {
   width: 800,
   height: 326,
@@ -83,7 +90,7 @@ fn play_frame(edit aquarium: Aquarium, edit followed: Inset?, room: Room) {
 
 test "in a plain escape it shows the whole stretch and the fingers, and jumps once at most" {
   set_time_limit(3m)
-  (room, bead) = (each(upright, sideways, laptop), each(8, 44, 74))
+  (room, bead) = (each(upright, touch_screen, sideways, laptop), each(8, 44, 74))
   var aquarium = held_in(room, bead), inset: Inset? = none
   for _ in 0..2 {
     var jumps = 0
@@ -119,7 +126,7 @@ test "in a plain escape it shows the whole stretch and the fingers, and jumps on
 
 test "however roughly the hagfish is handled, the inset has all of the knot and keeps clear" {
   set_time_limit(3m)
-  room = each(upright, sideways, laptop)
+  room = each(upright, touch_screen, sideways, laptop)
   var rng = random.new(each(1, 2, 3))
   var aquarium = held_in(room, 74), inset: Inset? = none
   for step in 0..600 {

@@ -1,5 +1,5 @@
 // Watching a struggle again, on the page.
-import test_tabs { BrowserTab, becomes_true, css, wait }
+import test_tabs { BrowserTab, becomes_true, css, open_blank_tab, wait }
 import ./page_helpers {
   comes_to, expect_on_screen, hands_on, headline, is_in_tank, listed_crossings, neck, open_exhibit,
   open_phone, score, sideways, tank, tank_fills_window, tap, turn, upright, upright_picture,
@@ -207,7 +207,10 @@ test "a replay keeps its own tank's shape, and so does carrying on from it, unti
 
 test "every control fits, live and in a replay, and the picture is the same size in both" {
   set_time_limit(3m)
-  tab = open_exhibit()
+  tab = open_blank_tab()
+  if each(false, true) { tab.add_touch_screen() }
+  tab.visit("/")
+  tab.set_frame_rate(20)
   tab.click("Hold its head")
   wait(2s)
   tab.click("Pause")
@@ -234,4 +237,13 @@ test "About fits a phone during a replay, and Escape there leaves the replay be"
   expect not tab.overflows_horizontally(css("dialog")) and tab.is_visible("Back to the replay")
   tab.press("escape")
   expect tab.count(css("dialog")) == 0 and badge(tab) != ""
+}
+
+test "on an upright touch screen, no button covers any of the tank's foot" {
+  tab = open_blank_tab()
+  tab.add_touch_screen()
+  tab.visit("/")
+  turn(tab, upright)
+  picture = tab.bounding_box(css(tank))
+  expect not tab.bounding_boxes(css(".controls .group")).any(group => group.overlaps(picture))
 }
