@@ -28,8 +28,9 @@ It's written in Stet, whose pages are experimental. It has only been tried in Ch
   tank's time. Start over forgets it, and a resize never does.
 - **Watch again** plays it from its start and stops at its end. The body, gloves, slime and placard are as
   they were then, in the tank that they had, and the score is the live one.
-- The **slider** and the arrow keys wind it and pause it. The slider has a mark at each change of
-  headline. **Previous** and **Next** go to the nearest mark that way, or else to that end, and pause.
+- The **slider** and the arrow keys wind it and pause it: Left and Right by a tenth of a second, and Down
+  and Up by a second. The slider has a mark at each change of headline. **Previous** and **Next** go to
+  the nearest mark that way, or else to that end, and pause. Pause, Slow motion and Numbers work too.
 - Meanwhile the live tank stands still, and no press, key or resize reaches it. A hand that was being
   dragged keeps hold. **Back to the tank**, or Escape, returns to it as it was left, at the pace that it
   had.
@@ -42,8 +43,10 @@ It's written in Stet, whose pages are experimental. It has only been tried in Ch
   slime, any fingers that it presses on, and the numbers if they're on.
 - It's drawn at twice the tank's scale or more. A whole knot fits inside it, and is at least 100 pixels
   across.
-- It keeps clear of the knot, the pinches and the buttons, without jumping about. A press on it goes to
-  the tank beneath.
+- It keeps clear of the knot, the pinches and the buttons. It stays put for as long as it can, then edges
+  aside or shrinks a little, and jumps to another spot only when it's cornered. A press on it goes to the
+  tank beneath.
+- Where there's no other room, it covers the title, or shows just the knot's loops.
 
 ## When the window changes
 
@@ -53,6 +56,7 @@ It's written in Stet, whose pages are experimental. It has only been tried in Ch
   in a frame on a dark wall, and a press lands on what's under the pointer.
 - As soon as it's free with no knot of its own, the tank fills the window again. If the new glass or
   rocks would crush it, it then starts afresh and keeps just the score.
+- A replay is framed in the same way, and the live tank hears of the change only when the replay ends.
 - **Start over** always gives a tank that fills the window.
 
 ## Tangles
@@ -75,7 +79,7 @@ prevented, and the hagfish takes no notice. Most slip out in a few seconds, but 
 The body is a string of 81 beads, and a link is the line from one to the next. The physics and the
 animal's instincts only propose changes. `body.stet` and `hagfish.stet` check each one at run time, and
 refuse any that would break a rule. The proofs show that nothing gets past those checks, short of a
-fresh start, which replaces the whole animal.
+fresh start or Carry on from here, which replace the whole animal.
 
 | Rule | What's proved | Where the proof stops |
 |-|-|-|
@@ -89,8 +93,13 @@ fresh start, which replaces the whole animal.
 | The knot presses on a hand. | No hand is ever inside the knot, or stops a whole one from sliding. Whichever way it slides, it pushes the hand that it reaches by one bead, and leaves any other alone. A slide empties a hand only at an end of the body. | That the knot lies against the fingers in the picture is only tested. |
 | Only the knot wipes off slime. | The skin inside the knot is clean. Nothing changes the slime anywhere else, except that a pore adds to its own bead's. | When the pores fire, and the threads in the water, are only tested. |
 | A taut body is pulled through the other hand. | When it backs a bead through the rear hand, it goes a bead through the front hand if it's taut, and otherwise doesn't. With no knot, the front hand moves only then. | When it counts as taut, and two hands on one bead, are only tested. |
-| Resizing never ends or changes a knot of its own, and never empties a hand. | Fitting the tank to the window never changes that knot, the grips or the score. While the hagfish is held or has such a knot, it changes nothing at all in the aquarium. Otherwise the aquarium takes the tank that it's offered. | That the page offers one at every frame, how a kept tank is drawn, where a press lands in it, and Start over are only tested. |
+| Resizing never ends or changes a knot of its own, and never empties a hand. | Fitting the tank to the window never changes that knot, the grips or the score. While the hagfish is held or has such a knot, it changes nothing at all in the aquarium. Otherwise the aquarium takes the tank that it's offered. | That the page offers one at every frame outside a replay, how a kept tank is drawn, where a press lands in it, and Start over are only tested. |
 | The placard owns up to a tangle. | The lookout that the placard goes by is right once it has been given the same answer for 180 ticks, which is half a second, whatever came before (`lookout.stet`). It sees no tangle after any tick that ends with a knot of the hagfish's own. | Whether the body is tied, that the lookout is told so, that it doesn't speak too soon, and the placard's words are only tested. |
+| Every moment of a replay really happened, in that order, with the crossings that it had then. | The aquariums that a record keeps whole are in order, and winding from one never makes a new animal, takes hold or lets go. Whatever the visitor does, other than aim a hand, is counted, which is how the record knows to keep another. A moment is an aquarium like the live one, so its body and its whole knot keep the rules above. | That each moment is the very one that there was is only tested, tick by tick and in both directions, against a plain copy of them all. So are the marks, and which struggle is remembered. |
+| Watching and winding never change the live hagfish, its grips or the score. | Starting a replay changes nothing else. During one, nothing but Carry on from here or Start over changes the live aquarium, its pace or what's remembered, whether it's time, a hand or a resize. Going back shows that aquarium at that pace (`visit.stet`). | That the buttons and keys call the right things, and that a dragged hand keeps hold afterward, are only tested. |
+| Carrying on keeps the score. | The live hagfish and its grips become those of the moment shown, paused, with the score as it is. That's then the remembered struggle's latest moment. | That the struggle goes on properly from there is only tested. |
+| Only Start over leaves nothing to watch. | Once a struggle is remembered, one always is until Start over, and a resize doesn't change it. As time passes, the record's start moves up just enough to keep it within 30 s. | That its memory stops growing is only tested. |
+| The close-up shows the same overs and unders as the tank. | Its painter is given the same body and slime as the tank's. There's no close-up without a knot of the hagfish's own. It's within the picture, at twice the tank's scale or more, and clear of the boxes that it's given for the buttons and works out for the knot and the pinches (`inset.stet`). | What's painted, that those boxes are right, that it does find room, that the knot fits and is 100 pixels across, and how seldom it jumps are only tested. |
 
 **Also only tested:** that the animal does get free (from one hand or two, at several places, after
 rough handling at random, and even if every knot jams and is backed off), that the body lies on the
@@ -108,6 +117,13 @@ The page tells whether the body is tied in another way, by the determinant of it
 (`tangle.stet`), which would miss only a few knots of ten crossings or more. The tests compare the two
 ways on zigzags, and at every frame of runs that tangle or nearly do. Pulling the line straight can get
 stuck on a heap that isn't tied, and there the page is right to say nothing.
+
+### What a record keeps
+
+The same aquarium always moves on in the same way. So a record keeps a whole one five times a second, and
+whenever a grip changes, and for each frame only its length and where the hands were pulling. It gets to
+any tick by playing those frames again, which keeps slow motion smooth. A full 30 s takes about 15 MB.
+Anything new that affects the aquarium has to be inside it, or in the record's frames.
 
 ### A half-tied knot
 
@@ -134,6 +150,8 @@ front hand stays where it is. It counts as an escape only when both hands are em
 - Two crossings at exactly the same spot are listed in the order of their links.
 - In a picture more than about 13 times as wide as it's tall, or 6 times as tall as it's wide, the body
   meets an unseen wall.
+- There's no close-up while the picture has no clear square for even the knot's loops, which takes about
+  160 pixels on a phone.
 - If a phone interrupts a touch as it turns, a finger that's dragging lets go, as it does after any
   interrupted touch. The knot goes on, and a hand that a tap or a button left there keeps hold.
 
@@ -154,6 +172,11 @@ front hand stays where it is. It counts as an escape only when both hands are em
   a hair lower.
 - If it's put down slimy, it soon ties a knot just to wipe itself.
 - If the device asks for less motion, the page starts paused. Taking hold ends a pause.
+- A replay starts playing even if the live tank is paused, and in slow motion if that's on. Watch again
+  starts it over.
+- Carrying on from before its first knot leaves a struggle remembered, even if it then ends with none.
+- A hand that was being dragged when a replay began is left holding, as if by a tap.
+- A strand's shadow falls only on other strands.
 
 ## The code
 
@@ -163,9 +186,12 @@ All of it is in `site/src`.
 |-|-|
 | The rules | `point`, `body`, `passing`, `crossings`, `knots`, `true_knots`, `hagfish` |
 | The simulation | `vector`, `tank`, `physics`, `muscles`, `instinct`, `hands`, `slime`, `tangle`, `lookout`, `aquarium` |
+| The replay and the close-up | `struggle`, `visit`, `inset` |
 | The visitor | `gestures`, `commentary`, and `exhibit`, which has the page's state |
-| The page | `app`, `stage`, `controls`, `keys`, `placard`, `ruler`, `about`, and `draw/` for the canvas |
+| The page | `app`, `stage`, `controls`, `replay_controls`, `keys`, `placard`, `ruler`, `about`, and `draw/` for the canvas |
 
 The page uses Stet's look, icons, dialog and shortcuts. It leaves out extra/gestures, which merges all
 fingers into one pan or pinch where each needs a grip of its own here. Every button has its words beside
-it on a wide screen, so there are no tooltips.
+it on a wide screen, so there are no tooltips. The replay's slider is the browser's own, since
+widgets/range_slider has two thumbs. extra/undo would keep every moment whole, and extra/zoomable enlarges
+a picture that the visitor pans, where the close-up is painted afresh and follows the knot by itself.
