@@ -19,7 +19,21 @@ It's written in Stet, whose pages are experimental. It has only been tried in Ch
   Right slides it along the body, and Shift with Up switches hands. Backspace lets go with that hand, and
   Escape with both.
 - **Pause** and **Slow motion** let you follow the knot, and **Numbers** labels its crossings.
+- **Knot** chooses which knot it ties.
 - **Watch again** replays the latest struggle, and **Close-up** magnifies the knot.
+
+## Choosing the knot
+
+- The page starts on **Either**. Then the hagfish ties an overhand knot, except that after an overhand
+  knot it ties a figure-eight if it has the 35 cm for one. That goes by its last knot, even one that was
+  chosen or that it gave up.
+- With **Overhand** or **Figure-eight** chosen, every knot that it starts is of that kind, including one
+  that's just to wipe itself. A knot that it has already started goes on as it is.
+- With too little free tail for a chosen figure-eight, it never makes do with an overhand knot. It backs
+  through the fingers until it has 35 cm, and the placard gives that figure.
+- Choosing doesn't take hold, move a hand, let go or end a pause. Start over, a resize and Carry on from
+  here leave the choice as it is.
+- A replay hides the control, and shows the knots that were tied then, whatever is chosen now.
 
 ## Watching again
 
@@ -27,7 +41,8 @@ It's written in Stet, whose pages are experimental. It has only been tried in Ch
   remembers the latest one that has had a knot, finished or not, and of a longer one the last 30 s of the
   tank's time. Start over forgets it, and a resize never does.
 - **Watch again** plays it from its start and stops at its end. The body, gloves, slime and placard are as
-  they were then, in the tank that they had, and the score is the live one.
+  they were then, in the tank that they had, and the score is the live one. The button stays just where
+  it was, so a second press on that spot starts the replay over.
 - The **slider** and the arrow keys wind it and pause it: Left and Right by a tenth of a second, and Down
   and Up by a second. The slider has a mark at each change of headline. **Previous** and **Next** go to
   the nearest mark that way, or else to that end, and pause. Pause, Slow motion and Numbers work too.
@@ -35,7 +50,8 @@ It's written in Stet, whose pages are experimental. It has only been tried in Ch
   dragged keeps hold. **Back to the tank**, or Escape, returns to it as it was left, at the pace that it
   had.
 - **Carry on from here** makes the moment shown the live one, paused, with the hands that held then and
-  the score as it is now. The remembered struggle goes on from there, and what had followed is forgotten.
+  the score and the choice of knot as they are now. The remembered struggle goes on from there, and what
+  had followed is forgotten.
 
 ## The close-up
 
@@ -55,7 +71,7 @@ It's written in Stet, whose pages are experimental. It has only been tried in Ch
 - Meanwhile the tank keeps its old shape. It's shown whole, centered, undistorted and as large as fits,
   in a frame on a dark wall, and a press lands on what's under the pointer.
 - As soon as it's free with no knot of its own, the tank fills the window again. If the new glass or
-  rocks would crush it, it then starts afresh and keeps just the score.
+  rocks would crush it, it then starts afresh and keeps just the score and the choice of knot.
 - A replay is framed in the same way, and the live tank hears of the change only when the replay ends.
 - **Start over** always gives a tank that fills the window.
 
@@ -160,7 +176,6 @@ front hand stays where it is. It counts as an escape only when both hands are em
 - "Free" means that no hand is on it. An overhand knot needs 26 cm of the 60 cm body.
 - The knot always starts at the tail. Held too near that, the hagfish first backs through your fingers
   until it has room.
-- After an overhand knot, even one that it gave up, it ties a figure-eight if it has the 35 cm for one.
 - A knot that's given up stays so, even if the hand lets go. The hagfish then tries again at once,
   unless it has only just been picked up.
 - Where the gloves overlap, a press goes to the one whose pinch or palm is nearer. Where the body lies
