@@ -3,6 +3,7 @@ import ./body { Bead, Body, bead_count }
 import ./hagfish { Hagfish, Hand, Way, hand_count }
 import ./hands { Glove }
 import ./instinct { Activity, Instinct }
+import ./knots { Kind }
 import ./lookout { Lookout }
 import ./physics { Physics, are_places_of, body_radius, link_length, tick }
 import ./point { Point }
@@ -25,12 +26,14 @@ pub type Aquarium {
   pub readonly slime: Slime = Slime(),
   pub readonly lookout: Lookout = Lookout(),
   pub readonly escapes: Int = 0,
+  // The only knot that the hagfish may start, or none if it may start either.
+  pub readonly chosen_kind: Kind? = none,
   pub readonly gloves: [Glove; hand_count] = [Glove {}; hand_count],
   pub readonly seconds: F64 = 0.0,
   // The same time, as a count that names each moment exactly.
   pub readonly ticks: Int = 0,
-  // How often the visitor has taken hold, slid a hand along or let go.
-  pub readonly grip_changes: Int = 0,
+  // How often the visitor has taken hold, slid a hand along, let go or chosen a knot.
+  pub readonly visitor_changes: Int = 0,
   // Time that has passed, but is too short for a tick.
   spare_seconds: F64 = 0.0,
 }
@@ -54,7 +57,7 @@ pub type Aquarium {
   }
   // Whatever the visitor does is counted, unless it only aims a hand. A record relies on that.
   claim every pub method except [advance, advance_while, refit] {
-    @grip_changes > old @grip_changes or differ_only_in_aims(old self, self)
+    @visitor_changes > old @visitor_changes or differ_only_in_aims(old self, self)
   }
 
 pub spec fn differ_only_in_aims(before: Aquarium, after: Aquarium) -> Bool {
@@ -107,7 +110,7 @@ pub fn Aquarium.refit(edit self, tank: Tank) {
   is_crushed =
     @physics.places.any(place => (tank.nearest_water(place, body_radius) - place).length() > 30.0)
   if @seconds == 0.0 or is_crushed {
-    self = Aquarium { ..Aquarium(tank), escapes: @escapes }
+    self = Aquarium { ..Aquarium(tank), escapes: @escapes, chosen_kind: @chosen_kind }
   } else {
     @tank = tank
   }
@@ -202,7 +205,7 @@ fn Aquarium.struggle(edit self) {
 
   (was_held, free_before) = (@fish.is_held(), @fish.free_tail())
   front_hand: Hand = if (@fish.grips[0] else 0) > (@fish.grips[1] else 0) { 0 } else { 1 }
-  @instinct.act(edit @fish, @is_carried())
+  @instinct.act(edit @fish, @is_carried(), @chosen_kind)
   if @fish.free_tail() > free_before { @take_up_slack(front_hand) }
   if was_held and not @fish.is_held() { @escapes += 1 }
 }
@@ -248,7 +251,7 @@ pub fn Aquarium.hand_at(self, place: Vector) -> Hand? {
 }
 
 pub fn Aquarium.grab(edit self, hand: Hand, bead: Bead) {
-  @grip_changes += 1
+  @visitor_changes += 1
   @fish.grab(hand, bead)
   held = @fish.grips[hand] else panic("a grab always takes hold")
   place = @physics.places[held]
@@ -261,7 +264,7 @@ pub fn Aquarium.grab(edit self, hand: Hand, bead: Bead) {
 pub fn Aquarium.slide_grip(edit self, hand: Hand, way: Way) {
   bead = @fish.grips[hand] else return
   next = Bead.of(bead + way.step) else return
-  @grip_changes += 1
+  @visitor_changes += 1
   @fish.grab(hand, next)
   held = @fish.grips[hand] else panic("a grab always takes hold")
   if held == bead { return }
@@ -291,6 +294,11 @@ pub fn Aquarium.hold_up(edit self, hand: Hand) {
 }
 
 pub fn Aquarium.release(edit self, hand: Hand) {
-  @grip_changes += 1
+  @visitor_changes += 1
   @fish.release(hand)
+}
+
+pub fn Aquarium.choose_knot(edit self, kind: Kind?) {
+  @visitor_changes += 1
+  @chosen_kind = kind
 }

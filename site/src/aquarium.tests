@@ -75,8 +75,8 @@ test "two hands can stretch the body a little, and no further" {
   expect 1.04 < span / (30.0 * link_length) < 1.25
 }
 
-test "a small change of size leaves a free hagfish be, and one that would crush it keeps just the score" {
-  var aquarium = Aquarium { ..laptop(), escapes: 2 }
+test "a small change of size leaves a free hagfish be, and one that would crush it keeps just the score and the choice of knot" {
+  var aquarium = Aquarium { ..laptop(), escapes: 2, chosen_kind: :figure_eight }
   aquarium.advance(tick)
   fish = copy aquarium.fish
   aquarium.refit(Tank.shaped(1.8))
@@ -84,6 +84,7 @@ test "a small change of size leaves a free hagfish be, and one that would crush 
   aquarium.refit(Tank.shaped(0.6))
   expect aquarium.fish == Aquarium(Tank.shaped(0.6)).fish
   expect aquarium.tank == Tank.shaped(0.6) and aquarium.escapes == 2
+  expect aquarium.chosen_kind == :figure_eight
 }
 
 test "laid across itself in a plain loop and left, it's never said to be in a tangle" {

@@ -83,7 +83,7 @@ pub fn Instinct.activity(self, fish: Hagfish) -> Activity {
 
 fn Instinct.is_shifting(self) -> Bool { @has_jammed and @held_for < patience + shifting_time }
 
-pub fn Instinct.act(edit self, edit fish: Hagfish, is_carried: Bool) {
+pub fn Instinct.act(edit self, edit fish: Hagfish, is_carried: Bool, chosen_kind: Kind?) {
   // By its own efforts, it moves only a hand that its knot reaches, or else the rearmost by a bead.
   claim every hand in 0..hand_count {
     fish.grips[hand] == (old fish.grips)[hand]
@@ -98,9 +98,9 @@ pub fn Instinct.act(edit self, edit fish: Hagfish, is_carried: Bool) {
   if fish.knot is some(knot) { @work_knot(edit fish, knot) }
   if fish.knot is none {
     if @held_for >= patience {
-      if @is_shifting() or not @start_knot(edit fish) { @squirm(edit fish) }
+      if @is_shifting() or not @start_knot(edit fish, chosen_kind) { @squirm(edit fish) }
     } else if @alone_for > swim_time + fussiness and fish.is_slimy() {
-      _ = @start_knot(edit fish)
+      _ = @start_knot(edit fish, chosen_kind)
     }
   }
 
@@ -120,10 +120,14 @@ fn Instinct.keep_time(edit self, fish: Hagfish, is_carried: Bool) {
   }
 }
 
-// After an overhand knot it ties a figure-eight, if there's room for one.
-fn Instinct.start_knot(edit self, edit fish: Hagfish) -> Bool {
-  has_started =
+// With none chosen, it ties a figure-eight after an overhand knot, if there's room for one.
+fn Instinct.start_knot(edit self, edit fish: Hagfish, chosen_kind: Kind?) -> Bool {
+  has_started = if chosen_kind is some(kind) {
+    fish.start_knot(kind)
+  } else {
     (@last_kind == :overhand and fish.start_knot(:figure_eight)) or fish.start_knot(:overhand)
+  }
+
   if not has_started { return false }
   knot = fish.knot else panic("a knot has just been started")
   self = Instinct {

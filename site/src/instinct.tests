@@ -6,7 +6,7 @@ test "a knot that won't form is backed off the tail, and tried again further alo
   var fish = Hagfish(straight_body()), instinct = Instinct(), story = List<Activity>()
   fish.grab(0, 40)
   for _ in 0..360 * 11 {
-    instinct.act(edit fish, false)
+    instinct.act(edit fish, false, none)
     if story.last() != instinct.activity(fish) { story.push(instinct.activity(fish)) }
   }
 
@@ -17,11 +17,11 @@ test "a knot that won't form is backed off the tail, and tried again further alo
 test "a jam is forgotten once it's let go, so the next grip gets a knot where it is" {
   var fish = Hagfish(straight_body()), instinct = Instinct()
   fish.grab(0, 40)
-  while instinct.activity(fish) != :shifting { instinct.act(edit fish, false) }
+  while instinct.activity(fish) != :shifting { instinct.act(edit fish, false, none) }
   fish.release(0)
-  instinct.act(edit fish, false)
+  instinct.act(edit fish, false, none)
   fish.grab(0, 50)
-  while fish.knot is none { instinct.act(edit fish, false) }
+  while fish.knot is none { instinct.act(edit fish, false, none) }
   expect fish.grips[0] == 50
 }
 
@@ -33,6 +33,7 @@ test "it gets out of any hands within a minute, even if every knot that it tries
   second: Bead?,
   shape: Kind?,
   start: Start,
+  chosen_kind: Kind?,
 ) {
   var fish = Hagfish(if shape is some(kind) { body_shaped(kind, start) } else { straight_body() })
   fish.grab(0, first)
@@ -40,7 +41,8 @@ test "it gets out of any hands within a minute, even if every knot that it tries
   var instinct = Instinct()
   for _ in 0..360 * 60 {
     if not fish.is_held() { break }
-    instinct.act(edit fish, false)
+    instinct.act(edit fish, false, chosen_kind)
+    if chosen_kind is some(kind) and fish.knot is some(knot) { expect knot.kind == kind }
   }
 
   expect not fish.is_held()
@@ -56,7 +58,7 @@ test "a whole knot that's sent back as jammed runs off the tail, and leaves the 
   expect tangle_of(physics.places) == :tied
 
   for ticks in 0..360 * 4 {
-    instinct.act(edit fish, false)
+    instinct.act(edit fish, false, none)
     knot = copy fish.knot else break
     expect instinct.activity(fish) == :backing_off
     physics.advance(edit fish, tank, (edit next) => {

@@ -55,7 +55,7 @@ pub fn Struggle.marks(self) -> List<Int> {
 
 // Notes whatever the visitor has done to the aquarium since the latest moment.
 pub fn Struggle.note_handling(edit self, aquarium: Aquarium) {
-  if aquarium.grip_changes == @latest.grip_changes {
+  if aquarium.visitor_changes == @latest.visitor_changes {
     @latest.repeat_aims(aquarium.aims())
   } else {
     @go_on_from(aquarium)
