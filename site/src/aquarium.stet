@@ -74,10 +74,10 @@ pub fn Aquarium.new(tank: Tank) -> Aquarium {
   Aquarium { tank, fish: Hagfish(body), physics: Physics(body) }
 }
 
-// A moment from the past, ready to go on with this score. It drops the rest of the frame that it
-// was stopped in.
-pub fn Aquarium.revived(self, escapes: Int) -> Aquarium {
-  Aquarium { ..self, escapes, spare_seconds: 0.0 }
+// A moment from the past, ready to go on with this score and choice of knot. It drops the rest of
+// the frame that it was stopped in.
+pub fn Aquarium.revived(self, escapes: Int, chosen_kind: Kind?) -> Aquarium {
+  Aquarium { ..self, escapes, chosen_kind, spare_seconds: 0.0 }
 }
 
 // The hagfish starts above the rocks, in waves that are deep enough for it to fit the tank.

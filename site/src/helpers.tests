@@ -22,6 +22,7 @@ pub fn are_alike(a: Aquarium, b: Aquarium) -> Bool {
   (a.tank, a.fish, a.physics, a.gloves) == (b.tank, b.fish, b.physics, b.gloves)
     and (a.slime.threads, a.lookout, a.activity()) == (b.slime.threads, b.lookout, b.activity())
     and (a.escapes, a.seconds, a.ticks) == (b.escapes, b.seconds, b.ticks)
+    and a.chosen_kind == b.chosen_kind
 }
 
 pub fn meddle(edit aquarium: Aquarium, edit rng: Rng) {

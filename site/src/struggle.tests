@@ -47,7 +47,7 @@ test "whichever way it's wound, each moment is the very aquarium that there was 
       kept = moments.size - 1 - rng.below(200)
       var rewound = struggle.playhead_at_start()
       struggle.wind(edit rewound, moments[kept].ticks)
-      (live, plain) = (rewound.moment.revived(5), moments[kept].revived(5))
+      (live, plain) = (rewound.moment.revived(5, none), moments[kept].revived(5, none))
       struggle.go_on_from(live)
       moments.truncate(kept)
     }

@@ -1,5 +1,6 @@
 // The live aquarium, the struggle that's remembered, and the replay of it if one is being watched.
 import ./aquarium { Aquarium }
+import ./knots { Kind }
 import ./physics { ticks_per_second }
 import ./struggle { Playhead, Struggle }
 import ./tank { Tank }
@@ -61,7 +62,9 @@ pub fn Visit.resume(edit self) {
 pub fn Visit.start_over(edit self, tank: Tank) {
   claim @remembered is none and @knotless is none and @replay is none
 
+  chosen_kind = copy @aquarium.chosen_kind
   self = Visit(tank, @live_pace)
+  @choose_knot(chosen_kind)
 }
 
 pub fn Visit.refit(edit self, tank: Tank) {
@@ -70,7 +73,7 @@ pub fn Visit.refit(edit self, tank: Tank) {
   if @replay is none { @aquarium.refit(tank) }
 }
 
-// All that the visitor does with a hand goes through here, and does nothing during a replay.
+// All that the visitor does to the aquarium goes through here, and does nothing during a replay.
 pub fn Visit.handle(edit self, act: fn(edit Aquarium)) {
   if @replay is not none { return }
   act(edit @aquarium)
@@ -83,6 +86,10 @@ pub fn Visit.handle(edit self, act: fn(edit Aquarium)) {
   }
 
   @judge_knotless()
+}
+
+pub fn Visit.choose_knot(edit self, kind: Kind?) {
+  @handle((edit aquarium) => aquarium.choose_knot(kind))
 }
 
 // Lets this much real time pass, in the replay or else in the live tank.
@@ -155,11 +162,12 @@ pub fn Visit.back_to_tank(edit self) {
   @replay = none
 }
 
-// Makes the moment shown the live one, paused, with the score as it is now.
+// Makes the moment shown the live one, paused, with the score and the choice of knot as they are
+// now.
 pub fn Visit.carry_on(edit self) {
   claim @aquarium.escapes == old @aquarium.escapes
   claim if old @replay is some(replay) {
-    identical(@aquarium, replay.playhead.moment.revived(@aquarium.escapes))
+    identical(@aquarium, replay.playhead.moment.revived(@aquarium.escapes, @aquarium.chosen_kind))
       and identical(@aquarium.fish, replay.playhead.moment.fish)
       and @replay is none
       and @pace() == :paused
@@ -167,7 +175,7 @@ pub fn Visit.carry_on(edit self) {
   }
 
   replay = @replay.take() else return
-  @aquarium = replay.playhead.moment.revived(@aquarium.escapes)
+  @aquarium = replay.playhead.moment.revived(@aquarium.escapes, @aquarium.chosen_kind)
   @live_pace = :paused
   @knotless = none
   if edit @remembered is some(struggle) { struggle.go_on_from(@aquarium) }

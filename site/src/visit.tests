@@ -3,7 +3,6 @@ import ./body { Bead }
 import ./commentary
 import ./gestures { Gestures }
 import ./helpers { are_alike, haul_over_the_rocks, meddle, time_to_haul }
-import ./knots { Kind }
 
 const frame = 1.0 / 30.0
 const head = 74
@@ -109,7 +108,16 @@ test "a replay keeps the tank's time, or a quarter of it, and stops at its end" 
   expect span(visit) == (0, visit.shown().ticks) and 9 * 360 < visit.shown().ticks < 11 * 360
 }
 
-type Step = pass_time | wind(u16) | jump(Direction) | toggle(Pace) | restart | handle(u8) | resize
+type Step =
+  | pass_time
+  | wind(u16)
+  | jump(Direction)
+  | toggle(Pace)
+  | restart
+  | handle(u8)
+  | resize
+  | choose(Kind?)
+
 type Steps = List<Step> where it.size <= 20
 
 fn Step.take_in(self, edit visit: Visit) {
@@ -125,6 +133,7 @@ fn Step.take_in(self, edit visit: Visit) {
       visit.resume()
     }
     :resize => visit.refit(Tank.shaped(0.6))
+    :choose(kind) => visit.choose_knot(kind)
   }
 }
 
@@ -193,7 +202,7 @@ test "carrying on from a half-tied knot keeps the score, and the struggle goes o
   moment = copy visit.shown()
   visit.carry_on()
   expect not visit.is_replaying() and visit.pace() == :paused
-  expect are_alike(visit.aquarium, moment.revived(1)) and span(visit) == (0, moment.ticks)
+  expect are_alike(visit.aquarium, moment.revived(1, none)) and span(visit) == (0, moment.ticks)
   expect headline(visit) == "Tying an overhand knot" and visit.aquarium.fish.grips.has(head)
 
   hold(edit visit, tail)
@@ -256,4 +265,68 @@ test "a replay has a tangle just where the live placard had one, whichever way i
     visit.wind_to(tick)
     expect headline(visit) == words
   }
+}
+
+test "a replay has what really happened, however the choice of knot changed meanwhile or since" {
+  var visit = laptop(), seen = List<Aquarium>()
+  hold(edit visit, 40)
+
+  // It would start a knot at the 46th frame, but it's still making room at the 52nd.
+  for frames in 0..150 {
+    if frames == 44 { visit.choose_knot(:figure_eight) }
+    if frames == 52 {
+      expect headline(visit) == "No room for a knot"
+      visit.choose_knot(:overhand)
+    }
+
+    seen.push(visit.aquarium)
+    visit.advance(frame)
+  }
+
+  visit.choose_knot(:figure_eight)
+  expect story(visit)[..3] == ["Slime first", "No room for a knot", "Tying an overhand knot"]
+  visit.watch_again()
+  for moment in seen + seen.reversed() {
+    visit.wind_to(moment.ticks)
+    expect are_alike(visit.shown(), moment)
+  }
+}
+
+test "choosing after an escape leaves that escape to watch" {
+  var visit = escaped()
+  escape = span(visit)
+  visit.choose_knot(:figure_eight)
+  wait(edit visit, 1.0)
+  expect span(visit) == escape and story(visit) == plain_escape
+}
+
+test "carrying on goes by the knot that's chosen now, and not the one that was then" {
+  (was, now, tying) = each<(Kind, Kind?, Text)>(
+    (:overhand, :figure_eight, "Tying a figure-eight knot"),
+    (:figure_eight, none, "Tying an overhand knot"),
+  )
+  var visit = laptop()
+  visit.choose_knot(was)
+  hold(edit visit, head)
+  wait(edit visit, 2.0)
+  visit.choose_knot(now)
+  visit.watch_again()
+  wait(edit visit, 1.0)
+  visit.carry_on()
+  visit.resume()
+  wait(edit visit, 1.0)
+  expect visit.aquarium.chosen_kind == now and headline(visit) == tying
+
+  // The last stop is the end of the record, where it's still tying.
+  expect story(visit) == ["Slime first", tying, tying]
+}
+
+test "Start over keeps the live choice of knot, even from a replay of another" {
+  var visit = escaped()
+  visit.choose_knot(:figure_eight)
+  if each(false, true) { visit.watch_again() }
+  visit.start_over(Tank.shaped(0.6))
+  hold(edit visit, head)
+  wait(edit visit, 2.0)
+  expect headline(visit) == "Tying a figure-eight knot"
 }
