@@ -25,12 +25,24 @@ pub fn caption(aquarium: Aquarium) -> Caption {
       "Go on, grab it",
       "Drag it anywhere, or tap it and a hand will keep hold for you. Take a second grip to stretch it.",
     )
+    :resting | :swimming if aquarium.chosen_kind == :overhand => (
+      "It got away",
+      "Try two hands, or drape it over the rocks. For a fancier knot, choose Figure-eight.",
+    )
+    :resting | :swimming if aquarium.chosen_kind == :figure_eight => (
+      "It got away",
+      "Try two hands, or drape it over the rocks. Held by the tail, it has to make room for its knot.",
+    )
     :resting | :swimming => (
       "It got away",
       "Try two hands, or drape it over the rocks. Held by the head, it has room for a fancier knot.",
     )
     :startled =>
       ("Slime first", "Pores along its sides fire threads and mucus, which swell up in seawater.")
+    :squirming if aquarium.chosen_kind == :figure_eight => (
+      "No room for a knot",
+      "A figure-eight takes {centimeters(Kind.figure_eight.size)} cm of free tail, so it backs through your fingers until it has that much.",
+    )
     :squirming => (
       "No room for a knot",
       "A knot takes {centimeters(Kind.overhand.size)} cm of free tail, so it backs through your fingers until it has that much.",

@@ -442,6 +442,20 @@ test "it wipes itself with the chosen knot" {
   }
 }
 
+test "what the placard says of the room that it needs, and of a fancier knot, suits the choice" {
+  (chosen, need, hint) = each<(Kind?, Text, Text)>(
+    (none, "A knot takes 26 cm", "Held by the head, it has room for a fancier knot."),
+    (:overhand, "A knot takes 26 cm", "For a fancier knot, choose Figure-eight."),
+    (:figure_eight, "A figure-eight takes 35 cm", "it has to make room for its knot."),
+  )
+  var aquarium = held_at([8])
+  aquarium.choose_knot(chosen)
+  play_until(edit aquarium, :squirming)
+  expect commentary.caption(aquarium).detail.starts_with(need)
+  _ = play_out(edit aquarium)
+  expect commentary.caption(aquarium).detail.ends_with(hint)
+}
+
 fn hauled_into_a_stray_knot() -> Aquarium {
   var aquarium = held_at([], aspect: 1.0)
   aquarium.advance(time_to_haul)
