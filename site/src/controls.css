@@ -24,18 +24,23 @@
 .group > span { margin-right: 0.2rem }
 .first { grid-area: first; justify-self: start }
 .replaying .first { justify-self: stretch }
-.again { grid-area: again; justify-self: start }
+
+/* Watch again is at the end that's anchored, so it doesn't move when Carry on from here appears. */
+.again { grid-area: again; justify-self: end }
 .view { grid-area: view; justify-self: end }
 
 /* Where there's too little room, a button that has an icon goes without its words. */
 @media (max-width: 78rem), (pointer: coarse) and (max-width: 88rem) {
-  .replaying :global(.words) { display: none }
+  .first :global(.words) { display: none }
 }
 
 @media (max-width: 64rem), (pointer: coarse) and (max-width: 72rem) {
   .controls { column-gap: 0.5rem }
   .controls :global(.words) { display: none }
   .controls :global(button) { padding-inline: 0.6rem }
+
+  /* Its words go on two lines. */
+  .controls .carry-on { padding: 0 0.45rem; font-size: 0.75rem; line-height: 1.05; white-space: pre }
 }
 
 @media (max-width: 48rem) {
@@ -45,11 +50,13 @@
 
 @media (max-width: 38rem) {
   .controls { grid-template: "first first" auto "again view" auto / auto auto; column-gap: 0.25rem }
-  .again button { font-size: 0.875rem }
+  .again { flex-direction: row-reverse; justify-self: start }
+  #watch-again { font-size: 0.875rem }
 }
 
 @media (max-width: 24rem) {
   .controls :global(button) { padding-inline: 0.45rem }
+  #watch-again :global(svg) { display: none }
 }
 
 /* A touch screen's buttons are too tall to lie on the sand without hiding a hagfish that's there. */
@@ -65,7 +72,6 @@
 
 @media (max-height: 30rem) and (min-width: 38rem) {
   .beside-tank { grid-template: ". . again" auto "first . view" auto / 34% 1fr auto }
-  .beside-tank .again { justify-self: end }
   .beside-tank .group { gap: 0.25rem }
   .beside-tank .wide-only { display: none }
 }

@@ -2,9 +2,14 @@
 import icons { Icon }
 import ./exhibit
 import ./replay_controls { Winder }
+import ./tank { Tank }
+
+fn is_narrow(tank: Tank) -> Bool { tank.width < 1.5 * tank.height() }
 
 pub view Controls() {
-  live is_tank_narrow = exhibit.shown.tank.width < 1.5 * exhibit.shown.tank.height()
+  // One layout serves the live tank and the replay's, so that Watch again stays under the pointer.
+  live is_tank_narrow = is_narrow(exhibit.live_tank)
+    or (exhibit.remembered is some(struggle) and is_narrow(struggle.latest.tank))
 
   <div class="controls" class.beside-tank={@is_tank_narrow} class.replaying={exhibit.is_replaying}>
     if exhibit.is_replaying {
@@ -21,6 +26,9 @@ pub view Controls() {
       </div>
     }
     <div class="group again" role="group" aria-label="Replay">
+      if exhibit.is_replaying {
+        <button class="carry-on" on.click={exhibit.carry_on()}>"Carry on\nfrom here"</button>
+      }
       <button
         id="watch-again"
         aria-label="Watch again"
@@ -28,11 +36,8 @@ pub view Controls() {
         on.click={exhibit.watch_again()}
       >
         <Icon name={icons.rotate_ccw}/>
-        <span class.words={exhibit.is_replaying}>"Watch again"</span>
+        <span>"Watch again"</span>
       </button>
-      if exhibit.is_replaying {
-        <button on.click={exhibit.carry_on()}>"Carry on from here"</button>
-      }
     </div>
     <div class="group view" role="group" aria-label="View">
       <Toggle

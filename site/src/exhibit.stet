@@ -30,6 +30,7 @@ var gestures = Gestures()
 var hover: Vector? = none
 
 pub live shown = @visit.shown()
+pub live live_tank = @visit.aquarium.tank
 pub live escapes = @visit.aquarium.escapes
 pub live pace = @visit.pace()
 pub live is_replaying = @visit.is_replaying()

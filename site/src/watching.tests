@@ -150,7 +150,7 @@ test "a visitor can carry on from a half-tied knot, and try another grip" {
   tab = open_phone(upright)
   let_it_escape(tab)
 
-  // The second click lands on Carry on from here, which has just appeared, and has to be ignored.
+  // The second click mustn't reach Carry on from here, which has just appeared.
   tab.double_click("Watch again")
   tab.click("Next")
   for _ in 0..12 { tab.press("right") }
@@ -205,7 +205,7 @@ test "a replay keeps its own tank's shape, and so does carrying on from it, unti
   expect comes_to(tab, "It got away") and becomes_true(1s, () => tank_fills_window(tab))
 }
 
-test "every control fits, live and in a replay, and the picture is the same size in both" {
+test "every control fits, live and in a replay, and the picture and Watch again are the same in both" {
   set_time_limit(3m)
   tab = open_blank_tab()
   if each(false, true) { tab.add_touch_screen() }
@@ -216,16 +216,44 @@ test "every control fits, live and in a replay, and the picture is the same size
   tab.click("Pause")
   for window in [upright, sideways, (360, 740), (620, 360), (780, 900), (1030, 700), (1280, 800)] {
     turn(tab, window)
-    picture = tab.bounding_box(css(tank))
+    (picture, again) = (tab.bounding_box(css(tank)), tab.bounding_box("Watch again"))
     for button in ["Watch again", "Back to the tank"] {
       tab.click(button)
-      expect tab.bounding_box(css(tank)) == picture
+      expect tab.bounding_box(css(tank)) == picture and tab.bounding_box("Watch again") == again
       expect_on_screen(tab, "button, input", window)
       boxes = tab.bounding_boxes(css("button, input, hgroup p, .replay-badge, footer h2"))
       expect boxes.all(box => boxes.count(other => other.overlaps(box)) == 1)
       if button == "Watch again" { expect tab.bounding_box(css(".track")).width > 90.0 }
     }
   }
+}
+
+// Presses whatever is at this spot in the window.
+fn press_at(tab: BrowserTab, x: F64, y: F64) {
+  tab.point_at(css("main"), x, y)
+  tab.pointer_down()
+  tab.pointer_up()
+}
+
+test "a second press where Watch again was starts the replay over, even after a phone has turned" {
+  set_time_limit(3m)
+  (window, later) =
+    each(((1280, 800), (1280, 800)), (upright, upright), (sideways, sideways), (upright, sideways))
+  tab = open_phone(window)
+  tab.click("Hold its head")
+  expect comes_to(tab, "It got away")
+  turn(tab, later)
+  button = tab.bounding_box("Watch again")
+  (x, y) = (button.x + button.width / 2.0, button.y + button.height / 2.0)
+  press_at(tab, x, y)
+  start = badge(tab).lower_ascii()
+  expect start.starts_with("replay 0.0 of 10.") and tab.bounding_box("Watch again") == button
+  wait(3s)
+  expect position(tab).is_near(3.0, 0.1)
+  press_at(tab, x, y)
+  expect badge(tab).lower_ascii() == start
+  tab.click("Back to the tank")
+  expect headline(tab) == "It got away" and tab.bounding_box("Watch again") == button
 }
 
 test "About fits a phone during a replay, and Escape there leaves the replay be" {
