@@ -93,7 +93,7 @@ hgroup p { color: #b5d6da }
 
 .stage header :is(button, dialog) { pointer-events: auto }
 
-button:not(.primary) {
+button:not(.primary, [role="option"]) {
   border: 1px solid rgb(157 184 191 / 0.35);
   border-radius: 2rem;
   background: rgb(7 21 30 / 0.65);

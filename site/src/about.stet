@@ -19,7 +19,8 @@ pub view About() {
         <li>"Tap it, and a hand keeps hold. Drag that hand about, or tap it to let go."</li>
         <li>"Take a second grip and pull the two apart."</li>
         <li>"Hold the tip of its tail, so that it has no room for a knot."</li>
-        <li>"Hold its head twice running. It knows a second knot."</li>
+        <li>"Set Knot to Overhand or Figure-eight, and it ties only that one."</li>
+        <li>"With Knot on Either, hold its head twice running, and it ties one of each."</li>
         <li>"Watch an escape again, and carry on from part way with another grip."</li>
       </ul>
       <details>

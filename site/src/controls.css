@@ -3,7 +3,7 @@
 .controls {
   position: relative;
   display: grid;
-  grid-template: "first again view" / minmax(0, 1fr) auto auto;
+  grid-template: "first choice again view" / auto minmax(0, 1fr) auto auto;
   align-content: end;
   gap: 0.25rem 1rem;
   height: 2.25rem;
@@ -23,7 +23,8 @@
 
 .group > span { margin-right: 0.2rem }
 .first { grid-area: first; justify-self: start }
-.replaying .first { justify-self: stretch }
+.replaying .first { grid-column-end: choice; justify-self: stretch }
+.choice { grid-area: choice; justify-self: start }
 
 /* Watch again is at the end that's anchored, so it doesn't move when Carry on from here appears. */
 .again { grid-area: again; justify-self: end }
@@ -34,7 +35,7 @@
   .first :global(.words) { display: none }
 }
 
-@media (max-width: 64rem), (pointer: coarse) and (max-width: 72rem) {
+@media (max-width: 71rem), (pointer: coarse) and (max-width: 79rem) {
   .controls { column-gap: 0.5rem }
   .controls :global(.words) { display: none }
   .controls :global(button) { padding-inline: 0.6rem }
@@ -43,13 +44,27 @@
   .controls .carry-on { padding: 0 0.45rem; font-size: 0.75rem; line-height: 1.05; white-space: pre }
 }
 
-@media (max-width: 48rem) {
-  .controls { margin-top: 0; padding: 0 0.75rem }
+@media (max-width: 52rem) {
+  .controls { padding-inline: 0.75rem }
   .group { gap: 0.25rem }
 }
 
+@media (max-width: 48rem) {
+  .controls { margin-top: 0 }
+}
+
+/* This is too narrow for one row with all of its words, and too wide to need two. */
+@media (min-width: 38.01rem) and (max-width: 45rem) {
+  .controls { column-gap: 0.25rem }
+  #watch-again span { display: none }
+}
+
 @media (max-width: 38rem) {
-  .controls { grid-template: "first first" auto "again view" auto / auto auto; column-gap: 0.25rem }
+  .controls {
+    grid-template: "first first choice" auto "again view view" auto / auto 1fr auto;
+    column-gap: 0.25rem;
+  }
+
   .again { flex-direction: row-reverse; justify-self: start }
   #watch-again { font-size: 0.875rem }
 }
@@ -57,6 +72,11 @@
 @media (max-width: 24rem) {
   .controls :global(button) { padding-inline: 0.45rem }
   #watch-again :global(svg) { display: none }
+}
+
+@media (max-width: 22rem) {
+  .group { gap: 0.15rem }
+  .controls :global(button) { padding-inline: 0.3rem; font-size: 0.8125rem }
 }
 
 /* A touch screen's buttons are too tall to lie on the sand without hiding a hagfish that's there. */
@@ -70,8 +90,10 @@
   .controls { padding-inline: 0.75rem }
 }
 
-@media (max-height: 30rem) and (min-width: 38rem) {
-  .beside-tank { grid-template: ". . again" auto "first . view" auto / 34% 1fr auto }
+@media (max-height: 30rem) and (min-width: 38.01rem) {
+  .beside-tank { grid-template: ". choice again" auto "first view view" auto / 34% 1fr auto }
+  .beside-tank .first { grid-column-end: first }
+  .beside-tank .choice { justify-self: end }
   .beside-tank .group { gap: 0.25rem }
   .beside-tank .wide-only { display: none }
 }

@@ -1,6 +1,8 @@
-// The buttons along the foot of the tank, which take hold, let go, replay and set the pace.
+// The buttons along the foot of the tank, which take hold, choose the knot, replay and set the
+// pace.
 import icons { Icon }
 import ./exhibit
+import ./knot_choice { KnotChoice }
 import ./replay_controls { Winder }
 import ./tank { Tank }
 
@@ -24,6 +26,7 @@ pub view Controls() {
         }
         <button aria-disabled={not exhibit.is_held} on.click={exhibit.let_go()}>"Let go"</button>
       </div>
+      <div class="group choice"><KnotChoice/></div>
     }
     <div class="group again" role="group" aria-label="Replay">
       if exhibit.is_replaying {

@@ -3,6 +3,7 @@ import ./body { Bead }
 import ./gestures { Gestures }
 import ./hagfish { Way }
 import ./inset { Inset, Room }
+import ./knots { Kind }
 import ./tank { Tank }
 import ./vector { Vector }
 import ./visit { Direction, Pace, Visit }
@@ -32,6 +33,7 @@ var hover: Vector? = none
 pub live shown = @visit.shown()
 pub live live_tank = @visit.aquarium.tank
 pub live escapes = @visit.aquarium.escapes
+pub live chosen_kind = @visit.aquarium.chosen_kind
 pub live pace = @visit.pace()
 pub live is_replaying = @visit.is_replaying()
 pub live remembered = @visit.remembered
@@ -116,6 +118,8 @@ pub fn start_over() {
   @visit.start_over(@full_tank)
   @gestures = Gestures()
 }
+
+pub fn choose_knot(kind: Kind?) { @visit.choose_knot(kind) }
 
 pub fn toggle_pace(pace: Pace) { @visit.toggle_pace(pace) }
 

@@ -45,6 +45,13 @@ pub fn listed_crossings(tab: BrowserTab) -> Text { tab.texts(css(".crossings li"
 
 pub fn score(tab: BrowserTab) -> Text { tab.texts(css("hgroup p")).join("") }
 
+pub fn chosen(tab: BrowserTab) -> Text { tab.texts(css("#knot .chosen")).join("") }
+
+pub fn choose(tab: BrowserTab, choice: Str) {
+  tab.click("Knot")
+  tab.click(css("[role=option]", text: choice))
+}
+
 pub fn hands_on(tab: BrowserTab, bead: Int) -> Int {
   tab.count(css(".grip[transform='translate({bead} 0)']"))
 }

@@ -1,8 +1,9 @@
 // Watching a struggle again, on the page.
 import test_tabs { BrowserTab, becomes_true, css, open_blank_tab, wait }
 import ./page_helpers {
-  comes_to, expect_on_screen, hands_on, headline, is_in_tank, listed_crossings, neck, open_exhibit,
-  open_phone, score, sideways, tank, tank_fills_window, tap, turn, upright, upright_picture,
+  chosen, comes_to, expect_on_screen, hands_on, headline, is_in_tank, listed_crossings, neck,
+  open_exhibit, open_phone, score, sideways, tank, tank_fills_window, tap, turn, upright,
+  upright_picture,
 }
 
 with test_tabs
@@ -214,7 +215,16 @@ test "every control fits, live and in a replay, and the picture and Watch again 
   tab.click("Hold its head")
   wait(2s)
   tab.click("Pause")
-  for window in [upright, sideways, (360, 740), (620, 360), (780, 900), (1030, 700), (1280, 800)] {
+  for window in [
+    upright,
+    sideways,
+    (360, 740),
+    (620, 360),
+    (780, 900),
+    (1030, 700),
+    (1140, 700),
+    (1280, 800),
+  ] {
     turn(tab, window)
     (picture, again) = (tab.bounding_box(css(tank)), tab.bounding_box("Watch again"))
     for button in ["Watch again", "Back to the tank"] {
@@ -249,11 +259,12 @@ test "a second press where Watch again was starts the replay over, even after a 
   start = badge(tab).lower_ascii()
   expect start.starts_with("replay 0.0 of 10.") and tab.bounding_box("Watch again") == button
   wait(3s)
-  expect position(tab).is_near(3.0, 0.1)
+  expect position(tab).is_near(3.0, 0.1) and not tab.is_visible("Knot")
   press_at(tab, x, y)
   expect badge(tab).lower_ascii() == start
   tab.click("Back to the tank")
   expect headline(tab) == "It got away" and tab.bounding_box("Watch again") == button
+  expect chosen(tab) == "Either"
 }
 
 test "About fits a phone during a replay, and Escape there leaves the replay be" {
