@@ -55,6 +55,14 @@ pub type Aquarium {
   claim every method except [advance, advance_while, advance_one_tick, struggle] {
     @escapes == old @escapes
   }
+  // Neither time, a hand nor a resize changes which knot is chosen.
+  claim every method except [choose_knot] { @chosen_kind == old @chosen_kind }
+  // While one kind is chosen, a knot of the other can only be one that was already there.
+  claim every method {
+    if @chosen_kind is some(kind) and @fish.knot is some(knot) and knot.kind != kind {
+      old @fish.knot?.kind == knot.kind
+    }
+  }
   // Whatever the visitor does is counted, unless it only aims a hand. A record relies on that.
   claim every pub method except [advance, advance_while, refit] {
     @visitor_changes > old @visitor_changes or differ_only_in_aims(old self, self)
@@ -125,6 +133,11 @@ pub fn Aquarium.advance(edit self, seconds: F64) {
 // `goes_on` is shown the aquarium before each tick, and can stop it just as it is then.
 pub fn Aquarium.advance_while(edit self, seconds: F64, goes_on: fn(Aquarium) -> Bool) {
   claim never uses Hagfish.new
+
+  // While one kind is chosen, the hagfish never so much as tries the other.
+  claim before Hagfish.start_knot(kind: tried) {
+    old @chosen_kind is none or old @chosen_kind == tried
+  }
 
   @spare_seconds += seconds
   while @spare_seconds >= tick {

@@ -122,6 +122,12 @@ fn Instinct.keep_time(edit self, fish: Hagfish, is_carried: Bool) {
 
 // With none chosen, it ties a figure-eight after an overhand knot, if there's room for one.
 fn Instinct.start_knot(edit self, edit fish: Hagfish, chosen_kind: Kind?) -> Bool {
+  spec is_eights_turn =
+    old @last_kind == :overhand and old fish.free_tail() >= Kind.figure_eight.size
+  spec due = chosen_kind else if is_eights_turn { Kind.figure_eight } else { Kind.overhand }
+  claim result == (old fish.knot is none and old fish.free_tail() >= due.size)
+  claim if result { fish.knot?.kind == due and @last_kind == due }
+
   has_started = if chosen_kind is some(kind) {
     fish.start_knot(kind)
   } else {

@@ -29,6 +29,10 @@ pub type Visit {
   claim every pub method except [carry_on, start_over] {
     if old @replay is not none { differ_only_in_replay(old self, self) }
   }
+  // The choice of knot is a setting, which even Start over and Carry on leave as it is.
+  claim every pub method except [choose_knot, handle] {
+    @aquarium.chosen_kind == old @aquarium.chosen_kind
+  }
   // Once there's something to watch, only Start over leaves nothing.
   claim every method except [start_over] { old @remembered is none or @remembered is not none }
 
@@ -89,6 +93,13 @@ pub fn Visit.handle(edit self, act: fn(edit Aquarium)) {
 }
 
 pub fn Visit.choose_knot(edit self, kind: Kind?) {
+  claim if @replay is none { @aquarium.chosen_kind == kind }
+
+  // It doesn't take hold, move a hand, let go, touch a knot or end a pause.
+  claim identical(@aquarium.fish, old @aquarium.fish)
+    and identical(@aquarium.gloves, old @aquarium.gloves)
+  claim @pace() == old @pace()
+
   @handle((edit aquarium) => aquarium.choose_knot(kind))
 }
 
