@@ -124,6 +124,20 @@ test "in a plain escape it shows the whole stretch and the fingers, and jumps on
   }
 }
 
+test "it follows a chosen figure-eight that's tied right up against the fingers" {
+  set_time_limit(3m)
+  room = each(upright, touch_screen, sideways, laptop)
+  var aquarium = held_in(room, each(8, 44)), inset: Inset? = none
+  aquarium.choose_knot(:figure_eight)
+  while aquarium.is_struggling() {
+    play_frame(edit aquarium, edit inset, room)
+    (some(now), some(knot)) = (inset, aquarium.fish.knot) else continue
+    for hand, glove in aquarium.gloves {
+      if aquarium.fish.grips[hand] == knot.end() { expect shows(now, aquarium, glove.place, 0.0) }
+    }
+  }
+}
+
 test "however roughly the hagfish is handled, the inset has all of the knot and keeps clear" {
   set_time_limit(3m)
   room = each(upright, touch_screen, sideways, laptop)
