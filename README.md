@@ -33,6 +33,8 @@ It's written in Stet, whose pages are experimental. It has only been tried in Ch
   through the fingers until it has 35 cm, and the placard gives that figure.
 - Choosing doesn't take hold, move a hand, let go or end a pause. Start over, a resize and Carry on from
   here leave the choice as it is.
+- By keyboard, Enter, Space or Down opens its list, the arrows move in that, and Enter picks. While Knot
+  has the focus, the only key that reaches the hands is Escape, and not even that while the list is open.
 - A replay hides the control, and shows the knots that were tied then, whatever is chosen now.
 
 ## Watching again
@@ -104,6 +106,8 @@ fresh start or Carry on from here, which replace the whole animal.
 | A sliding knot keeps its crossings until it slips off an end. | After every change, a whole knot's stretch reads as exactly the overs and unders of its kind, and that's the list that the placard is given. A knot keeps its kind, goes a bead at a time, and leaves only by an end. Taking hold, moving a hand and letting go never move it or take it away. The reading always returns, finds every pair of links that cut through each other in the picture, and finds none that miss. | Which strand is on top, the order and numbering of the list, and links that only just touch are only tested. The rest of the body may lie across the knot or go through it, and isn't read. Nor are the crossings of a knot that hangs off an end checked. |
 | Each knot is a true knot. | Each kind's list passes Fox's coloring test, with three colors for the overhand and five for the figure-eight. Its path has just those crossings, and keeps the body's rules, wherever it's laid on a straight body (`true_knots.stet`). | That the test shows a true knot is taken from knot theory. That the whole moving body is really tied, and really untied afterward, is only tested, and rarely isn't so (see Tangles and Limits). |
 | A knot starts only on a free stretch that's long enough. | A knot appears only at the tip of the tail. An attempt succeeds if and only if there's no other knot, and no hand is on the stretch that it needs, which is as long as its path. | When the animal makes an attempt is only tested. |
+| While a knot is chosen, the hagfish never starts the other kind. | As time passes it never tries the other kind, so a knot of that kind can only be one that was already there. An attempt starts the chosen knot if and only if there's no other knot and it has room. On Either it starts a figure-eight if its last knot was an overhand and there's room, and otherwise an overhand if there's room for that (`instinct.stet`). | That it makes room for a figure-eight and gets free by it, and the placard's words, are only tested. Carry on from here can bring back a knot of the other kind that had already been started. |
+| The choice of knot is a setting. | Choosing in the live tank sets it, and leaves the hagfish, its knot, the hands and the pace as they were. Time, a resize, a replay, Start over and Carry on from here never change it, and nor does anything that a hand does to the aquarium. | That the control shows and sets it, and that its keys don't reach the hands, are only tested. |
 | A half-tied knot is given up if a hand takes its room. | A grab gives a knot up if and only if it's half tied, and the grab is on the stretch of tail that it needs. While it's half tied, no hand is on that stretch unless it has been given up. From then on the knot can always slide toward the tail and never toward the head, and a slide removes it only at the tip. | That the animal does run it off is only tested. |
 | Only a whole knot levers. | A slide moves a hand only if the knot is whole both before and after it. The animal counts as levering only while its knot is whole. | The placard's words for that are only tested. |
 | The knot presses on a hand. | No hand is ever inside the knot, or stops a whole one from sliding. Whichever way it slides, it pushes the hand that it reaches by one bead, and leaves any other alone. A slide empties a hand only at an end of the body. | That the knot lies against the fingers in the picture is only tested. |
@@ -137,9 +141,10 @@ stuck on a heap that isn't tied, and there the page is right to say nothing.
 ### What a record keeps
 
 The same aquarium always moves on in the same way. So a record keeps a whole one five times a second, and
-whenever a grip changes, and for each frame only its length and where the hands were pulling. It gets to
-any tick by playing those frames again, which keeps slow motion smooth. A full 30 s takes about 15 MB.
-Anything new that affects the aquarium has to be inside it, or in the record's frames.
+whenever a grip or the choice of knot changes, and for each frame only its length and where the hands
+were pulling. It gets to any tick by playing those frames again, which keeps slow motion smooth. A full
+30 s takes about 15 MB. Anything new that affects the aquarium has to be inside it, or in the
+record's frames.
 
 ### A half-tied knot
 
@@ -147,7 +152,8 @@ A knot is half tied from when it starts until all of it is on the body. If a han
 stretch of tail that it needs (26 cm for an overhand knot, 35 cm for a figure-eight), or of the loop
 itself, the hagfish gives it up. The loop runs back off the tip of the tail, the hand stays where it
 is, and the placard says that the hand took the knot's room. Then the hagfish ties a knot that fits, or
-backs through the fingers until one does. A grab that leaves just enough room doesn't disturb the tying.
+backs through the fingers until one does. If a knot is chosen, it has to be that one. A grab that leaves
+just enough room doesn't disturb the tying.
 
 ### A taut body
 
@@ -168,6 +174,8 @@ front hand stays where it is. It counts as an escape only when both hands are em
   meets an unseen wall.
 - There's no close-up while the picture has no clear square for even the knot's loops, which takes about
   160 pixels on a phone.
+- When a figure-eight is tied right up against the fingers, their tips can be half out of the close-up
+  for a frame.
 - If a phone interrupts a touch as it turns, a finger that's dragging lets go, as it does after any
   interrupted touch. The knot goes on, and a hand that a tap or a button left there keeps hold.
 
@@ -191,6 +199,8 @@ front hand stays where it is. It counts as an escape only when both hands are em
   starts it over.
 - Carrying on from before its first knot leaves a struggle remembered, even if it then ends with none.
 - A hand that was being dragged when a replay began is left holding, as if by a tap.
+- Watch again can't move when a replay starts. So on a sideways phone, the buttons keep to the sides
+  while either the live tank or the remembered one is upright.
 - A strand's shadow falls only on other strands.
 
 ## The code
@@ -203,10 +213,10 @@ All of it is in `site/src`.
 | The simulation | `vector`, `tank`, `physics`, `muscles`, `instinct`, `hands`, `slime`, `tangle`, `lookout`, `aquarium` |
 | The replay and the close-up | `struggle`, `visit`, `inset` |
 | The visitor | `gestures`, `commentary`, and `exhibit`, which has the page's state |
-| The page | `app`, `stage`, `controls`, `replay_controls`, `keys`, `placard`, `ruler`, `about`, and `draw/` for the canvas |
+| The page | `app`, `stage`, `controls`, `knot_choice`, `replay_controls`, `keys`, `placard`, `ruler`, `about`, and `draw/` for the canvas |
 
-The page uses Stet's look, icons, dialog and shortcuts. It leaves out extra/gestures, which merges all
-fingers into one pan or pinch where each needs a grip of its own here. Every button has its words beside
-it on a wide screen, so there are no tooltips. The replay's slider is the browser's own, since
+The page uses Stet's look, icons, dialog, menus and shortcuts. It leaves out extra/gestures, which merges
+all fingers into one pan or pinch where each needs a grip of its own here. Every button has its words
+beside it on a wide screen, so there are no tooltips. The replay's slider is the browser's own, since
 widgets/range_slider has two thumbs. extra/undo would keep every moment whole, and extra/zoomable enlarges
 a picture that the visitor pans, where the close-up is painted afresh and follows the knot by itself.
