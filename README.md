@@ -94,38 +94,61 @@ prevented, and the hagfish takes no notice. Most slip out in a few seconds, but 
 
 ## The rules
 
-The body is a string of 81 beads, and a link is the line from one to the next. The physics and the
-animal's instincts only propose changes. `body.stet` and `hagfish.stet` check each one at run time, and
-refuse any that would break a rule. The proofs show that nothing gets past those checks, short of a
-fresh start or Carry on from here, which replace the whole animal.
+The body is a string of 81 beads. The physics and the animal's instincts only propose changes.
+`body.stet` and `hagfish.stet` check each one as the page runs, and refuse any that would break a rule.
+The proofs show that nothing gets past those checks.
+
+These gaps apply throughout:
+
+- **It isn't proved that the hagfish gets anywhere.** That it ties a knot, slides it along, wipes itself
+  and gets free is only tested. Rarely, it doesn't ([REVIEWS.md](REVIEWS.md)).
+- **The page itself is only tested.** That's the buttons, keys and gestures, the placard's words, what's
+  painted, and whether each of those is connected to the proved code.
+- **"Knot" means one that the hagfish tied,** and not a tangle. It's *half tied* until all of it is on the
+  body, and then *whole* until it starts to slip off an end.
+- **A fresh start and Carry on from here replace the whole animal.** So they can move the body, or add or
+  remove a knot or slime, all at once.
+
+### The body and its knot
 
 | Rule | What's proved | Where the proof stops |
 |-|-|-|
-| The body never passes through itself. | It changes only by moves, in which the beads take turns to go one short stride. At every moment of every stride, no two links touch anywhere, except that neighbors share a bead. Between strides, links with two or more others between them are over three strides apart (`passing.stet`). | This is about the line down the middle. The flesh is soft, and two strands may squash into each other a little under a hard pull. |
-| The page shows that body. | The places that the painter is given are always those of the body's beads, to a millionth of a pixel, and the slime that it's given is the body's. | What it paints from them is only tested. |
-| A sliding knot keeps its crossings until it slips off an end. | After every change, a whole knot's stretch reads as exactly the overs and unders of its kind, and that's the list that the placard is given. A knot keeps its kind, goes a bead at a time, and leaves only by an end. Taking hold, moving a hand and letting go never move it or take it away. The reading always returns, finds every pair of links that cut through each other in the picture, and finds none that miss. | Which strand is on top, the order and numbering of the list, and links that only just touch are only tested. The rest of the body may lie across the knot or go through it, and isn't read. Nor are the crossings of a knot that hangs off an end checked. |
-| Each knot is a true knot. | Each kind's list passes Fox's coloring test, with three colors for the overhand and five for the figure-eight. Its path has just those crossings, and keeps the body's rules, wherever it's laid on a straight body (`true_knots.stet`). | That the test shows a true knot is taken from knot theory. That the whole moving body is really tied, and really untied afterward, is only tested, and rarely isn't so (see Tangles and Limits). |
-| A knot starts only on a free stretch that's long enough. | A knot appears only at the tip of the tail. An attempt succeeds if and only if there's no other knot, and no hand is on the stretch that it needs, which is as long as its path. | When the animal makes an attempt is only tested. |
-| While a knot is chosen, the hagfish never starts the other kind. | As time passes it never tries the other kind, so a knot of that kind can only be one that was already there. An attempt starts the chosen knot if and only if there's no other knot and it has room. On Either it starts a figure-eight if its last knot was an overhand and there's room, and otherwise an overhand if there's room for that (`instinct.stet`). | That it makes room for a figure-eight and gets free by it, and the placard's words, are only tested. Carry on from here can bring back a knot of the other kind that had already been started. |
-| The choice of knot is a setting. | Choosing in the live tank sets it, and leaves the hagfish, its knot, the hands and the pace as they were. Time, a resize, a replay, Start over and Carry on from here never change it, and nor does anything that a hand does to the aquarium. | That the control shows and sets it, and that its keys don't reach the hands, are only tested. |
-| A half-tied knot is given up if a hand takes its room. | A grab gives a knot up if and only if it's half tied, and the grab is on the stretch of tail that it needs. While it's half tied, no hand is on that stretch unless it has been given up. From then on the knot can always slide toward the tail and never toward the head, and a slide removes it only at the tip. | That the animal does run it off is only tested. |
-| Only a whole knot levers. | A slide moves a hand only if the knot is whole both before and after it. The animal counts as levering only while its knot is whole. | The placard's words for that are only tested. |
-| The knot presses on a hand. | No hand is ever inside the knot, or stops a whole one from sliding. Whichever way it slides, it pushes the hand that it reaches by one bead, and leaves any other alone. A slide empties a hand only at an end of the body. | That the knot lies against the fingers in the picture is only tested. |
-| Only the knot wipes off slime. | The skin inside the knot is clean. Nothing changes the slime anywhere else, except that a pore adds to its own bead's. | When the pores fire, and the threads in the water, are only tested. |
-| A taut body is pulled through the other hand. | When it backs a bead through the rear hand, it goes a bead through the front hand if it's taut, and otherwise doesn't. With no knot, the front hand moves only then. | When it counts as taut, and two hands on one bead, are only tested. |
-| Resizing never ends or changes a knot of its own, and never empties a hand. | Fitting the tank to the window never changes that knot, the grips or the score. While the hagfish is held or has such a knot, it changes nothing at all in the aquarium. Otherwise the aquarium takes the tank that it's offered. | That the page offers one at every frame outside a replay, how a kept tank is drawn, where a press lands in it, and Start over are only tested. |
-| The placard owns up to a tangle. | The lookout that the placard goes by is right once it has been given the same answer for 180 ticks, which is half a second, whatever came before (`lookout.stet`). It sees no tangle after any tick that ends with a knot of the hagfish's own. | Whether the body is tied, that the lookout is told so, that it doesn't speak too soon, and the placard's words are only tested. |
-| Every moment of a replay really happened, in that order, with the crossings that it had then. | The aquariums that a record keeps whole are in order, and winding from one never makes a new animal, takes hold or lets go. Whatever the visitor does, other than aim a hand, is counted, which is how the record knows to keep another. A moment is an aquarium like the live one, so its body and its whole knot keep the rules above. | That each moment is the very one that there was is only tested, tick by tick and in both directions, against a plain copy of them all. So are the marks, and which struggle is remembered. |
-| Watching and winding never change the live hagfish, its grips or the score. | Starting a replay changes nothing else. During one, nothing but Carry on from here or Start over changes the live aquarium, its pace or what's remembered, whether it's time, a hand or a resize. Going back shows that aquarium at that pace (`visit.stet`). | That the buttons and keys call the right things, and that a dragged hand keeps hold afterward, are only tested. |
-| Carrying on keeps the score. | The live hagfish and its grips become those of the moment shown, paused, with the score as it is. That's then the remembered struggle's latest moment. | That the struggle goes on properly from there is only tested. |
-| Only Start over leaves nothing to watch. | Once a struggle is remembered, one always is until Start over, and a resize doesn't change it. As time passes, the record's start moves up just enough to keep it within 30 s. | That its memory stops growing is only tested. |
-| The close-up shows the same overs and unders as the tank. | Its painter is given the same body and slime as the tank's. There's no close-up without a knot of the hagfish's own. It's within the picture, at twice the tank's scale or more, and clear of the boxes that it's given for the buttons and works out for the knot and the pinches (`inset.stet`). | What's painted, that those boxes are right, that it does find room, that the knot fits and is 100 pixels across, and how seldom it jumps are only tested. |
+| The body never passes through itself. | The line down its middle never touches itself, even partway through a move (`passing.stet`). | The flesh is soft, so two strands may squash into each other a little under a hard pull. |
+| The page shows that body. | The painter is given the body's own shape, and the slime that's on its skin. | The threads in the water are only tested. |
+| A sliding knot keeps its crossings until it slips off an end. | A whole knot always reads as the overs and unders of its kind. It keeps its kind, moves a bead at a time and leaves only by an end. Taking hold, moving a hand and letting go never move it. The reading finds every place where the knot's strands cut across each other, and none where they miss. | Which strand is on top, the list's order and numbers, and strands that only just touch are only tested. Nothing checks a knot that hangs off an end, or the rest of the body, which may lie across the knot or go through it. |
+| Each knot is a true knot. | Each kind's crossings pass Fox's coloring test, which is knot theory's way to show that a knot can't be pulled straight. Its shape has just those crossings, anywhere on a straight body (`true_knots.stet`). | That the moving body is really tied, and untied afterward, is only tested, and has rare exceptions (see Tangles and Limits). |
+| A knot starts only on a free stretch that's long enough. | A knot appears only at the tip of the tail. An attempt succeeds exactly when there's no other knot, and no hand on the stretch that it needs. | When it makes an attempt is only tested. |
+| A half-tied knot is given up if a hand takes its room. | Such a grab always makes it give up, and no other grab does. The knot can then always slide back off the tail, and never toward the head. | |
+| The knot presses on a hand, and only a whole knot levers. | No hand is ever inside the knot, or stops a whole one from sliding. A whole knot pushes the hand that it reaches a bead at a time, and leaves the other alone. It empties a hand only at an end of the body. A knot that isn't whole never pushes a hand or counts as levering. | That the knot lies against the fingers in the picture is only tested. |
+| Only the knot wipes off slime. | The skin inside the knot is clean, and slime never comes off anywhere else. A pore adds slime only to its own spot. | When the pores fire is only tested. |
+| A taut body is pulled through the other hand. | Each bead that backs through the rear hand pulls one through the front hand if the body is taut, and otherwise doesn't. | When it counts as taut, and two hands on one bead, are only tested. |
+| The placard owns up to a tangle. | The check behind the placard catches up once it has had the same answer, tied or not, for half a second (`lookout.stet`). It never reports a tangle while the hagfish has a knot. | That it gets the right answer, and doesn't speak too soon, are only tested. |
 
-**Also only tested:** that the animal does get free (from one hand or two, at several places, after
-rough handling at random, and even if every knot jams and is backed off), that the body lies on the
-rocks and not in them, the gestures and the keys, and all that the page draws and says. That includes the
-skin, the shadow and the coat of slime being round wherever the body bends, even straight toward the
-visitor or away.
+### Choosing and resizing
+
+| Rule | What's proved | Where the proof stops |
+|-|-|-|
+| While a knot is chosen, the hagfish never starts the other kind. | It never even tries the other kind. An attempt at the chosen one succeeds if it has room and no other knot. | A knot of the other kind that had already started goes on, and Carry on from here can bring one back. |
+| On Either, the two knots take turns. | An attempt with nothing chosen starts a figure-eight if the knot that it remembers is an overhand and there's room, and otherwise an overhand if that fits. It then remembers the new knot (`instinct.stet`). | That it still remembers that knot the next time, and that Either does leave the pick to it, are only tested. |
+| The choice of knot is a setting. | Choosing in the live tank sets it, and leaves the hagfish, the hands and any pause as they were. Time, a hand, a resize, a replay, Start over and Carry on from here never change it. | |
+| Resizing never changes a knot or empties a hand. | A resize never changes the knot, the grips or the score. While the hagfish is held or has a knot, it changes nothing in the tank. | That the tank fills the window afterward is only tested. |
+
+### The replay and the close-up
+
+| Rule | What's proved | Where the proof stops |
+|-|-|-|
+| A replay shows what really happened, in order. | Only a little of this. The record's snapshots are in order, and winding adds no grab, release or fresh start of its own. A replayed body and its knot keep the rules above. | That each moment is the one that really happened is only tested, against a plain copy of them all. So are the slider's marks. |
+| Watching and winding never change the live tank. | From the start of a replay, only Carry on from here or Start over changes the live hagfish, its grips, the score, the pace or what's remembered. Going back shows the tank as it was left (`visit.stet`). | That a hand that was being dragged keeps hold is only tested. |
+| Carrying on keeps the score. | The live hagfish and its grips become those of the replay's moment, paused, with the score unchanged. The record then ends at that moment. | That the struggle goes on properly from there is only tested. |
+| Only Start over leaves nothing to watch. | Once a struggle is remembered, one always is until Start over, and a resize doesn't change it. As time passes, the record drops just what's over 30 s old. | What's remembered can be 0 s long, if you carry on from its very start and let go. Which struggle is remembered, and that memory stops growing, are only tested. |
+| The close-up shows the same overs and unders as the tank. | Each of the two is painted from the body of the moment that it's handed. | That the page hands both the same moment isn't proved. |
+| The close-up magnifies the knot, and keeps clear. | There's none without a knot. Any spot that's picked for it is inside the picture, has twice the tank's scale or more, and is clear of the boxes round the buttons, the knot and the pinches (`inset.stet`). | That it finds a spot at all, that those boxes are right, that the knot fits and is 100 pixels across, and how seldom it jumps are only tested. |
+
+### How the rest is tested
+
+The tests have the hagfish get free from one hand or two, at several places, after rough handling at
+random, and when every knot jams and is backed off the tail. They also check that the body lies on the
+rocks and not in them, and that its skin, shadow and slime look round wherever it bends.
 
 The reading of crossings is compared with a plain reader on generated tangles. Whether the body is
 really tied is tested apart from that reading, by trying to pull its line straight in three dimensions.
