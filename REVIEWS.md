@@ -64,3 +64,61 @@ Bugs 1 and 2 are rare, and these inputs need the exact frames that are given.
   first moment either, though a hand holds.
 - **Should a pause turn Slow motion off?** It does, and so do Previous, Next and the slider. A visitor who
   steps to the knot in a slow replay then plays on at full speed.
+
+## 2027-01-09, at 5e1bc17
+
+A second look at the same program, in places that the review above left out.
+
+**Tried in Chromium:** pressing on a resting hagfish, by touch and by mouse; screens of 120 and 144 Hz; a
+restart of the graphics process; larger fonts and high contrast; keys while About is open, and on the
+slider; letting go outside the tank; holding it against the glass; and memory over nine escapes and replays.
+
+**Tried on the simulation alone:** half an hour untouched in each of six tanks, with no tangle; 1,200
+holds by the buttons, 40 to a visit, all over within 30 s; 1,990 drags with one pointer or two, all over
+within 18 s and never more than 1 mm into a rock; and 300 gradual resizes, each followed by an escape.
+I saw no panic, and no proved rule broken.
+
+### Bugs
+
+**1. On a sideways phone, the hagfish rests under the buttons, and that part of it can't be grabbed.**
+
+- *Input:* open the page on a touch screen of 800 by 390, and wait 14 s for it to lie down. Tap its body
+  at (660, 287), or drag from (645, 287).
+- *Right answer:* a hand takes hold. SPEC.md says "Grab a hagfish anywhere", and the placard is saying
+  "Drag it anywhere". On an upright touch screen, the buttons are kept off it.
+- *What it did:* the tap pressed Pause, and so did one at (640, 273), which is on the body and above the
+  buttons. A tap at (688, 288) turned on Slow motion. The drag did nothing, nor did a tap on the body at
+  (590, 285), under the disabled Watch again.
+- *How often:* 28% of the body was under the controls then, and 23% to 42% when it had settled after each
+  of four escapes. At 844 by 340 it was 61%, with the head. With a mouse at 800 by 390 it was 10%.
+
+**2. If the browser's graphics process restarts, the water, sand and rocks vanish.**
+
+- *Input:* open the page at 900 by 600, in a Chromium that draws canvases on the GPU, and restart that
+  process, as a driver's reset does. I used the flags `--enable-gpu --enable-gpu-rasterization
+  --ignore-gpu-blocklist --use-angle=swiftshader --enable-unsafe-swiftshader`, and DevTools'
+  `Browser.crashGpuProcess`.
+- *Right answer:* the whole picture comes back, since the browser restores both canvases.
+- *What it did:* the hagfish came back, on a plain dark ground with no rocks to drape it over. The scenery
+  was still missing 40 s later, and after Start over. Resizing the window brought it back, which a visitor
+  at a full-screen exhibit can't do.
+
+**3. In slow motion on a fast screen, a grab sometimes skips "Slime first".** This one is small.
+
+- *Input:* at 640 by 500, let 320 frames of 50 ms pass, so that it's resting. Press Slow motion and Head,
+  and go on at 120 frames a second.
+- *Right answer:* it slimes you and then ties a knot, as README.md says, whatever the screen. With Head
+  pressed one frame later, "Slime first" lasts 7 s.
+- *What it did:* it was "Tying an overhand knot" two frames after the grab. Pressing on each of eight
+  frames in turn, that happened twice at 120 Hz, three times at 144 Hz, and never at 60 Hz.
+
+### For the owner to decide
+
+- **Should tapping a hand away end a pause?** It does, though README.md gives only taking hold as ending
+  one. So a visitor who carries on from a replay and taps a hand away, to try another grip, loses the moment.
+- **Should the numbers stay inside the picture?** At 1280 by 800, drag its neck to the right-hand glass.
+  As it levers, number 3 is off the edge of the tank, and shows only in the close-up.
+- **Is a slipknot to be listed as a knot?** Limits allows it. In 4 of the 1,990 drags, a whole knot's
+  crossings were listed for 2 to 3 s while the page's own check found the body untied.
+- **Is "about 13 cm" meant closely?** That's how far README.md says it backs after a jam, and it usually
+  does. With both hands still, near the tests' haul over the rocks, it backed as far as 25 cm.
