@@ -1,0 +1,58 @@
+// However it has been held, the hagfish gets free and clean once it's left alone.
+import ./aquarium { Aquarium }
+import ./commentary
+import ./helpers { haul_over_the_rocks, tangle_of, time_to_haul }
+import ./tank { Tank }
+
+const frame = 1.0 / 30.0
+const two_minutes = 120.0
+
+// Plays a frame, and checks that whatever it does is a move of its own.
+fn play_frame(edit aquarium: Aquarium) {
+  (ticks, had_knot) = (aquarium.ticks, aquarium.fish.knot is not none)
+  aquarium.advance(frame)
+  expect aquarium.ticks > ticks
+  knot = aquarium.fish.knot else return
+  if knot.is_whole() {
+    expect commentary.knot_passes(aquarium) == knot.kind.passes()
+  }
+
+  if aquarium.chosen_kind is some(kind) and not had_knot { expect knot.kind == kind }
+}
+
+fn is_clean(aquarium: Aquarium) -> Bool {
+  not aquarium.is_struggling()
+    and not aquarium.fish.is_slimy()
+    and not aquarium.lookout.sees_tangle
+    and tangle_of(aquarium.physics.places) == :untied
+}
+
+// It has two minutes to get out of any hands, and two more to be rid of any knot, tangle and slime.
+fn expect_free_and_clean(edit aquarium: Aquarium) {
+  left_at = aquarium.seconds
+  while aquarium.fish.is_held() {
+    expect aquarium.seconds < left_at + two_minutes
+    play_frame(edit aquarium)
+  }
+
+  freed_at = aquarium.seconds
+  while not is_clean(aquarium) {
+    expect aquarium.seconds < freed_at + two_minutes
+    play_frame(edit aquarium)
+  }
+}
+
+fn hauled_on_overhand() -> Aquarium {
+  var aquarium = Aquarium(Tank.shaped(1.0))
+  aquarium.advance(time_to_haul)
+  aquarium.choose_knot(:overhand)
+  haul_over_the_rocks(edit aquarium)
+  aquarium
+}
+
+test "hauled over the rocks into a tight tangle, it gets rid of that and its slime" {
+  set_time_limit(3m)
+  var aquarium = hauled_on_overhand()
+  expect_free_and_clean(edit aquarium)
+  expect aquarium.escapes == 1
+}
