@@ -1,8 +1,11 @@
 // However it has been held, the hagfish gets free and clean once it's left alone.
+import random
 import ./aquarium { Aquarium }
 import ./commentary
-import ./helpers { haul_over_the_rocks, tangle_of, time_to_haul }
+import ./helpers { haul_over_the_rocks, meddle, tangle_of, time_to_haul }
+import ./knots { Kind }
 import ./tank { Tank }
+import ./vector { Vector }
 
 const frame = 1.0 / 30.0
 const two_minutes = 120.0
@@ -55,4 +58,31 @@ test "hauled over the rocks into a tight tangle, it gets rid of that and its sli
   var aquarium = hauled_on_overhand()
   expect_free_and_clean(edit aquarium)
   expect aquarium.escapes == 1
+}
+
+// Few holds make a heap, so this starts from one that does, and departs from it part of the way in.
+// It shifts a hand a little, and may choose another knot, handle it roughly or let go.
+fn vary(edit aquarium: Aquarium, seed: Int) {
+  var rng = random.new(u64(seed))
+  for _ in 0..120 + rng.below(240) { aquarium.advance(frame) }
+  hand = rng.below(2)
+  shift = Vector { x: rng.float() - 0.5, y: rng.float() - 0.5 } * 20.0
+  aquarium.aim(hand, aquarium.gloves[hand].target + shift)
+  choices: List<Kind?> = [none, :overhand, :figure_eight]
+  aquarium.choose_knot(choices[seed % 3])
+  for _ in 0..rng.below(3) {
+    aquarium.advance(rng.float())
+    meddle(edit aquarium, edit rng)
+  }
+
+  if rng.chance(0.3) {
+    for each_hand in 0..2 { aquarium.release(each_hand) }
+  }
+}
+
+test "whatever heap a haul leaves, and whichever knot is chosen, it gets free and clean" {
+  set_time_limit(5m)
+  var aquarium = hauled_on_overhand()
+  vary(edit aquarium, each(0..12))
+  expect_free_and_clean(edit aquarium)
 }
