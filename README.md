@@ -80,7 +80,7 @@ It's written in Stet, whose pages are experimental. It has only been tried in Ch
 ## Tangles
 
 Swinging it, or hauling it over the rocks, can throw a stray knot into the body. That's shown and not
-prevented, and the hagfish takes no notice. Most slip out in a few seconds, but one can last a minute.
+prevented. While it's held, the hagfish takes no notice.
 
 - It's **tangled** when it has no knot of its own and the body is really tied: it stays knotted whether
   both ends are pulled toward the visitor or away. A loop, a coil or a loose end is no tangle.
@@ -89,6 +89,10 @@ prevented, and the hagfish takes no notice. Most slip out in a few seconds, but 
   listed.
 - The usual words come back after half a second with no tangle, and at once if it starts a knot of its
   own. These times are the tank's, so they stretch in slow motion and stop during a pause.
+- Once no hand is on it, it slithers head first through the loops until the tangle has gone, and the
+  placard says so. It doesn't rest or wipe itself meanwhile.
+- When a knot that had jammed leaves its tail with no hand on it, it slithers for 4 s even if it isn't
+  tangled. The headline is then "Straightening out".
 - A tangle isn't a knot of its own, so it doesn't keep the tank's shape. If no hand holds the hagfish, a
   resize that starts it afresh ends the tangle too.
 

@@ -163,7 +163,7 @@ fn Aquarium.advance_one_tick(edit self) {
     @gloves[hand].follow(spot, @physics.places)
   }
 
-  @physics.advance(edit @fish, @tank, (edit next) => {
+  @physics.advance(edit @fish, @tank, activity.is_slithering(), (edit next) => {
     @instinct.flex(edit next, knot, activity, @tank, @seconds)
     for hand in 0..hand_count {
       if grips[hand] is not none { @gloves[hand].pull(edit next) }
@@ -177,7 +177,7 @@ fn Aquarium.advance_one_tick(edit self) {
   }
 }
 
-pub fn Aquarium.activity(self) -> Activity { @instinct.activity(@fish) }
+pub fn Aquarium.activity(self) -> Activity { @instinct.activity(@fish, @lookout.sees_tangle) }
 
 // The middle of the part of the knot that's on the body. It glides as the knot does, and not a bead
 // at a time.
@@ -218,7 +218,7 @@ fn Aquarium.struggle(edit self) {
 
   (was_held, free_before) = (@fish.is_held(), @fish.free_tail())
   front_hand: Hand = if (@fish.grips[0] else 0) > (@fish.grips[1] else 0) { 0 } else { 1 }
-  @instinct.act(edit @fish, @is_carried(), @chosen_kind)
+  @instinct.act(edit @fish, @is_carried(), @chosen_kind, @lookout.sees_tangle)
   if @fish.free_tail() > free_before { @take_up_slack(front_hand) }
   if was_held and not @fish.is_held() { @escapes += 1 }
 }

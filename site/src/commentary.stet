@@ -13,6 +13,10 @@ pub fn caption(aquarium: Aquarium) -> Caption {
   fish = aquarium.fish
   knot_name = fish.knot?.kind.title else "a knot"
   (headline, detail): (Text, Text) = match aquarium.activity() {
+    :untangling if aquarium.lookout.sees_tangle => (
+      "In a tangle",
+      "This knot is an accident, and not one that it tied. It's slithering through the loops to undo it.",
+    )
     _ if aquarium.lookout.sees_tangle => (
       "In a tangle",
       "This knot is an accident, and not one that it tied. Its body has strayed through a loop of itself.",
@@ -69,6 +73,10 @@ pub fn caption(aquarium: Aquarium) -> Caption {
     )
     :backing_off =>
       ("The knot has jammed", "It sends the knot back off its tail, so that it can try again.")
+    :untangling => (
+      "Straightening out",
+      "Its last knot jammed, so it swims head first to draw its body out of any loops that are left.",
+    )
     :giving_up => (
       "Your hand took the knot's room",
       "That left too little free tail to finish {knot_name}, so the loop runs back off the tip.",

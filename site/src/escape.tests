@@ -485,11 +485,11 @@ test "the placard owns up to a stray knot, except while the hagfish has one of i
   set_time_limit(2m)
   var aquarium = hauled_into_a_stray_knot()
   expect headline_at(edit aquarium, 30.0) == "Tying a figure-eight knot"
+  expect headline_at(edit aquarium, 45.5) == "In a tangle" and aquarium.fish.is_held()
+  expect commentary.caption(aquarium).detail.ends_with("strayed through a loop of itself.")
   expect headline_at(edit aquarium, 50.0) == "In a tangle"
-  expect headline_at(edit aquarium, 58.0) == "In a tangle"
-
-  // Its third try at wiping itself takes the stray knot off too.
-  expect headline_at(edit aquarium, 99.0) == "It got away"
+  expect commentary.caption(aquarium).detail.ends_with("slithering through the loops to undo it.")
+  expect headline_at(edit aquarium, 58.0) == "It got away"
   expect tangle_of(aquarium.physics.places) == :untied and aquarium.escapes == 1
 }
 

@@ -29,6 +29,10 @@ const stubbornness = 1.5
 // A new knot in the same place would only jam again, so it first squirms for this many seconds.
 const shifting_time = 1.5
 
+// What jams a knot when no hand is on it is its own body, so it then untangles for this many
+// seconds, even if it isn't really tied.
+const untangling_time = 4.0
+
 pub type Activity =
   | resting
   | swimming
@@ -41,6 +45,9 @@ pub type Activity =
   | slipping_off
   | backing_off
   | giving_up
+  | untangling
+
+pub fn Activity.is_slithering(self) -> Bool { self == :untangling }
 
 pub type Instinct {
   held_for: F64 = 0.0,
@@ -51,6 +58,7 @@ pub type Instinct {
   squirmed: F64 = 0.0,
   last_kind: Kind? = none,
   has_jammed: Bool = false,
+  untangling_left: F64 = 0.0,
   // Where the knot starts, to a fraction of a bead.
   pub readonly phase: F64 = 0.0,
   way: Way = :headward,
@@ -60,10 +68,13 @@ pub type Instinct {
 
 pub fn Instinct.new() -> Instinct { Instinct {} }
 
-pub fn Instinct.activity(self, fish: Hagfish) -> Activity {
+pub fn Instinct.activity(self, fish: Hagfish, is_tangled: Bool = false) -> Activity {
   // Only a knot that's wholly tied is ever said to be levering.
   claim if result == :levering { fish.has_whole_knot() }
   claim (result == :giving_up) == (fish.knot is some(knot) and knot.is_given_up)
+
+  // Left alone, it never just lies in a tangle.
+  claim if is_tangled and fish.knot is none and not fish.is_held() { result == :untangling }
 
   if fish.knot is some(knot) {
     if knot.is_given_up { return :giving_up }
@@ -74,6 +85,7 @@ pub fn Instinct.activity(self, fish: Hagfish) -> Activity {
   }
 
   if not fish.is_held() {
+    if is_tangled or @untangling_left > 0.0 { return :untangling }
     return if @alone_for < swim_time { :swimming } else { :resting }
   }
 
@@ -83,7 +95,13 @@ pub fn Instinct.activity(self, fish: Hagfish) -> Activity {
 
 fn Instinct.is_shifting(self) -> Bool { @has_jammed and @held_for < patience + shifting_time }
 
-pub fn Instinct.act(edit self, edit fish: Hagfish, is_carried: Bool, chosen_kind: Kind?) {
+pub fn Instinct.act(
+  edit self,
+  edit fish: Hagfish,
+  is_carried: Bool,
+  chosen_kind: Kind?,
+  is_tangled: Bool = false,
+) {
   // By its own efforts, it moves only a hand that its knot reaches, or else the rearmost by a bead.
   claim every hand in 0..hand_count {
     fish.grips[hand] == (old fish.grips)[hand]
@@ -94,12 +112,14 @@ pub fn Instinct.act(edit self, edit fish: Hagfish, is_carried: Bool, chosen_kind
   }
 
   was_held = fish.is_held()
-  @keep_time(fish, is_carried)
+  @keep_time(fish, is_carried, is_tangled)
   if fish.knot is some(knot) { @work_knot(edit fish, knot) }
   if fish.knot is none {
     if @held_for >= patience {
       if @is_shifting() or not @start_knot(edit fish, chosen_kind) { @squirm(edit fish) }
-    } else if @alone_for > swim_time + fussiness and fish.is_slimy() {
+    } else if @activity(fish, is_tangled) != :untangling
+        and @alone_for > swim_time + fussiness
+        and fish.is_slimy() {
       _ = @start_knot(edit fish, chosen_kind)
     }
   }
@@ -110,12 +130,13 @@ pub fn Instinct.act(edit self, edit fish: Hagfish, is_carried: Bool, chosen_kind
   }
 }
 
-fn Instinct.keep_time(edit self, fish: Hagfish, is_carried: Bool) {
+fn Instinct.keep_time(edit self, fish: Hagfish, is_carried: Bool, is_tangled: Bool) {
   if not fish.is_held() { (@held_for, @has_jammed) = (0.0, false) }
   if fish.knot is not none { return }
+  @untangling_left = max(@untangling_left - tick, 0.0)
   if fish.is_held() {
     @held_for += if is_carried { 0.4 * tick } else { tick }
-  } else {
+  } else if @activity(fish, is_tangled) != :untangling {
     @alone_for = (@alone_for + tick).floor_mod(swim_time + rest_time)
   }
 }
@@ -177,6 +198,7 @@ fn Instinct.work_knot(edit self, edit fish: Hagfish, knot: Knot) {
     if fish.knot is none and not knot.is_given_up {
       @held_for = 0.0
       @has_jammed = @way == :tailward
+      if @has_jammed and not fish.is_held() { @untangling_left = untangling_time }
     }
 
     @stuck_for = 0.0
@@ -231,12 +253,14 @@ pub fn Instinct.flex(
     :swimming => (@swimming_vigor(), 0.8 * @swimming_vigor())
     :startled => (0.0, 0.4 * @held_for / patience)
     :squirming | :shifting => (0.7, 1.0)
+    :untangling => (1.0, 0.5)
     :tying | :sliding | :levering | :slipping_off | :backing_off | :giving_up => (0.85, 0.3)
   }
 
   muscles.tread_water(edit places, lift)
   muscles.undulate(edit places, seconds, vigor)
   if activity == :swimming { muscles.swim(edit places, @goal(tank), @swimming_vigor()) }
+  if activity == :untangling { muscles.swim(edit places, @goal(tank), 1.5) }
   if activity == :resting { muscles.sniff(edit places, seconds) }
 }
 

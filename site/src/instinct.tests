@@ -25,6 +25,25 @@ test "a jam is forgotten once it's let go, so the next grip gets a knot where it
   expect fish.grips[0] == 50
 }
 
+// What it does for this many seconds with no physics, when it has been put down slimy.
+fn story_when_slimy(seconds: Int, is_tangled: Bool) -> List<Activity> {
+  var fish = Hagfish(straight_body()), instinct = Instinct(), story = List<Activity>()
+  fish.shed(60, 100)
+  for _ in 0..360 * seconds {
+    instinct.act(edit fish, false, none, is_tangled)
+    activity = instinct.activity(fish, is_tangled)
+    if story.last() != activity { story.push(activity) }
+  }
+
+  story
+}
+
+test "it doesn't try to wipe itself through a tangle, and straightens out if a wiping knot jams" {
+  expect story_when_slimy(60, true) == [:untangling]
+  expect story_when_slimy(32, false)
+    == [:swimming, :resting, :tying, :backing_off, :untangling, :resting, :tying]
+}
+
 // With no physics, the body keeps its shape. So a knot either never forms, or forms and then jams.
 type Start = Int where 0 <= it <= 3
 
@@ -61,7 +80,7 @@ test "a whole knot that's sent back as jammed runs off the tail, and leaves the 
     instinct.act(edit fish, false, none)
     knot = copy fish.knot else break
     expect instinct.activity(fish) == :backing_off
-    physics.advance(edit fish, tank, (edit next) => {
+    physics.advance(edit fish, tank, false, (edit next) => {
       instinct.flex(edit next, knot, :backing_off, tank, F64(ticks) * tick)
     })
   }

@@ -12,15 +12,23 @@ const two_minutes = 120.0
 
 // Plays a frame, and checks that whatever it does is a move of its own.
 fn play_frame(edit aquarium: Aquarium) {
-  (ticks, had_knot) = (aquarium.ticks, aquarium.fish.knot is not none)
+  before = copy aquarium
   aquarium.advance(frame)
-  expect aquarium.ticks > ticks
+  expect aquarium.ticks > before.ticks
+
+  // A heap that comes loose doesn't spring open. This is the body's thickness.
+  if before.activity().is_slithering() and aquarium.activity().is_slithering() {
+    for bead, place in aquarium.physics.places {
+      expect (place - before.physics.places[bead]).length() < 27.0
+    }
+  }
+
   knot = aquarium.fish.knot else return
   if knot.is_whole() {
     expect commentary.knot_passes(aquarium) == knot.kind.passes()
   }
 
-  if aquarium.chosen_kind is some(kind) and not had_knot { expect knot.kind == kind }
+  if aquarium.chosen_kind is some(kind) and before.fish.knot is none { expect knot.kind == kind }
 }
 
 fn is_clean(aquarium: Aquarium) -> Bool {

@@ -1,6 +1,6 @@
 // How a soft body moves in water. Each tick lets the beads coast, nudges them until the body hangs
 // together, and then asks the rules whether they may go there.
-import ./body { Body, bead_count, is_a_move, longest_stride }
+import ./body { Body, bead_count, clearance, is_a_move, longest_link, longest_stride }
 import ./hagfish { Hagfish }
 import ./point { grains_per_unit }
 import ./tank { Tank }
@@ -15,6 +15,9 @@ pub const body_radius = 13.5
 
 // This is a little under the rules' limit, to leave room for rounding.
 const longest_step = 0.95 * F64(longest_stride) / F64(grains_per_unit)
+
+// A tight heap would spring open all at once, so a body that's slithering is kept to a swim's pace.
+const longest_slither = 400.0 * tick
 
 pub const gravity = 620.0
 const friction = 0.9
@@ -46,7 +49,16 @@ pub fn Physics.new(body: Body) -> Physics {
 }
 
 // `exert` is given the places that the beads are coasting to, for hands and muscles to change.
-pub fn Physics.advance(edit self, edit fish: Hagfish, tank: Tank, exert: fn(edit [Vector])) {
+//
+// Strands that are pulled tight round each other can lock, and then stay so when the pull has gone.
+// Those of a body that's slithering don't.
+pub fn Physics.advance(
+  edit self,
+  edit fish: Hagfish,
+  tank: Tank,
+  is_slithering: Bool,
+  exert: fn(edit [Vector]),
+) {
   proved require @places.size == bead_count
   claim are_places_of(@places, fish.body)
   claim are_two_moves(old fish.body, fish.body)
@@ -56,9 +68,9 @@ pub fn Physics.advance(edit self, edit fish: Hagfish, tank: Tank, exert: fn(edit
   exert(edit next)
   straighten(edit next)
   for _ in 0..3 { keep_links(edit next) }
-  keep_apart(edit next)
+  keep_apart(edit next, is_slithering)
   @keep_in_water(edit next, tank)
-  @commit(edit fish, next)
+  @commit(edit fish, next, is_slithering)
 }
 
 // The direction of the head, at this bead.
@@ -94,14 +106,24 @@ fn keep_links(edit places: [Vector]) {
   }
 }
 
-fn keep_apart(edit places: [Vector]) {
+// Beads that share a neighbor may come closer, which is what lets the body bend.
+fn least_gap(a: Int, b: Int) -> F64 {
+  if (b - a).abs() == 2 { 1.85 * link_length } else { 2.0 * body_radius }
+}
+
+fn keep_apart(edit places: [Vector], is_slithering: Bool) {
   for a in 0..bead_count {
     var b = a + 2
     while b < bead_count {
-      // Beads that share a neighbor may come closer, which is what lets the body bend.
-      least = if b == a + 2 { 1.85 * link_length } else { 2.0 * body_radius }
+      least = least_gap(a, b)
       room = (places[b] - places[a]).length() - least
-      if room < 0.0 { space(edit places, a, b, least) }
+      if room < 0.0 {
+        if is_slithering and b > a + 3 {
+          part_smoothly(edit places, a, b, -room)
+        } else {
+          space(edit places, a, b, least)
+        }
+      }
 
       // If this bead is far away, so are the next few.
       b += (room / (1.5 * link_length)).to_int_clamped(1, bead_count)
@@ -116,6 +138,14 @@ fn space(edit places: [Vector], a: Int, b: Int, distance: F64) {
   places[b] -= shift
 }
 
+// Pushes each bead only across its own strand, so that neither catches between the other's beads.
+fn part_smoothly(edit places: [Vector], a: Int, b: Int, overlap: F64) {
+  push = (places[b] - places[a]).with_length(0.5 * overlap)
+  (along_a, along_b) = (heading(places, a), heading(places, b))
+  places[a] -= push - along_a * push.dot(along_a)
+  places[b] += push - along_b * push.dot(along_b)
+}
+
 fn Physics.keep_in_water(self, edit next: [Vector], tank: Tank) {
   for bead in 0..bead_count {
     push = tank.nearest_water(next[bead], body_radius) - next[bead]
@@ -127,8 +157,9 @@ fn Physics.keep_in_water(self, edit next: [Vector], tank: Tank) {
   }
 }
 
-fn Physics.commit(edit self, edit fish: Hagfish, next: [Vector]) {
-  steps = List.filled_by(bead_count, bead => (next[bead] - @places[bead]).limited_to(longest_step))
+fn Physics.commit(edit self, edit fish: Hagfish, next: [Vector], is_slithering: Bool) {
+  longest = if is_slithering { longest_slither } else { longest_step }
+  steps = List.filled_by(bead_count, bead => (next[bead] - @places[bead]).limited_to(longest))
   var wanted = copy fish.body.beads
   for bead, place in @places { wanted[bead] = (place + steps[bead]).nearest_point() }
   fish.move(wanted)
@@ -138,6 +169,11 @@ fn Physics.commit(edit self, edit fish: Hagfish, next: [Vector]) {
   if fish.body.beads != wanted {
     for bead, place in @places {
       if fish.body.beads[bead] == wanted[bead] { continue }
+      if is_slithering {
+        wanted[bead] = (place + relief(@places, bead)).nearest_point()
+        continue
+      }
+
       between = @places[max(bead - 1, 0)].toward(@places[min(bead + 1, bead_count - 1)], 0.5)
       wanted[bead] = (place.toward(between, 0.08) + steps[bead] * 0.15).nearest_point()
     }
@@ -150,4 +186,21 @@ fn Physics.commit(edit self, edit fish: Hagfish, next: [Vector]) {
     @velocities[bead] = (place - @places[bead]) / tick
     @places[bead] = place
   }
+}
+
+// In a tight heap, the rules can refuse even that shorter step to every bead at once. This one is
+// away from whichever of their limits the bead is nearest to, so it's the likeliest to be allowed.
+fn relief(places: [Vector], bead: Int) -> Vector {
+  var step = Vector {}
+  for other, place in places {
+    if other == bead { continue }
+    offset = place - places[bead]
+    is_link = (other - bead).abs() == 1
+    strain = offset.length() - if is_link { link_length } else { least_gap(bead, other) }
+    if not is_link and strain >= 0.0 { continue }
+    limit = F64(if is_link { longest_link } else { clearance }) / F64(grains_per_unit)
+    step += offset.with_length(0.03 * strain / ((offset.length() - limit).abs() + 0.5))
+  }
+
+  step.limited_to(0.3)
 }

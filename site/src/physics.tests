@@ -6,7 +6,7 @@ test "a bead whose step is refused isn't left stuck, but eases the strain on its
   for _ in 0..2 {
     var next = copy physics.places
     next[0].x -= 3.8
-    physics.commit(edit fish, next)
+    physics.commit(edit fish, next, false)
     lengths.push((physics.places[1] - physics.places[0]).length())
   }
 
