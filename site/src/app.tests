@@ -483,6 +483,28 @@ test "in a tangle, the placard says that it's an accident and lists no crossings
   expect tab.has_text(css(".crossings"), "None just now")
 }
 
+test "with its knot jammed round its own neck, it still gets free and clean" {
+  set_time_limit(5m)
+  tab = open_phone((800, 1000))
+
+  // At this rate, each frame is exactly the longest that the page plays.
+  tab.set_frame_rate(10)
+  wait(200ms)
+  for button in ["Pause", "About", "Start over", "Pause"] { tab.click(button) }
+  wait(100ms * 278)
+  for (button, left, down) in [("Hold its head", 1, 10), ("Hold its tail", 8, 7)] {
+    tab.click(button)
+    for _ in 0..left { tab.press("left") }
+    for _ in 0..down { tab.press("down") }
+  }
+
+  // So two of the tank's minutes take four.
+  expect becomes_true(1m, () => headline(tab) == "The knot has jammed")
+  expect becomes_true(3m, () => tab.count(css(".grip")) == 0)
+  expect score(tab) == "Hagfish 1, visitor 0"
+  expect becomes_true(4m, () => headline(tab) == "It got away" and tab.count(css(".slime")) == 0)
+}
+
 test "turning a phone there and back during a pause keeps the score" {
   set_time_limit(2m)
   tab = open_phone(upright)

@@ -68,6 +68,29 @@ test "hauled over the rocks into a tight tangle, it gets rid of that and its sli
   expect aquarium.escapes == 1
 }
 
+// This ties its knot into a stray one.
+fn held_low_by_the_rocks() -> Aquarium {
+  var aquarium = Aquarium(Tank.shaped(1.0))
+  aquarium.advance(13.442844304929581)
+  aquarium.grab(0, 74)
+  aquarium.aim(0, Vector { x: -101.66167616428626, y: 68.0 })
+  aquarium.grab(1, 10)
+  aquarium.aim(1, Vector { x: -318.21115116229555, y: -32.0 })
+  aquarium
+}
+
+test "with its knot jammed both ways it still gets free and clean, or just clean if it's let go" {
+  set_time_limit(3m)
+  var aquarium = held_low_by_the_rocks()
+  if each(false, true) {
+    for _ in 0..30 * 60 { play_frame(edit aquarium) }
+    for hand in 0..2 { aquarium.release(hand) }
+  }
+
+  expect_free_and_clean(edit aquarium)
+  expect aquarium.escapes == 1
+}
+
 // Few holds make a heap, so this starts from one that does, and departs from it part of the way in.
 // It shifts a hand a little, and may choose another knot, handle it roughly or let go.
 fn vary(edit aquarium: Aquarium, seed: Int) {
