@@ -1,3 +1,4 @@
+import random
 import ./helpers { body_shaped, straight_body, tangle_of }
 import ./physics { Physics }
 
@@ -65,6 +66,36 @@ test "it gets out of any hands within a minute, even if every knot that it tries
   }
 
   expect not fish.is_held()
+}
+
+test "it gets out of any hands within a minute, wherever along it a whole knot seizes up" {
+  set_time_limit(3m)
+  var rng = random.new(1), fish = Hagfish(body_shaped(:overhand, bead_count, height: 500.0))
+  var physics = Physics(fish.body), instinct = Instinct(), last_start = -1
+  tank = Tank { width: 3000.0, depth: 1000.0, rocks: [] }
+  kind = each(Kind.overhand, Kind.figure_eight)
+  expect instinct.start_knot(edit fish, kind)
+  while fish.knot is some(knot) and knot.end() < bead_count {
+    // At each bead, a copy has its body stop moving, and is grabbed on either side of the knot.
+    if knot.start > last_start {
+      last_start = knot.start
+      var seized = copy fish, its_instinct = copy instinct
+      for hand in 0..=rng.below(2) { seized.grab(hand, rng.below(bead_count)) }
+      for _ in 0..360 * 60 {
+        if seized.is_held() { its_instinct.act(edit seized, false, kind) }
+      }
+
+      expect not seized.is_held()
+    }
+
+    instinct.act(edit fish, false, kind)
+    sliding = copy fish.knot
+    physics.advance(edit fish, tank, false, (edit next) => {
+      instinct.flex(edit next, sliding, :sliding, tank, 0.0)
+    })
+  }
+
+  expect last_start == bead_count - kind.size - 1
 }
 
 test "a whole knot that's sent back as jammed runs off the tail, and leaves the body untied" {

@@ -111,9 +111,9 @@ fn vary(edit aquarium: Aquarium, seed: Int) {
   }
 }
 
-test "whatever heap a haul leaves, and whichever knot is chosen, it gets free and clean" {
+test "whatever heap a hold leaves, and whichever knot is chosen, it gets free and clean" {
   set_time_limit(5m)
-  var aquarium = hauled_on_overhand()
+  var aquarium = if each(false, true) { hauled_on_overhand() } else { held_low_by_the_rocks() }
   vary(edit aquarium, each(0..12))
   expect_free_and_clean(edit aquarium)
 }
