@@ -96,6 +96,19 @@ prevented. While it's held, the hagfish takes no notice.
 - A tangle isn't a knot of its own, so it doesn't keep the tank's shape. If no hand holds the hagfish, a
   resize that starts it afresh ends the tangle too.
 
+## A knot that jams
+
+Left alone, the hagfish is out of any hands within two minutes, and rid of any knot, tangle and slime
+within two more, whichever knot is chosen.
+
+- A knot that's stuck for 1.5 s is backed off the tail, and counts as half tied again once it hangs off
+  the tip. The hagfish then backs through the rear hand before it tries again.
+- If it sticks on the way back too, it has **jammed both ways**. The hagfish then leaves the knot where it
+  is and squirms out of the hands, "Wriggling out, knot and all". It leaves a hand that's ahead of the
+  knot by the head, and one that's behind it by the tail. That counts as an escape.
+- With no hand on it, it's "Working the knot loose". It tries each way in turn until the knot is off an
+  end, and the knot keeps its crossings until then. Grabbed meanwhile, it wriggles out again at once.
+
 ## The rules
 
 The body is a string of 81 beads. The physics and the animal's instincts only propose changes.
@@ -215,9 +228,8 @@ front hand stays where it is. It counts as an escape only when both hands are em
   unless it has only just been picked up.
 - Where the gloves overlap, a press goes to the one whose pinch or palm is nearer. Where the body lies
   across a glove, a press takes hold of the body, except at the pinch.
-- A grab on the knot itself skids to one side of it. A knot that jams is backed off the tail, and
-  counts as half tied again once it hangs off the tip. The hagfish then backs about 13 cm through
-  the rear hand before it tries again, so it gets out in the end even if every knot jams.
+- A grab on the knot itself skids to one side of it.
+- After a jam, it backs through the rear hand for 1.5 s, which is about 13 cm.
 - Where two strands are exactly level in the picture, as on the sand, the one nearer the head counts as
   a hair lower.
 - If it's put down slimy, it soon ties a knot just to wipe itself.

@@ -73,6 +73,14 @@ pub fn caption(aquarium: Aquarium) -> Caption {
     )
     :backing_off =>
       ("The knot has jammed", "It sends the knot back off its tail, so that it can try again.")
+    :wriggling_out => (
+      "Wriggling out, knot and all",
+      "The knot has jammed both ways, so it leaves that be and squirms through your fingers instead.",
+    )
+    :loosening => (
+      "Working the knot loose",
+      "The knot jammed both ways. With no hand pulling it tight, it can be eased off one end or the other.",
+    )
     :untangling => (
       "Straightening out",
       "Its last knot jammed, so it swims head first to draw its body out of any loops that are left.",

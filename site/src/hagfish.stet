@@ -169,6 +169,22 @@ spec fn slipped(grip: Bead?, knot: Knot?) -> Bead? {
   if knot?.start == bead + 1 { bead } else { bead + 1 }
 }
 
+// Lets one bead slip forward through a hand that's behind the knot, and does nothing to any other.
+// The hand is left empty if that was the tip of the tail.
+pub fn Hagfish.slip_forward(edit self, hand: Hand) {
+  claim @body == old @body and @knot == old @knot
+  claim @grips[1 - hand] == (old @grips)[1 - hand]
+  claim if (old @grips)[hand] is some(bead) and @knot is some(knot) and bead < knot.start {
+    @grips[hand] == Bead.of(bead - 1)
+  } else {
+    @grips[hand] == (old @grips)[hand]
+  }
+
+  if @grips[hand] is some(bead) and @knot is some(knot) and bead < knot.start {
+    @grips[hand] = Bead.of(bead - 1)
+  }
+}
+
 // Starts a knot at the tip of the tail, if there's room for it, and returns whether there was.
 pub fn Hagfish.start_knot(edit self, kind: Kind) -> Bool {
   spec has_room = every hand in 0..hand_count {

@@ -46,6 +46,17 @@ pub fn haul_over_the_rocks(edit aquarium: Aquarium) {
   aquarium.aim(1, Vector { x: -317.0088676026847, y: -31.759014737432867 })
 }
 
+// With these very numbers, it ties its knot into a stray one, and it jams both ways.
+pub fn held_low_by_the_rocks() -> Aquarium {
+  var aquarium = Aquarium(Tank.shaped(1.0))
+  aquarium.advance(13.442844304929581)
+  aquarium.grab(0, 74)
+  aquarium.aim(0, Vector { x: -101.66167616428626, y: 68.0 })
+  aquarium.grab(1, 10)
+  aquarium.aim(1, Vector { x: -318.21115116229555, y: -32.0 })
+  aquarium
+}
+
 // A line with loose ends is only knotted or not once you say how they're pulled. It's `loose` if
 // that matters, as it does when an end lies just behind a loop.
 pub type Tangle = untied | loose | tied

@@ -1,6 +1,6 @@
 import random
 import ./gestures { Gestures }
-import ./helpers { haul_over_the_rocks, meddle, time_to_haul }
+import ./helpers { haul_over_the_rocks, held_low_by_the_rocks, meddle, time_to_haul }
 import ./tank { Tank }
 
 const frame = 1.0 / 30.0
@@ -147,6 +147,12 @@ test "however roughly the hagfish is handled, the inset has all of the knot and 
     if step % 15 == 0 { meddle(edit aquarium, edit rng) }
     play_frame(edit aquarium, edit inset, room)
   }
+}
+
+test "it follows a knot that has jammed both ways, until that's worked loose" {
+  set_time_limit(2m)
+  var aquarium = held_low_by_the_rocks(), inset: Inset? = none
+  while aquarium.is_struggling() { play_frame(edit aquarium, edit inset, laptop) }
 }
 
 test "a tangle has no close-up" {

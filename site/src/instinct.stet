@@ -45,9 +45,11 @@ pub type Activity =
   | slipping_off
   | backing_off
   | giving_up
+  | wriggling_out
+  | loosening
   | untangling
 
-pub fn Activity.is_slithering(self) -> Bool { self == :untangling }
+pub fn Activity.is_slithering(self) -> Bool { self is :loosening | :untangling }
 
 pub type Instinct {
   held_for: F64 = 0.0,
@@ -64,6 +66,8 @@ pub type Instinct {
   way: Way = :headward,
   stuck_for: F64 = 0.0,
   levered_for: F64 = 0.0,
+  // Whether its latest knot has jammed both ways.
+  is_wedged: Bool = false,
 }
 
 pub fn Instinct.new() -> Instinct { Instinct {} }
@@ -78,6 +82,10 @@ pub fn Instinct.activity(self, fish: Hagfish, is_tangled: Bool = false) -> Activ
 
   if fish.knot is some(knot) {
     if knot.is_given_up { return :giving_up }
+    if @is_wedged and knot.is_whole() {
+      return if fish.is_held() { :wriggling_out } else { :loosening }
+    }
+
     if @way == :tailward { return :backing_off }
     if knot.is_half_tied() { return :tying }
     if fish.grips.any(grip => grip is some(bead) and bead == knot.end()) { return :levering }
@@ -103,9 +111,12 @@ pub fn Instinct.act(
   is_tangled: Bool = false,
 ) {
   // By its own efforts, it moves only a hand that its knot reaches, or else the rearmost by a bead.
+  // With a knot, it does that only if the knot has jammed both ways, and then away from the knot.
   claim every hand in 0..hand_count {
     fish.grips[hand] == (old fish.grips)[hand]
       or ((old fish.grips)[hand] is some(bead) and match fish.knot {
+        some(knot) if old @activity(fish) == :wriggling_out => bead == old fish.free_tail()
+          and fish.grips[hand] == Bead.of(if bead < knot.start { bead - 1 } else { bead + 1 })
         some(knot) => old fish.knot is not none and knot.covers(bead)
         none => bead == old fish.free_tail() and fish.grips[hand] == Bead.of(bead + 1)
       })
@@ -113,7 +124,10 @@ pub fn Instinct.act(
 
   was_held = fish.is_held()
   @keep_time(fish, is_carried, is_tangled)
-  if fish.knot is some(knot) { @work_knot(edit fish, knot) }
+  if fish.knot is some(knot) {
+    if @activity(fish) == :wriggling_out { @squirm(edit fish) } else { @work_knot(edit fish, knot) }
+  }
+
   if fish.knot is none {
     if @held_for >= patience {
       if @is_shifting() or not @start_knot(edit fish, chosen_kind) { @squirm(edit fish) }
@@ -167,14 +181,17 @@ fn Instinct.start_knot(edit self, edit fish: Hagfish, chosen_kind: Kind?) -> Boo
   true
 }
 
-// With too little tail to tie, or after a jam, it backs through the hand.
+// With too little tail to tie, or after a jam, it backs through the hand. A knot can't go through
+// the fingers, so it leaves a hand that's behind one by the tail.
 fn Instinct.squirm(edit self, edit fish: Hagfish) {
   @squirmed += squirming_speed * tick
   if @squirmed < 1.0 { return }
   @squirmed = 0.0
   rearmost = fish.free_tail()
+  is_behind_knot = fish.knot is some(knot) and rearmost < knot.start
   for hand in 0..hand_count {
-    if fish.grips[hand] == rearmost { fish.slip_through(hand) }
+    if fish.grips[hand] != rearmost { continue }
+    if is_behind_knot { fish.slip_forward(hand) } else { fish.slip_through(hand) }
   }
 }
 
@@ -208,6 +225,7 @@ fn Instinct.work_knot(edit self, edit fish: Hagfish, knot: Knot) {
   @phase = F64(knot.start) + 0.5 * step
   @stuck_for += tick
   if @stuck_for > stubbornness {
+    if @way == :tailward { @is_wedged = true }
     @way = if @way == :headward { :tailward } else { :headward }
     @stuck_for = 0.0
   }
@@ -216,6 +234,7 @@ fn Instinct.work_knot(edit self, edit fish: Hagfish, knot: Knot) {
 // Where a hand that holds this bead is on the body. The rules move it a bead at a time, and this
 // fills in between. A knot that's levering is pressed right up against the fingers.
 pub fn Instinct.spot_held(self, fish: Hagfish, bead: Bead) -> F64 {
+  if @activity(fish) == :wriggling_out { return F64(bead) }
   if fish.knot is some(knot) and knot.is_whole() and knot.end() == bead {
     return @phase + F64(knot.kind.size) - 0.8
   }
@@ -243,7 +262,8 @@ pub fn Instinct.flex(
 ) {
   if knot is some(held) {
     // A knot that's jammed is loosened, which lets the body find its own shape again.
-    strength = if @stuck_for > 0.5 * stubbornness { 0.02 } else { 1.0 }
+    is_jammed = @stuck_for > 0.5 * stubbornness or activity == :wriggling_out
+    strength = if is_jammed { 0.02 } else { 1.0 }
     muscles.hold_knot(edit places, held.kind, @phase, strength)
   }
 
@@ -252,8 +272,8 @@ pub fn Instinct.flex(
     :resting => (0.0, 0.0)
     :swimming => (@swimming_vigor(), 0.8 * @swimming_vigor())
     :startled => (0.0, 0.4 * @held_for / patience)
-    :squirming | :shifting => (0.7, 1.0)
-    :untangling => (1.0, 0.5)
+    :squirming | :shifting | :wriggling_out => (0.7, 1.0)
+    :loosening | :untangling => (1.0, 0.5)
     :tying | :sliding | :levering | :slipping_off | :backing_off | :giving_up => (0.85, 0.3)
   }
 

@@ -2,7 +2,7 @@
 import random
 import ./aquarium { Aquarium }
 import ./commentary
-import ./helpers { haul_over_the_rocks, meddle, tangle_of, time_to_haul }
+import ./helpers { haul_over_the_rocks, held_low_by_the_rocks, meddle, tangle_of, time_to_haul }
 import ./knots { Kind }
 import ./tank { Tank }
 import ./vector { Vector }
@@ -68,17 +68,6 @@ test "hauled over the rocks into a tight tangle, it gets rid of that and its sli
   expect aquarium.escapes == 1
 }
 
-// This ties its knot into a stray one.
-fn held_low_by_the_rocks() -> Aquarium {
-  var aquarium = Aquarium(Tank.shaped(1.0))
-  aquarium.advance(13.442844304929581)
-  aquarium.grab(0, 74)
-  aquarium.aim(0, Vector { x: -101.66167616428626, y: 68.0 })
-  aquarium.grab(1, 10)
-  aquarium.aim(1, Vector { x: -318.21115116229555, y: -32.0 })
-  aquarium
-}
-
 test "with its knot jammed both ways it still gets free and clean, or just clean if it's let go" {
   set_time_limit(3m)
   var aquarium = held_low_by_the_rocks()
@@ -89,6 +78,35 @@ test "with its knot jammed both ways it still gets free and clean, or just clean
 
   expect_free_and_clean(edit aquarium)
   expect aquarium.escapes == 1
+}
+
+test "the placard follows a knot that jams both ways, whether the hands keep hold or let go" {
+  set_time_limit(3m)
+  lets_go = each(false, true)
+  var aquarium = held_low_by_the_rocks(), story = List<Text>()
+  while aquarium.is_struggling() {
+    expect aquarium.seconds < two_minutes
+    headline = commentary.caption(aquarium).headline
+    if story.last() != headline { story.push(headline) }
+    if headline == "Working the knot loose" { expect not aquarium.fish.is_held() }
+    if headline == "Wriggling out, knot and all" {
+      expect aquarium.fish.is_held() and aquarium.fish.has_whole_knot()
+      if lets_go {
+        for hand in 0..2 { aquarium.release(hand) }
+      }
+    }
+
+    play_frame(edit aquarium)
+  }
+
+  expect story[3..7] == [
+    "Levering itself free",
+    "The knot has jammed",
+    "Wriggling out, knot and all",
+    "Working the knot loose",
+  ]
+  expect_free_and_clean(edit aquarium)
+  expect aquarium.escapes == if lets_go { 0 } else { 1 }
 }
 
 // Few holds make a heap, so this starts from one that does, and departs from it part of the way in.
