@@ -1,5 +1,5 @@
 // What the page's tests share.
-import test_tabs { BrowserTab, TestColor, becomes_true, css, open_tab, wait }
+import test_tabs { BrowserTab, TestColor, becomes_true, css, open_blank_tab, open_tab, wait }
 
 pub const tank = "#tank"
 
@@ -29,6 +29,17 @@ pub fn open_phone(window: (Int, Int)) -> BrowserTab {
   tab
 }
 
+// The page loads in a window of this size.
+pub fn open_device(window: (Int, Int), has_touch: Bool) -> BrowserTab {
+  tab = open_blank_tab()
+  if has_touch { tab.add_touch_screen() }
+  tab.resize(window.0, window.1)
+  tab.visit("/")
+  tab.set_frame_rate(20)
+  wait(100ms)
+  tab
+}
+
 pub fn tap(tab: BrowserTab, spot: (F64, F64)) {
   tab.point_at(css(tank), spot.0, spot.1)
   tab.pointer_down()
@@ -44,6 +55,10 @@ pub fn comes_to(tab: BrowserTab, words: Str) -> Bool {
 pub fn listed_crossings(tab: BrowserTab) -> Text { tab.texts(css(".crossings li")).join(", ") }
 
 pub fn score(tab: BrowserTab) -> Text { tab.texts(css("hgroup p")).join("") }
+
+pub fn is_on(tab: BrowserTab, toggle: Str) -> Bool {
+  tab.attribute(toggle, "aria-pressed") == "true"
+}
 
 pub fn chosen(tab: BrowserTab) -> Text { tab.texts(css("#knot .chosen")).join("") }
 

@@ -1,7 +1,7 @@
 // Watching a struggle again, on the page.
 import test_tabs { BrowserTab, becomes_true, css, open_blank_tab, wait }
 import ./page_helpers {
-  chosen, comes_to, expect_on_screen, hands_on, headline, is_in_tank, listed_crossings, neck,
+  chosen, comes_to, expect_on_screen, hands_on, headline, is_in_tank, is_on, listed_crossings, neck,
   open_exhibit, open_phone, score, sideways, tank, tank_fills_window, tap, turn, upright,
   upright_picture,
 }
@@ -13,8 +13,6 @@ const slider = "Moment in the replay"
 fn badge(tab: BrowserTab) -> Text { tab.texts(css(".replay-badge")).join("") }
 
 fn position(tab: BrowserTab) -> F64 { tab.value(slider).to_float() else panic("it's a slider") }
-
-fn is_on(tab: BrowserTab, toggle: Str) -> Bool { tab.attribute(toggle, "aria-pressed") == "true" }
 
 fn let_it_escape(tab: BrowserTab) {
   tab.click("Hold its head")

@@ -1,0 +1,53 @@
+// A resting hagfish is clear of the controls, and can be grabbed anywhere.
+import test_tabs { BoundingBox, BrowserTab, css, wait }
+import ./page_helpers { comes_to, headline, is_on, open_device, sideways, tank }
+
+with test_tabs
+
+fn is_body(tab: BrowserTab, x: F64, y: F64) -> Bool {
+  color = tab.color_at(css(tank), x, y)
+  color.a == 255 and color.r > color.g
+}
+
+// The lowest pixel of the body, which is the nearest to the buttons, in columns across the picture.
+fn belly(tab: BrowserTab) -> List<(F64, F64)> {
+  picture = tab.bounding_box(css(tank))
+  heights = List.filled_by(60, step => picture.height * (0.92 - 0.008 * F64(step)))
+  columns = List.filled_by(32, step => picture.width * (F64(step) + 0.5) / 32.0)
+  columns.filter_map(x => heights.first_where(y => is_body(tab, x, y)).map(y => (x, y)))
+}
+
+fn expect_grabs_all_along(tab: BrowserTab, has_touch: Bool) {
+  spots = belly(tab)
+  expect spots.size >= 5
+  controls = tab.bounding_boxes(css(".controls .group, .corner > button"))
+  for (x, y) in spots {
+    expect not controls.any(box => box.overlaps(BoundingBox { x, y, width: 1.0, height: 1.0 }))
+    if has_touch {
+      tab.finger_down(css(tank), x, y)
+      tab.finger_up()
+    } else {
+      tab.point_at(css(tank), x, y)
+      tab.pointer_down()
+      tab.pointer_up()
+    }
+
+    expect tab.count(css(".grip")) == 1
+    expect not is_on(tab, "Pause") and not is_on(tab, "Slow motion")
+    tab.click("Let go")
+  }
+}
+
+test "on a sideways phone it can be tapped all along, at first and after an escape" {
+  set_time_limit(4m)
+  (window, has_touch) = each((sideways, true), ((844, 340), true), (sideways, false))
+  tab = open_device(window, has_touch)
+  wait(14s)
+  expect_grabs_all_along(tab, has_touch)
+
+  tab.click("Hold its head")
+  expect comes_to(tab, "Sliding the knot along") and comes_to(tab, "It got away")
+  wait(12s)
+  expect headline(tab) == "It got away"
+  expect_grabs_all_along(tab, has_touch)
+}
