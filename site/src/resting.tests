@@ -1,6 +1,8 @@
 // A resting hagfish is clear of the controls, and can be grabbed anywhere.
-import test_tabs { BoundingBox, BrowserTab, css, wait }
-import ./page_helpers { comes_to, headline, is_on, open_device, sideways, tank }
+import random
+import test_tabs { BoundingBox, BrowserTab, becomes_true, css, wait }
+import ./page_helpers { comes_to, headline, is_on, open_device, sideways, tank, turn, upright }
+import ./tank as tanks { Tank }
 
 with test_tabs
 
@@ -50,4 +52,41 @@ test "on a sideways phone it can be tapped all along, at first and after an esca
   wait(12s)
   expect headline(tab) == "It got away"
   expect_grabs_all_along(tab, has_touch)
+}
+
+// The water in which it can lie, which is as high as it could reach from the top of the rocks.
+fn where_it_rests(tab: BrowserTab) -> BoundingBox {
+  picture = tab.bounding_box(css(tank))
+  framing = Tank.shaped(picture.width / picture.height).framed_in(picture.width, picture.height)
+  height = 300.0 * framing.scale
+  BoundingBox { ..picture, y: picture.y + framing.origin.y - height, height }
+}
+
+test "in a window of any size, no control is in the water where it rests" {
+  set_time_limit(5m)
+  has_touch = each(false, true)
+  tab = open_device(upright, has_touch)
+  tab.set_frame_rate(5)
+
+  // The controls have been known to go by the shape of a remembered tank.
+  if each(false, true) {
+    tab.click("Hold its head")
+    expect comes_to(tab, "Tying an overhand knot")
+    tab.click("Let go")
+    expect becomes_true(1m, () => tab.count(css(".knot")) == 0)
+  }
+
+  // A browser gives a finger's tap to a button that it misses by up to this many pixels.
+  margin = if has_touch { 16.0 } else { 0.0 }
+  tab.click("Pause")
+  var rng = random.new(1), windows: List<(Int, Int)> = [sideways, (844, 340), (568, 320)]
+  for _ in 0..60 { windows.push((320 + rng.below(1100), 320 + rng.below(600))) }
+  for window in windows {
+    turn(tab, window)
+    water = where_it_rests(tab)
+    clear = BoundingBox { ..water, height: water.height + margin }
+    controls = tab.bounding_boxes(css(".controls .group, button"))
+    expect not controls.any(control => control.overlaps(clear))
+    expect controls.all(control => control.y + control.height <= F64(window.1))
+  }
 }
