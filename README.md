@@ -22,6 +22,9 @@ It's written in Stet, whose pages are experimental. It has only been tried in Ch
 - **Knot** chooses which knot it ties.
 - **Watch again** replays the latest struggle, and **Close-up** magnifies the knot.
 
+No control covers a hagfish that's lying on the sand or the rocks. The buttons are below the picture,
+except in a large window with no touch screen, where they lie on the strip of sand beneath it.
+
 ## Choosing the knot
 
 - The page starts on **Either**. Then the hagfish ties an overhand knot, except that after an overhand
@@ -238,8 +241,6 @@ front hand stays where it is. It counts as an escape only when both hands are em
   starts it over.
 - Carrying on from before its first knot leaves a struggle remembered, even if it then ends with none.
 - A hand that was being dragged when a replay began is left holding, as if by a tap.
-- Watch again can't move when a replay starts. So on a sideways phone, the buttons keep to the sides
-  while either the live tank or the remembered one is upright.
 - A strand's shadow falls only on other strands.
 
 ## The code

@@ -15,7 +15,7 @@ body { background: var(--deep) }
 main {
   display: grid;
   grid-template-columns: minmax(0, 1fr);
-  grid-template-rows: minmax(14rem, 1fr) auto auto;
+  grid-template-rows: minmax(10rem, 1fr) auto auto;
   height: 100dvh;
   background: var(--deep);
 }

@@ -376,9 +376,9 @@ test "turned while it's tying, it finishes in its old tank, and then the tank fi
   expect comes_to(tab, "Tying an overhand knot")
   turn(tab, upright)
 
-  // A picture of 800 by 326 shrinks to 390 by 159, which lies from 202.5 to 361.5, in a thin frame.
-  expect is_in_tank(tab, 2.0, 203.0) and is_in_tank(tab, 388.0, 360.0)
-  expect not is_in_tank(tab, 195.0, 195.0) and not is_in_tank(tab, 195.0, 369.0)
+  // A picture of 800 by 290 shrinks to 390 by 141, which lies from 211.3 to 352.7, in a thin frame.
+  expect is_in_tank(tab, 2.0, 212.0) and is_in_tank(tab, 388.0, 351.0)
+  expect not is_in_tank(tab, 195.0, 204.0) and not is_in_tank(tab, 195.0, 360.0)
   expect comes_to(tab, "Levering itself free") and comes_to(tab, "Slipping the knot off")
   expect not tank_fills_window(tab)
   expect comes_to(tab, "It got away") and becomes_true(1s, () => tank_fills_window(tab))
@@ -388,9 +388,9 @@ test "turned while it's tying, it finishes in its old tank, and then the tank fi
   expect tank_fills_window(tab) and score(tab) == "Hagfish 1, visitor 0"
 }
 
-// Where a pixel of an upright phone's picture, 390 by 564, is in a sideways one of 800 by 326.
+// Where a pixel of an upright phone's picture, 390 by 564, is in a sideways one of 800 by 290.
 fn turned(spot: (F64, F64)) -> (F64, F64) {
-  (400.0 + (spot.0 - 195.0) * 326.0 / 564.0, spot.1 * 326.0 / 564.0)
+  (400.0 + (spot.0 - 195.0) * 290.0 / 564.0, spot.1 * 290.0 / 564.0)
 }
 
 test "in a tank that has kept its shape, a tap lands on what's drawn there" {
@@ -419,10 +419,8 @@ test "no button covers an upright tank on a phone that's been turned" {
   tab = open_phone(upright)
   tab.click("Hold its head")
   turn(tab, sideways)
-  (left, right) = (turned((0.0, 0.0)).0, turned((390.0, 0.0)).0)
-  for group in tab.bounding_boxes(css(".controls .group")) {
-    expect group.x + group.width < left or group.x > right
-  }
+  picture = tab.bounding_box(css(tank))
+  expect not tab.bounding_boxes(css(".controls .group")).any(group => group.overlaps(picture))
 }
 
 test "a knot that's wiping it goes on when the phone turns, and slips off the head" {

@@ -1,15 +1,19 @@
-/* On a wide screen these lie on the sand. The height is fixed and any second row goes above it, so
-   that a replay's picture is the same size as the live one. */
+/* These go below the picture, where they can't hide the hagfish. They're as tall in a replay as in
+   the live tank, so that the picture is the same size in both. */
 .controls {
   position: relative;
   display: grid;
   grid-template: "first choice again view" / auto minmax(0, 1fr) auto auto;
-  align-content: end;
   gap: 0.25rem 1rem;
-  height: 2.25rem;
-  margin-top: -2.5rem;
-  padding: 0 1.75rem;
+  padding: 0.25rem 1.75rem 0;
   pointer-events: none;
+}
+
+/* In a window this large, the sand is deep enough for them to lie on. That won't do on a touch
+   screen, where a tap that's just beside a button presses it. */
+@media (min-width: 48.01rem) and (min-height: 46rem) and (not (any-pointer: coarse)),
+  (min-width: 62.01rem) and (min-height: 35rem) and (not (any-pointer: coarse)) {
+  .controls { margin-top: -2.5rem }
 }
 
 .group {
@@ -49,10 +53,6 @@
   .group { gap: 0.25rem }
 }
 
-@media (max-width: 48rem) {
-  .controls { margin-top: 0 }
-}
-
 /* This is too narrow for one row with all of its words, and too wide to need two. */
 @media (min-width: 38.01rem) and (max-width: 45rem) {
   .controls { column-gap: 0.25rem }
@@ -79,21 +79,6 @@
   .controls :global(button) { padding-inline: 0.3rem; font-size: 0.8125rem }
 }
 
-/* A touch screen's buttons are too tall to lie on the sand without hiding a hagfish that's there. */
-@media (pointer: coarse) and (max-width: 48rem) and (min-height: 30.01rem) {
-  .controls { height: auto; padding-top: 0.25rem }
-}
-
-/* An upright tank on a phone that's been turned has too thin a strip of sand for these to lie on,
-   so they shrink into the room at its sides. */
 @media (max-height: 30rem) {
   .controls { padding-inline: 0.75rem }
-}
-
-@media (max-height: 30rem) and (min-width: 38.01rem) {
-  .beside-tank { grid-template: ". choice again" auto "first view view" auto / 34% 1fr auto }
-  .beside-tank .first { grid-column-end: first }
-  .beside-tank .choice { justify-self: end }
-  .beside-tank .group { gap: 0.25rem }
-  .beside-tank .wide-only { display: none }
 }

@@ -4,16 +4,9 @@ import icons { Icon }
 import ./exhibit
 import ./knot_choice { KnotChoice }
 import ./replay_controls { Winder }
-import ./tank { Tank }
-
-fn is_narrow(tank: Tank) -> Bool { tank.width < 1.5 * tank.height() }
 
 pub view Controls() {
-  // One layout serves the live tank and the replay's, so that Watch again stays under the pointer.
-  live is_tank_narrow = is_narrow(exhibit.live_tank)
-    or (exhibit.remembered is some(struggle) and is_narrow(struggle.latest.tank))
-
-  <div class="controls" class.beside-tank={@is_tank_narrow} class.replaying={exhibit.is_replaying}>
+  <div class="controls" class.replaying={exhibit.is_replaying}>
     if exhibit.is_replaying {
       <div class="group first" role="group" aria-label="Winding"><Winder/></div>
     } else {

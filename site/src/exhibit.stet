@@ -31,7 +31,6 @@ var gestures = Gestures()
 var hover: Vector? = none
 
 pub live shown = @visit.shown()
-pub live live_tank = @visit.aquarium.tank
 pub live escapes = @visit.aquarium.escapes
 pub live chosen_kind = @visit.aquarium.chosen_kind
 pub live pace = @visit.pace()

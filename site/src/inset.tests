@@ -11,7 +11,7 @@ fn area(left: Int, top: Int, right: Int, bottom: Int) -> Area { Area { left, top
 const upright = Room {
   width: 390,
   height: 564,
-  controls: [area(12, 66, 178, 93), area(254, 12, 378, 82), area(12, 532, 378, 564)],
+  controls: [area(12, 66, 178, 93), area(254, 12, 378, 82)],
   title: area(12, 12, 203, 61),
 }
 
@@ -24,8 +24,8 @@ const touch_screen = Room {
 
 const sideways = Room {
   width: 800,
-  height: 326,
-  controls: [area(12, 6, 178, 33), area(594, 6, 788, 38), area(12, 290, 788, 322)],
+  height: 290,
+  controls: [area(12, 6, 178, 33), area(594, 6, 788, 38)],
   title: area(12, 6, 217, 57),
 }
 

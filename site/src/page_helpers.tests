@@ -7,7 +7,8 @@ pub const tank = "#tank"
 pub const tail = (265.0, 290.0)
 pub const neck = (940.0, 290.0)
 
-pub const upright = (390, 800)
+// With a mouse, these have pictures of 390 by 564 and of 800 by 290.
+pub const upright = (390, 836)
 pub const sideways = (800, 390)
 
 // A low frame rate makes a whole escape quick to test.

@@ -1,5 +1,5 @@
 // Watching a struggle again, on the page.
-import test_tabs { BrowserTab, becomes_true, css, open_blank_tab, wait }
+import test_tabs { BoundingBox, BrowserTab, becomes_true, css, open_blank_tab, wait }
 import ./page_helpers {
   chosen, comes_to, expect_on_screen, hands_on, headline, is_in_tank, is_on, listed_crossings, neck,
   open_exhibit, open_phone, score, sideways, tank, tank_fills_window, tap, turn, upright,
@@ -191,11 +191,11 @@ test "a replay keeps its own tank's shape, and so does carrying on from it, unti
   for _ in 0..2 { tab.click("Next") }
   wait(100ms)
 
-  // The upright tank lies from 287.3 to 512.7, and no button covers it.
-  expect is_in_tank(tab, 289.0, 2.0) and is_in_tank(tab, 511.0, 324.0)
-  expect not is_in_tank(tab, 278.0, 160.0) and not is_in_tank(tab, 522.0, 160.0)
-  expect tab.bounding_boxes(css("button, input, .replay-badge"))
-    .all(box => box.x + box.width < 287.0 or box.x > 513.0)
+  // The upright tank lies from 299.7 to 500.3, and no button covers it.
+  expect is_in_tank(tab, 301.0, 2.0) and is_in_tank(tab, 499.0, 288.0)
+  expect not is_in_tank(tab, 290.0, 160.0) and not is_in_tank(tab, 510.0, 160.0)
+  glass = BoundingBox { x: 299.0, y: 0.0, width: 202.0, height: 290.0 }
+  expect not tab.bounding_boxes(css("button, input, .replay-badge")).any(box => box.overlaps(glass))
   expect_on_screen(tab, ".crossings li", sideways)
 
   tab.click("Carry on from here")
@@ -216,6 +216,7 @@ test "every control fits, live and in a replay, and the picture and Watch again 
   for window in [
     upright,
     sideways,
+    (844, 340),
     (360, 740),
     (620, 360),
     (780, 900),
