@@ -43,3 +43,70 @@ test "a second finger chooses and replays after it has escaped from the first" {
   tap_with_second_finger(tab, "Back to the tank")
   expect chosen(tab) == "Figure-eight"
 }
+
+// What the other finger does during a tap.
+type Other = drags | lands_later | lifts_sooner | rests_on_placard
+
+const buttons = "button, summary"
+
+// Presses the button at this spot, by a finger or else by the mouse, and returns what then shows.
+fn outcome(tab: BrowserTab, opener: Str?, other: Other, spot: (F64, F64), by_finger: Bool) -> Text {
+  prepare(tab, opener, other)
+  front = css(if opener == "About" { "dialog" } else { "main" })
+  corner = tab.bounding_box(front)
+  (x, y) = (spot.0 - corner.x, spot.1 - corner.y)
+  if by_finger { tab.finger_down(front, x, y, finger: 2) }
+  if other == :lands_later { tab.finger_down(css(tank), 20.0, 200.0) }
+  if other == :lifts_sooner { tab.finger_up() }
+  if by_finger {
+    tab.finger_up(finger: 2)
+  } else {
+    tab.point_at(front, x, y)
+    tab.pointer_down()
+    tab.pointer_up()
+  }
+
+  shown = "{tab.screen()} {tab.count(css(".grip"))} grips"
+  if other != :lifts_sooner { tab.finger_up() }
+  shown
+}
+
+// It's held and paused with a knot to replay, and `opener` has brought up other buttons.
+fn prepare(tab: BrowserTab, opener: Str?, other: Other) {
+  tab.reload()
+  tab.set_frame_rate(20)
+  wait(100ms)
+  match other {
+    :drags => tab.finger_down(css(tank), 500.0, 230.0)
+    :lands_later => {}
+    :lifts_sooner => tab.finger_down(css(tank), 20.0, 200.0)
+    :rests_on_placard => tab.finger_down(css("main > footer"), 20.0, 20.0)
+  }
+
+  if other == :drags { expect tab.count(css(".grip")) == 1 } else { tab.click("Hold its head") }
+  expect comes_to(tab, "Tying an overhand knot")
+  tab.click("Pause")
+  if opener is some(button) { tab.click(button) }
+}
+
+test "every button does for a finger just what it does for a mouse, wherever another finger is" {
+  set_time_limit(5m)
+  (opener, within, other) = each<(Text?, Text, Other)>(
+    (none, "main", :drags),
+    (none, ".view", :lands_later),
+    (none, ".view", :lifts_sooner),
+    (none, ".view", :rests_on_placard),
+    ("Watch again", "main", :drags),
+    ("Knot", ".choice", :drags),
+    ("About", "dialog", :drags),
+  )
+  tab = open_device((700, 760), true)
+  prepare(tab, opener, other)
+  boxes = tab.bounding_boxes(css("{within} :is({buttons})"))
+  if other != :lands_later { tab.finger_up() }
+  expect boxes.size >= 3
+  for box in boxes {
+    spot = (box.x + box.width / 2.0, box.y + box.height / 2.0)
+    expect outcome(tab, opener, other, spot, true) == outcome(tab, opener, other, spot, false)
+  }
+}
