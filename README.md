@@ -15,6 +15,9 @@ It's written in Stet, whose pages are experimental. It has only been tried in Ch
 - **Drag** the hagfish to carry it, and let go to drape it over the rocks.
 - **Tap** it, and a hand keeps hold. Drag that hand about, or tap it to let go.
 - Take a **second grip**, with another drag or another finger, to stretch it.
+- Every **button** takes a tap, once, wherever another finger is. A finger that's dragging keeps its hold,
+  unless the button ends or changes that. A second finger that stays on a button for over a second, or
+  slides 20 pixels, doesn't press it.
 - With a **keyboard**, the buttons take hold, and the arrow keys move the latest hand. Shift with Left or
   Right slides it along the body, and Shift with Up switches hands. Backspace lets go with that hand, and
   Escape with both.

@@ -6,9 +6,16 @@ import ./keys
 import ./placard { Placard }
 import ./replay_controls { ReplayBadge }
 import ./stage { Stage }
+import ./taps
 
 view Page() {
-  <main class="dark" class.replaying={exhibit.is_replaying} on.keydown={keys.press(event)}>
+  <main
+    class="dark"
+    class.replaying={exhibit.is_replaying}
+    on.keydown={keys.press(event)}
+    on.touchstart={taps.note_landing(event)}
+    on.touchend={await taps.click_if_crowded(event)}
+  >
     <div class="stage">
       <Stage/>
       <header>

@@ -44,6 +44,16 @@ test "a second finger chooses and replays after it has escaped from the first" {
   expect chosen(tab) == "Figure-eight"
 }
 
+test "a second finger that slides off a button, or only rests on it, doesn't press it" {
+  tab = holding_its_neck()
+  tab.finger_down("Pause", 20.0, 15.0, finger: 2)
+  if each(false, true) { tab.finger_move("Pause", 20.0, -60.0, finger: 2) } else { wait(1.5s) }
+  tab.finger_up(finger: 2)
+  expect not is_on(tab, "Pause")
+  tap_with_second_finger(tab, "Pause")
+  expect is_on(tab, "Pause")
+}
+
 // What the other finger does during a tap.
 type Other = drags | lands_later | lifts_sooner | rests_on_placard
 
