@@ -1,5 +1,6 @@
 #!/usr/bin/env python3
-"""The picture comes back when the browser's graphics process restarts.
+"""Every canvas comes back when the browser's graphics process restarts: in a running tank, in a
+pause and in a replay.
 
 Stet's page tests can't restart that process, so this drives Chromium through DevTools.
 """
@@ -127,6 +128,15 @@ def expect_still_picture_comes_back(page):
         expect_alike(name, before[name], after[name])
 
 
+def expect_moving_picture_comes_back(page):
+    before = page.run("await frames_pass(3); picture()")
+    page.restart_graphics()
+    after = page.run("picture()")
+    expect_alike("scenery", before["scenery"], after["scenery"])
+    assert all(any(colors) for colors in after.values()), "a canvas is blank after the restart"
+    assert page.run("await frames_pass(10); picture()")["tank"] != after["tank"]
+
+
 def main():
     chromium = os.environ.get("CHROME_PATH") or os.environ.get("CHROME") or shutil.which("chromium")
     if not chromium:
@@ -138,7 +148,10 @@ def main():
     server = http.server.ThreadingHTTPServer(("127.0.0.1", 0), handler)
     threading.Thread(target=server.serve_forever, daemon=True).start()
     with Page(chromium, f"http://127.0.0.1:{server.server_port}/") as page:
+        expect_moving_picture_comes_back(page)
         page.run("press('Hold its head'); await comes_to('Sliding the knot along'); press('Pause')")
+        expect_still_picture_comes_back(page)
+        page.run("press('Watch again'); await frames_pass(1); press('Next'); press('Next')")
         expect_still_picture_comes_back(page)
 
 
