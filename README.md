@@ -83,6 +83,9 @@ except in a large window with no touch screen, where they lie on the strip of sa
 - A replay is framed in the same way, and the live tank hears of the change only when the replay ends.
 - **Start over** always gives a tank that fills the window.
 
+If the browser's graphics process restarts, the whole picture comes back as soon as the browser has
+recovered, with the visit as it was. That goes for a pause and a replay too.
+
 ## Tangles
 
 Swinging it, or hauling it over the rocks, can throw a stray knot into the body. That's shown and not

@@ -11,7 +11,13 @@ import ./inset { Area, Room }
 const longest_frame = 0.05
 
 pub view Stage() {
-  <canvas id="scenery" aria-hidden="true"></canvas>
+  // If the browser's graphics process restarts, every canvas comes back blank. The others are
+  // painted at each frame anyway.
+  <canvas
+    id="scenery"
+    aria-hidden="true"
+    on.mount={element.on_contextrestored(_ => paint_scenery())}
+  ></canvas>
   <canvas
     id="tank"
     role="img"
@@ -59,13 +65,17 @@ fn sharp_size(canvas: HTMLCanvasElement) -> (Int, Int) {
 }
 
 fn resize(canvas: HTMLCanvasElement, width: Int, height: Int) {
-  backdrop = document.element("canvas#scenery")
-  for layer in [canvas, backdrop] {
+  for layer in [canvas, document.element("canvas#scenery")] {
     layer.width = width
     layer.height = height
   }
 
-  if backdrop.get_context("2d") is some(pen) { scenery.paint(pen, exhibit.shown.tank) }
+  paint_scenery()
+}
+
+fn paint_scenery() {
+  pen = document.element("canvas#scenery").get_context("2d") else return
+  scenery.paint(pen, exhibit.shown.tank)
 }
 
 fn room_round(canvas: HTMLCanvasElement) -> Room {

@@ -1,4 +1,5 @@
-// The water, the sand and the rocks, which are painted only when the tank or the picture changes.
+// The water, the sand and the rocks, which are painted only when the tank or the picture changes,
+// or the browser has wiped them.
 import browser
 import math { tau }
 import random { Rng }
