@@ -6,9 +6,9 @@ knots are real ones: the list of crossings under the tank is read from the body 
 
 It's written in Stet, whose pages are experimental. It has only been tried in Chromium.
 
-    stet run --watch    # serves it at http://127.0.0.1:8080
-    stet prove          # proves the rules
-    stet test           # needs Chromium, for the page's tests
+    stet run --watch       # serves it at http://127.0.0.1:8080
+    stet prove             # proves the rules
+    stet test --scripts    # needs Chromium for the page's tests, and Python for the script
 
 ## Using it
 
@@ -127,7 +127,7 @@ The proofs show that nothing gets past those checks.
 These gaps apply throughout:
 
 - **It isn't proved that the hagfish gets anywhere.** That it ties a knot, slides it along, wipes itself
-  and gets free is only tested. Rarely, it doesn't ([REVIEWS.md](REVIEWS.md)).
+  and gets free is only tested, and so are the two minutes that it has for that.
 - **The page itself is only tested.** That's the buttons, keys and gestures, the placard's words, what's
   painted, and whether each of those is connected to the proved code.
 - **"Knot" means one that the hagfish tied,** and not a tangle. It's *half tied* until all of it is on the
@@ -148,6 +148,8 @@ These gaps apply throughout:
 | The knot presses on a hand, and only a whole knot levers. | No hand is ever inside the knot, or stops a whole one from sliding. A whole knot pushes the hand that it reaches a bead at a time, and leaves the other alone. It empties a hand only at an end of the body. A knot that isn't whole never pushes a hand or counts as levering. | That the knot lies against the fingers in the picture is only tested. |
 | Only the knot wipes off slime. | The skin inside the knot is clean, and slime never comes off anywhere else. A pore adds slime only to its own spot. | When the pores fire is only tested. |
 | A taut body is pulled through the other hand. | Each bead that backs through the rear hand pulls one through the front hand if the body is taut, and otherwise doesn't. | When it counts as taut, and two hands on one bead, are only tested. |
+| Only a knot that has jammed both ways is wriggled out with. | While it has a knot, the hagfish's instinct moves only a hand that the knot reaches, unless it's wriggling out. Then it moves only the rear hand, by a bead, and away from the knot (`instinct.stet`). | When a knot counts as jammed both ways, and that the hands do end up empty, are only tested. |
+| Left alone, it doesn't lie in a tangle. | If it's told that it's tangled, with no hand on it and no knot of its own, what it's doing is untangling. | That it's told, and that slithering undoes the tangle, are only tested. |
 | The placard owns up to a tangle. | The check behind the placard catches up once it has had the same answer, tied or not, for half a second (`lookout.stet`). It never reports a tangle while the hagfish has a knot. | That it gets the right answer, and doesn't speak too soon, are only tested. |
 
 ### Choosing and resizing
@@ -173,8 +175,10 @@ These gaps apply throughout:
 ### How the rest is tested
 
 The tests have the hagfish get free from one hand or two, at several places, after rough handling at
-random, and when every knot jams and is backed off the tail. They also check that the body lies on the
-rocks and not in them, and that its skin, shadow and slime look round wherever it bends.
+random, when every knot jams and is backed off the tail, and when a whole knot seizes up at any bead.
+They have it get free and clean from holds that leave a heap, on each choice of knot. They also check
+that the body lies on the rocks and not in them, and that its skin, shadow and slime look round wherever
+it bends.
 
 The reading of crossings is compared with a plain reader on generated tangles. Whether the body is
 really tied is tested apart from that reading, by trying to pull its line straight in three dimensions.
@@ -186,6 +190,10 @@ The page tells whether the body is tied in another way, by the determinant of it
 (`tangle.stet`), which would miss only a few knots of ten crossings or more. The tests compare the two
 ways on zigzags, and at every frame of runs that tangle or nearly do. Pulling the line straight can get
 stuck on a heap that isn't tied, and there the page is right to say nothing.
+
+On the page, the controls are checked to be clear of a resting hagfish in windows of random sizes, and
+each button is tapped with another finger down. `test/graphics_restart.py` restarts Chromium's graphics
+process, on a GPU that's drawn in software. Touch is emulated, and no real phone has been tried.
 
 ### What a record keeps
 
@@ -215,14 +223,27 @@ front hand stays where it is. It counts as an escape only when both hands are em
 
 ## Limits
 
+- No heap has been seen to outlast its two minutes, but nothing rules one out. Of 4,450 simulated holds,
+  mostly near ones that jam, 316 jammed both ways and 887 tangled. The slowest took 51 s to get free, and
+  the slowest to get clean took 45 s after that.
 - It can tie a knot of its own round another strand, so that the whole is a slipknot. The page lists
-  that as an ordinary knot.
+  that as an ordinary knot. That was seen in 4 of 1,990 drags, for 2 to 3 s.
 - The crossings of a knot that hangs off an end are listed, but no rule checks them.
 - Two crossings at exactly the same spot are listed in the order of their links.
 - In a picture more than about 13 times as wide as it's tall, or 6 times as tall as it's wide, the body
   meets an unseen wall.
 - There's no close-up while the picture has no clear square for even the knot's loops, which takes about
-  160 pixels on a phone.
+  160 pixels on a phone. On a touch screen of 375 by 553, a figure-eight's whole replay can go without.
+- A replay on a touch screen can need a window 365 pixels wide. In a narrower one, the ends of About and
+  Back to the tank are cut off.
+- A crossing's number can be off the edge of the tank when the knot is against the glass. It still shows
+  in the close-up.
+- During a pause, the placard can go on saying "No room for a knot" after another choice of knot, or
+  sliding a hand, has made room.
+- In slow motion at 120 frames a second or more, a grab on a resting hagfish sometimes skips "Slime first"
+  and starts the knot at once.
+- If a tall window is made wide and large during a struggle, the tank that it keeps has thinner sand. The
+  buttons can then overlap a held or knotted hagfish that's lying there, until the struggle ends.
 - When a figure-eight is tied right up against the fingers, their tips can be half out of the close-up
   for a frame.
 - If a phone interrupts a touch as it turns, a finger that's dragging lets go, as it does after any
@@ -238,27 +259,32 @@ front hand stays where it is. It counts as an escape only when both hands are em
 - Where the gloves overlap, a press goes to the one whose pinch or palm is nearer. Where the body lies
   across a glove, a press takes hold of the body, except at the pinch.
 - A grab on the knot itself skids to one side of it.
-- After a jam, it backs through the rear hand for 1.5 s, which is about 13 cm.
+- After a jam, it backs through the rear hand for 1.5 s, which is usually about 13 cm. It has been seen
+  to back as far as 25 cm before its next knot.
 - Where two strands are exactly level in the picture, as on the sand, the one nearer the head counts as
   a hair lower.
 - If it's put down slimy, it soon ties a knot just to wipe itself.
-- If the device asks for less motion, the page starts paused. Taking hold ends a pause.
+- If the device asks for less motion, the page starts paused. Taking hold ends a pause, and so does a press
+  on a hand, even to tap it away.
+- A pause turns Slow motion off, and so do Previous, Next and the slider.
 - A replay starts playing even if the live tank is paused, and in slow motion if that's on. Watch again
   starts it over.
 - Carrying on from before its first knot leaves a struggle remembered, even if it then ends with none.
+- Carrying on from a replay's very start and letting go leaves a replay of 0.0 s, in place of the escape.
+  No glove is drawn at that first moment, though a hand holds.
 - A hand that was being dragged when a replay began is left holding, as if by a tap.
 - A strand's shadow falls only on other strands.
 
 ## The code
 
-All of it is in `site/src`.
+All of it is in `site/src`, with its tests.
 
 | Part | Files |
 |-|-|
 | The rules | `point`, `body`, `passing`, `crossings`, `knots`, `true_knots`, `hagfish` |
 | The simulation | `vector`, `tank`, `physics`, `muscles`, `instinct`, `hands`, `slime`, `tangle`, `lookout`, `aquarium` |
 | The replay and the close-up | `struggle`, `visit`, `inset` |
-| The visitor | `gestures`, `commentary`, and `exhibit`, which has the page's state |
+| The visitor | `gestures`, `taps`, `commentary`, and `exhibit`, which has the page's state |
 | The page | `app`, `stage`, `controls`, `knot_choice`, `replay_controls`, `keys`, `placard`, `ruler`, `about`, and `draw/` for the canvas |
 
 The page uses Stet's look, icons, dialog, menus and shortcuts. It leaves out extra/gestures, which merges
