@@ -496,9 +496,11 @@ test "with its knot jammed round its own neck, it still gets free and clean" {
     for _ in 0..down { tab.press("down") }
   }
 
-  // So two of the tank's minutes take four.
+  // The tank's time goes at half the rate of the test's.
   expect becomes_true(1m, () => headline(tab) == "The knot has jammed")
-  expect becomes_true(3m, () => tab.count(css(".grip")) == 0)
+  expect comes_to(tab, "Wriggling out, knot and all") and tab.count(css(".grip")) == 2
+  expect comes_to(tab, "Working the knot loose") and tab.count(css(".grip")) == 0
+  expect listed_crossings(tab) == "over 1, under 2, over 3, under 1, over 2, under 3"
   expect score(tab) == "Hagfish 1, visitor 0"
   expect becomes_true(4m, () => headline(tab) == "It got away" and tab.count(css(".slime")) == 0)
 }

@@ -70,7 +70,8 @@ test "it gets out of any hands within a minute, even if every knot that it tries
 
 test "it gets out of any hands within a minute, wherever along it a whole knot seizes up" {
   set_time_limit(3m)
-  var rng = random.new(1), fish = Hagfish(body_shaped(:overhand, bead_count, height: 500.0))
+  straight_in_water = body_shaped(:overhand, bead_count, height: 500.0)
+  var rng = random.new(1), fish = Hagfish(straight_in_water)
   var physics = Physics(fish.body), instinct = Instinct(), last_start = -1
   tank = Tank { width: 3000.0, depth: 1000.0, rocks: [] }
   kind = each(Kind.overhand, Kind.figure_eight)

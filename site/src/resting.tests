@@ -68,7 +68,7 @@ test "in a window of any size, no control is in the water where it rests" {
   tab = open_device(upright, has_touch)
   tab.set_frame_rate(5)
 
-  // The controls have been known to go by the shape of a remembered tank.
+  // With or without an upright tank to replay.
   if each(false, true) {
     tab.click("Hold its head")
     expect comes_to(tab, "Tying an overhand knot")
