@@ -292,3 +292,6 @@ all fingers into one pan or pinch where each needs a grip of its own here. Every
 beside it on a wide screen, so there are no tooltips. The replay's slider is the browser's own, since
 widgets/range_slider has two thumbs. extra/undo would keep every moment whole, and extra/zoomable enlarges
 a picture that the visitor pans, where the close-up is painted afresh and follows the knot by itself.
+
+A browser sends no click for a tap while another finger is down, so `taps.stet` sends it. That's the page's
+only use of Stet's Navigation port, and is how such a tap reaches the menu's and the dialog's own parts too.
