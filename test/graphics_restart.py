@@ -14,10 +14,11 @@ import tempfile
 import threading
 import time
 
-# These have canvases drawn by the graphics process, even on a machine with no GPU.
+# These have canvases drawn by the graphics process, even on a machine with no GPU. Without the
+# last, Chromium would change to another renderer at the third restart.
 GPU_FLAGS = [
     "--enable-gpu", "--enable-gpu-rasterization", "--ignore-gpu-blocklist",
-    "--use-angle=swiftshader", "--enable-unsafe-swiftshader",
+    "--use-angle=swiftshader", "--enable-unsafe-swiftshader", "--disable-gpu-process-crash-limit",
 ]
 
 HELPERS = """
@@ -111,10 +112,8 @@ class Page:
 
 
 def expect_alike(name, before, after):
-    """A restart can change how edges are smoothed, which moves a thumbnail's colors by a hair."""
     assert any(before), f"#{name} was blank to begin with"
-    difference = sum(abs(a - b) for a, b in zip(before, after)) / sum(before)
-    assert difference < 0.05, f"#{name} differs by {difference:.0%} after the restart"
+    assert after == before, f"#{name} isn't as it was before the restart"
 
 
 def expect_still_picture_comes_back(page):
