@@ -1,8 +1,8 @@
-import test_tabs { BrowserTab, TestColor, becomes_true, css, open_blank_tab, open_tab, wait }
+import test_tabs { BrowserTab, TestColor, becomes_true, css, open_tab, wait }
 import ./page_helpers {
-  comes_to, expect_on_screen, hands_on, headline, is_badge, is_in_tank, listed_crossings, neck,
-  open_exhibit, open_phone, score, sideways, tail, tank, tank_fills_window, tap, turn, upright,
-  upright_picture,
+  badges, comes_to, expect_on_screen, hands_on, headline, is_in_tank, is_on, is_pinched_at, is_skin,
+  listed_crossings, neck, open_exhibit, score, sideways, tail, tank, tank_fills_window, tap, turn,
+  upright, upright_picture,
 }
 
 with test_tabs
@@ -93,7 +93,7 @@ test "the buttons hold it, the score counts escapes, and the second knot is a fi
   tab.click("Hold its head")
   expect tab.texts(css(".ruler output")) == ["55 cm"]
   expect comes_to(tab, "It got away")
-  expect tab.texts(css("hgroup p")) == ["Hagfish 1, visitor 0"]
+  expect score(tab) == "Hagfish 1, visitor 0"
 
   tab.click("Hold its head")
   expect comes_to(tab, "Tying a figure-eight knot")
@@ -104,7 +104,7 @@ test "the buttons hold it, the score counts escapes, and the second knot is a fi
   tab.click("About")
   tab.click("Start over")
   expect headline(tab) == "Go on, grab it"
-  expect tab.texts(css("hgroup p")) == ["Nobody holds one for long."]
+  expect score(tab) == "Nobody holds one for long."
 }
 
 test "a hand on the tail of a half-tied knot is levered only by a new knot that has room" {
@@ -127,7 +127,7 @@ test "a hand on the tail of a half-tied knot is levered only by a new knot that 
   expect comes_to(tab, "Levering itself free")
   expect listed_crossings(tab) == "over 1, under 2, over 3, under 1, over 2, under 3"
   expect comes_to(tab, "It got away")
-  expect tab.texts(css("hgroup p")) == ["Hagfish 1, visitor 0"]
+  expect score(tab) == "Hagfish 1, visitor 0"
 }
 
 test "held by the head and then the tail, it's pulled out of the first hand before it ties a knot" {
@@ -139,7 +139,7 @@ test "held by the head and then the tail, it's pulled out of the first hand befo
   expect comes_to(tab, "No room for a knot") and tab.count(css(".grip")) == 2
   expect becomes_true(3s, () => tab.count(css(".grip")) == 1)
   expect headline(tab) == "No room for a knot" and tab.count(css(".knot")) == 0
-  expect tab.texts(css("hgroup p")) == ["Nobody holds one for long."]
+  expect score(tab) == "Nobody holds one for long."
 }
 
 test "Let go and Escape each empty both hands" {
@@ -191,7 +191,7 @@ test "a pause stops it until it's grabbed, and slow motion takes four times as l
   wait(2s)
   expect headline(tab) == "Slime first"
   tab.click("Hold its middle")
-  expect tab.attribute("Pause", "aria-pressed") == "false"
+  expect not is_on(tab, "Pause")
 
   tab.click("Slow motion")
   wait(5.5s)
@@ -200,21 +200,15 @@ test "a pause stops it until it's grabbed, and slow motion takes four times as l
   expect headline(tab) == "Tying an overhand knot"
 }
 
-fn is_pink(tab: BrowserTab, x: F64, y: F64) -> Bool {
-  color = tab.color_at(css(tank), x, y)
-  color.a == 255 and color.r > color.g + 20 and color.b > color.g - 10
-}
-
 test "the body is drawn where it's dragged to, beside the thumb" {
   tab = open_exhibit()
   tab.point_at(css(tank), neck.0, neck.1)
   tab.pointer_down()
-  expect not is_pink(tab, 682.0, 120.0)
+  expect not is_skin(tab.color_at(css(tank), 682.0, 120.0))
   tab.point_at(css(tank), 700.0, 110.0)
   wait(1.2s)
-  thumb = tab.color_at(css(tank), 703.0, 108.0)
-  expect thumb.a == 255 and thumb.g > thumb.b + 50
-  expect [105.0, 115.0, 125.0, 135.0].any(y => is_pink(tab, 682.0, y))
+  expect is_pinched_at(tab, 700.0, 110.0)
+  expect [105.0, 115.0, 125.0, 135.0].any(y => is_skin(tab.color_at(css(tank), 682.0, y)))
 }
 
 fn red_at(tab: BrowserTab, x: Int, y: Int) -> Int { tab.color_at(css(tank), F64(x), F64(y)).r }
@@ -285,10 +279,10 @@ test "slime is drawn in the water, and the crossings are numbered unless that's 
   tab.press_in("Pause", "enter")
   wait(100ms)
   expect count_pixels(tab, is_haze) > 30
-  expect count_pixels(tab, is_badge) > 0
+  expect count_pixels(tab, color => color == badges[1]) > 0
   tab.press_in("Numbers", "enter")
   wait(100ms)
-  expect count_pixels(tab, is_badge) == 0
+  expect count_pixels(tab, color => badges.has(color)) == 0
 }
 
 test "each arrow key moves the hand its own way" {
@@ -303,8 +297,7 @@ test "each arrow key moves the hand its own way" {
   ] {
     tab.press(key)
     wait(400ms)
-    thumb = tab.color_at(css(tank), x + 3.0, y - 2.0)
-    expect thumb.a == 255 and thumb.g > thumb.b + 50
+    expect is_pinched_at(tab, x, y)
   }
 }
 
@@ -333,7 +326,7 @@ test "it still works after its window has been squeezed to a sliver" {
 test "on a phone, either way up, the list of crossings shows beside all of the placard's words" {
   set_time_limit(2m)
   window = each(upright, sideways)
-  tab = open_phone(window)
+  tab = open_exhibit(window: window)
   expect_on_screen(tab, ".commentary p, .crossings p", window)
   tab.click("Hold its head")
   expect comes_to(tab, "Sliding the knot along")
@@ -342,7 +335,7 @@ test "on a phone, either way up, the list of crossings shows beside all of the p
 }
 
 test "on an upright phone, the ruler's labels are large enough to read, and clear of a grip's mark" {
-  tab = open_phone(upright)
+  tab = open_exhibit(window: upright)
   tab.click("Hold its middle")
   expect_on_screen(tab, ".need .words", upright)
   for label in tab.bounding_boxes(css(".need .words")) {
@@ -353,7 +346,7 @@ test "on an upright phone, the ruler's labels are large enough to read, and clea
 
 test "turning a phone leaves a sliding knot as it was" {
   set_time_limit(2m)
-  tab = open_phone(upright)
+  tab = open_exhibit(window: upright)
   tab.click("Hold its head")
   expect comes_to(tab, "Sliding the knot along")
   wait(500ms)
@@ -371,7 +364,7 @@ test "turning a phone leaves a sliding knot as it was" {
 
 test "turned while it's tying, it finishes in its old tank, and then the tank fills the window" {
   set_time_limit(2m)
-  tab = open_phone(sideways)
+  tab = open_exhibit(window: sideways)
   tab.click("Hold its middle")
   expect comes_to(tab, "Tying an overhand knot")
   turn(tab, upright)
@@ -394,7 +387,7 @@ fn turned(spot: (F64, F64)) -> (F64, F64) {
 }
 
 test "in a tank that has kept its shape, a tap lands on what's drawn there" {
-  tab = open_phone(upright)
+  tab = open_exhibit(window: upright)
   for button in ["About", "Start over", "Hold its head", "Pause"] { tab.click(button) }
 
   // These are beads 4 and 74 of the first pose.
@@ -416,7 +409,7 @@ test "a finger that's dragging it keeps hold when the window changes" {
 }
 
 test "no button covers an upright tank on a phone that's been turned" {
-  tab = open_phone(upright)
+  tab = open_exhibit(window: upright)
   tab.click("Hold its head")
   turn(tab, sideways)
   picture = tab.bounding_box(css(tank))
@@ -425,7 +418,7 @@ test "no button covers an upright tank on a phone that's been turned" {
 
 test "a knot that's wiping it goes on when the phone turns, and slips off the head" {
   set_time_limit(2m)
-  tab = open_phone(upright)
+  tab = open_exhibit(window: upright)
   tab.click("Hold its middle")
   wait(500ms)
   tab.click("Let go")
@@ -437,7 +430,7 @@ test "a knot that's wiping it goes on when the phone turns, and slips off the he
 }
 
 test "letting go or starting over makes the tank fill the window, even during a pause" {
-  tab = open_phone(upright)
+  tab = open_exhibit(window: upright)
   tab.click("Hold its head")
   tab.click("Pause")
   turn(tab, sideways)
@@ -454,7 +447,7 @@ test "letting go or starting over makes the tank fill the window, even during a 
 
 test "in a tangle, the placard says that it's an accident and lists no crossings" {
   set_time_limit(2m)
-  tab = open_phone(upright)
+  tab = open_exhibit(window: upright)
 
   // These steps were searched for, so if the physics changes, search again. At this rate, each
   // frame is exactly the longest that the page plays.
@@ -483,7 +476,7 @@ test "in a tangle, the placard says that it's an accident and lists no crossings
 
 test "with its knot jammed round its own neck, it still gets free and clean" {
   set_time_limit(5m)
-  tab = open_phone((800, 1000))
+  tab = open_exhibit(window: (800, 1000))
 
   // At this rate, each frame is exactly the longest that the page plays.
   tab.set_frame_rate(10)
@@ -507,7 +500,7 @@ test "with its knot jammed round its own neck, it still gets free and clean" {
 
 test "turning a phone there and back during a pause keeps the score" {
   set_time_limit(2m)
-  tab = open_phone(upright)
+  tab = open_exhibit(window: upright)
   tab.click("Hold its head")
   expect comes_to(tab, "It got away")
   tab.click("Pause")
@@ -525,8 +518,6 @@ test "random clicks and keys never break it" {
 }
 
 test "for someone who wants less motion, it starts paused" {
-  tab = open_blank_tab()
-  tab.set_reduced_motion(true)
-  tab.visit("/")
-  expect tab.attribute("Pause", "aria-pressed") == "true"
+  tab = open_exhibit(wants_less_motion: true)
+  expect is_on(tab, "Pause")
 }

@@ -1,8 +1,8 @@
 // Choosing the knot, on the page.
-import test_tabs { BrowserTab, css, open_blank_tab, wait }
+import test_tabs { BrowserTab, css, wait }
 import ./page_helpers {
-  choose, chosen, comes_to, expect_on_screen, hands_on, headline, listed_crossings, neck,
-  open_exhibit, open_phone, score, sideways, tank, turn, upright, upright_picture,
+  choose, chosen, comes_to, expect_on_screen, hands_on, headline, is_on, listed_crossings, neck,
+  open_exhibit, score, sideways, tank, turn, upright, upright_picture,
 }
 
 with test_tabs
@@ -21,7 +21,7 @@ fn hold_its_head(tab: BrowserTab) -> Text {
 
 test "the page starts on Either, where the two knots take turns" {
   set_time_limit(5m)
-  tab = open_phone(upright)
+  tab = open_exhibit(window: upright)
   expect chosen(tab) == "Either"
   for tying in [overhand, figure_eight, overhand] { expect hold_its_head(tab) == tying }
   expect score(tab) == "Hagfish 3, visitor 0"
@@ -29,7 +29,7 @@ test "the page starts on Either, where the two knots take turns" {
 
 test "with Figure-eight chosen, its first knot is one, and so is the next" {
   set_time_limit(4m)
-  tab = open_phone(upright)
+  tab = open_exhibit(window: upright)
   choose(tab, "Figure-eight")
   tab.click("Hold its head")
   wait(1.7s)
@@ -44,7 +44,7 @@ test "with Figure-eight chosen, its first knot is one, and so is the next" {
 
 test "with Overhand chosen every knot is one, and Either then goes on with a figure-eight" {
   set_time_limit(5m)
-  tab = open_phone(upright)
+  tab = open_exhibit(window: upright)
   choose(tab, "Overhand")
   for _ in 0..3 { expect hold_its_head(tab) == overhand }
   choose(tab, "Either")
@@ -56,7 +56,7 @@ test "with Overhand chosen every knot is one, and Either then goes on with a fig
 test "the knot that wipes it is the chosen one" {
   set_time_limit(2m)
   (choice, tying) = each(("Figure-eight", figure_eight), ("Either", overhand))
-  tab = open_phone(upright)
+  tab = open_exhibit(window: upright)
   choose(tab, choice)
   tab.click("Hold its middle")
   wait(500ms)
@@ -67,13 +67,13 @@ test "the knot that wipes it is the chosen one" {
 
 // Presses Head, pauses, presses these keys on Knot, and plays on until just before the knot.
 fn pause_for_keys(keys: [Str]) -> BrowserTab {
-  tab = open_phone(upright)
+  tab = open_exhibit(window: upright)
   for button in ["About", "Start over", "Hold its head"] { tab.click(button) }
   wait(500ms)
   tab.click("Pause")
   tab.focus("Knot")
   for key in keys { tab.press(key) }
-  expect tab.attribute("Pause", "aria-pressed") == "true"
+  expect is_on(tab, "Pause")
   expect headline(tab) == "Slime first" and hands_on(tab, 74) == 1
   tab.click("Pause")
   wait(800ms)
@@ -121,12 +121,8 @@ test "a second finger can choose while the first is dragging it" {
 
 test "Start over and a resize keep the choice, and it and its list fit" {
   set_time_limit(2m)
-  tab = open_blank_tab()
   has_touch = each(false, true)
-  if has_touch { tab.add_touch_screen() }
-  tab.visit("/")
-  tab.set_frame_rate(20)
-  turn(tab, upright)
+  tab = open_exhibit(window: upright, has_touch: has_touch)
   choose(tab, "Figure-eight")
   for button in ["About", "Start over"] { tab.click(button) }
   heights = if has_touch { (540.0, 278.0) } else { (564.0, 290.0) }
@@ -147,7 +143,7 @@ test "Start over and a resize keep the choice, and it and its list fit" {
 
 test "a replay hides Knot and shows the knot that was tied, and Carry on keeps the choice" {
   set_time_limit(2m)
-  tab = open_phone(upright)
+  tab = open_exhibit(window: upright)
   tab.click("Hold its head")
   expect comes_to(tab, overhand)
   wait(500ms)

@@ -1,26 +1,17 @@
 // The close-up, on the page.
 import test_tabs { BoundingBox, BrowserTab, TestColor, css, wait }
-import ./page_helpers { comes_to, headline, open_phone, sideways, tank, upright }
+import ./page_helpers {
+  badges, comes_to, headline, is_on, is_skin, open_exhibit, sideways, tank, upright,
+}
 
 with test_tabs
 
 const close_up = "#close-up"
 
-// The colors of the numbers 1, 2 and 3.
-const badges = [
-  TestColor { r: 143, g: 227, b: 212, a: 255 },
-  TestColor { r: 255, g: 217, b: 138, a: 255 },
-  TestColor { r: 185, g: 195, b: 255, a: 255 },
-]
-
 const rubber = TestColor { r: 227, g: 176, b: 67, a: 255 }
 
-fn is_skin(color: TestColor) -> Bool {
-  color.a == 255 and color.r > color.g + 20 and color.b > color.g - 10
-}
-
 fn paused_levering(window: (Int, Int)) -> BrowserTab {
-  tab = open_phone(window)
+  tab = open_exhibit(window: window)
   tab.click("Hold its middle")
   expect comes_to(tab, "Levering itself free")
   wait(500ms)
@@ -86,12 +77,12 @@ fn mismatch(tab: BrowserTab, x: F64, y: F64) -> Int {
 
 test "it shows only while there's a knot, live or in a replay, with all of the screen's pixels" {
   set_time_limit(3m)
-  tab = open_phone(sideways)
+  tab = open_exhibit(window: sideways)
   tab.resize(800, 390, pixel_ratio: 3.0)
   tab.set_frame_rate(5)
   tab.click("Hold its head")
   wait(1s)
-  expect tab.attribute("Close-up", "aria-pressed") == "true" and not tab.is_visible(css(close_up))
+  expect is_on(tab, "Close-up") and not tab.is_visible(css(close_up))
   expect comes_to(tab, "Tying an overhand knot")
   wait(400ms)
   side = tab.bounding_box(css(close_up)).width

@@ -1,5 +1,5 @@
 // What the page's tests share.
-import test_tabs { BrowserTab, TestColor, becomes_true, css, open_blank_tab, open_tab, wait }
+import test_tabs { BrowserTab, TestColor, becomes_true, css, open_blank_tab, wait }
 
 pub const tank = "#tank"
 
@@ -7,13 +7,23 @@ pub const tank = "#tank"
 pub const tail = (265.0, 290.0)
 pub const neck = (940.0, 290.0)
 
+pub const wide = (1280, 800)
+
 // With a mouse, these have pictures of 390 by 564 and of 800 by 290.
 pub const upright = (390, 836)
 pub const sideways = (800, 390)
 
-// A low frame rate makes a whole escape quick to test.
-pub fn open_exhibit() -> BrowserTab {
-  tab = open_tab("/")
+// The page loads in a window of this size. A low frame rate makes a whole escape quick to test.
+pub fn open_exhibit(
+  window: (Int, Int) = wide,
+  has_touch: Bool = false,
+  wants_less_motion: Bool = false,
+) -> BrowserTab {
+  tab = open_blank_tab()
+  if has_touch { tab.add_touch_screen() }
+  if wants_less_motion { tab.set_reduced_motion(true) }
+  tab.resize(window.0, window.1)
+  tab.visit("/")
   tab.set_frame_rate(20)
   wait(100ms)
   tab
@@ -24,25 +34,9 @@ pub fn turn(tab: BrowserTab, window: (Int, Int)) {
   wait(200ms)
 }
 
-pub fn open_phone(window: (Int, Int)) -> BrowserTab {
-  tab = open_exhibit()
-  turn(tab, window)
-  tab
-}
-
-// The page loads in a window of this size.
-pub fn open_device(window: (Int, Int), has_touch: Bool) -> BrowserTab {
-  tab = open_blank_tab()
-  if has_touch { tab.add_touch_screen() }
-  tab.resize(window.0, window.1)
-  tab.visit("/")
-  tab.set_frame_rate(20)
-  wait(100ms)
-  tab
-}
-
-pub fn tap(tab: BrowserTab, spot: (F64, F64)) {
-  tab.point_at(css(tank), spot.0, spot.1)
+// Clicks whatever is this many pixels from the top left corner of the tank, or of another element.
+pub fn tap(tab: BrowserTab, spot: (F64, F64), within: Str = tank) {
+  tab.point_at(css(within), spot.0, spot.1)
   tab.pointer_down()
   tab.pointer_up()
 }
@@ -58,7 +52,9 @@ pub fn listed_crossings(tab: BrowserTab) -> Text { tab.texts(css(".crossings li"
 pub fn score(tab: BrowserTab) -> Text { tab.texts(css("hgroup p")).join("") }
 
 pub fn is_on(tab: BrowserTab, toggle: Str) -> Bool {
-  tab.attribute(toggle, "aria-pressed") == "true"
+  pressed = tab.attribute(toggle, "aria-pressed")
+  expect pressed == "true" or pressed == "false"
+  pressed == "true"
 }
 
 pub fn chosen(tab: BrowserTab) -> Text { tab.texts(css("#knot .chosen")).join("") }
@@ -103,5 +99,19 @@ pub fn tank_fills_window(tab: BrowserTab) -> Bool {
   is_in_tank(tab, 2.0, 2.0) and is_in_tank(tab, box.width - 2.0, box.height - 2.0)
 }
 
-// This is the color of the number 2.
-pub fn is_badge(color: TestColor) -> Bool { color == TestColor { r: 255, g: 217, b: 138, a: 255 } }
+// The colors of the crossings' numbers 1, 2 and 3.
+pub const badges = [
+  TestColor { r: 143, g: 227, b: 212, a: 255 },
+  TestColor { r: 255, g: 217, b: 138, a: 255 },
+  TestColor { r: 185, g: 195, b: 255, a: 255 },
+]
+
+pub fn is_skin(color: TestColor) -> Bool {
+  color.a == 255 and color.r > color.g + 20 and color.b > color.g - 10
+}
+
+// Whether a glove's thumb is drawn for a pinch at this pixel.
+pub fn is_pinched_at(tab: BrowserTab, x: F64, y: F64) -> Bool {
+  thumb = tab.color_at(css(tank), x + 3.0, y - 2.0)
+  thumb.a == 255 and thumb.g > thumb.b + 50
+}

@@ -1,7 +1,9 @@
 // A resting hagfish is clear of the controls, and can be grabbed anywhere.
 import random
 import test_tabs { BoundingBox, BrowserTab, becomes_true, css, wait }
-import ./page_helpers { comes_to, headline, is_on, open_device, sideways, tank, turn, upright }
+import ./page_helpers {
+  comes_to, headline, is_on, open_exhibit, sideways, tank, tap, turn, upright,
+}
 import ./tank as tanks { Tank }
 
 with test_tabs
@@ -29,9 +31,7 @@ fn expect_grabs_all_along(tab: BrowserTab, has_touch: Bool) {
       tab.finger_down(css(tank), x, y)
       tab.finger_up()
     } else {
-      tab.point_at(css(tank), x, y)
-      tab.pointer_down()
-      tab.pointer_up()
+      tap(tab, (x, y))
     }
 
     expect tab.count(css(".grip")) == 1
@@ -43,7 +43,7 @@ fn expect_grabs_all_along(tab: BrowserTab, has_touch: Bool) {
 test "on a sideways phone it can be tapped all along, at first and after an escape" {
   set_time_limit(4m)
   (window, has_touch) = each((sideways, true), ((844, 340), true), (sideways, false))
-  tab = open_device(window, has_touch)
+  tab = open_exhibit(window: window, has_touch: has_touch)
   wait(14s)
   expect_grabs_all_along(tab, has_touch)
 
@@ -65,7 +65,7 @@ fn where_it_rests(tab: BrowserTab) -> BoundingBox {
 test "in a window of any size, no control is in the water where it rests" {
   set_time_limit(5m)
   has_touch = each(false, true)
-  tab = open_device(upright, has_touch)
+  tab = open_exhibit(window: upright, has_touch: has_touch)
   tab.set_frame_rate(5)
 
   // With or without an upright tank to replay.

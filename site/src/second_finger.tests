@@ -1,6 +1,8 @@
 // The buttons take a tap while another finger is down.
 import test_tabs { BrowserTab, css, wait }
-import ./page_helpers { chosen, comes_to, headline, is_on, neck, open_device, tank }
+import ./page_helpers {
+  chosen, comes_to, headline, is_on, is_pinched_at, neck, open_exhibit, tank, tap,
+}
 
 with test_tabs
 
@@ -11,7 +13,7 @@ fn tap_with_second_finger(tab: BrowserTab, target: Str) {
 }
 
 fn holding_its_neck() -> BrowserTab {
-  tab = open_device((1280, 800), true)
+  tab = open_exhibit(has_touch: true)
   tab.finger_down(css(tank), neck.0, neck.1 - 20.0)
   expect tab.count(css(".grip")) == 1
   tab
@@ -28,8 +30,7 @@ test "a second finger pauses, slows and lets go, and the first keeps hold until 
 
   tab.finger_move(css(tank), 700.0, 110.0)
   wait(4s)
-  thumb = tab.color_at(css(tank), 703.0, 108.0)
-  expect thumb.a == 255 and thumb.g > thumb.b + 50
+  expect is_pinched_at(tab, 700.0, 110.0)
   tap_with_second_finger(tab, "Let go")
   expect tab.count(css(".grip")) == 0
 }
@@ -62,19 +63,13 @@ const buttons = "button, summary"
 // Presses the button at this spot, by a finger or else by the mouse, and returns what then shows.
 fn outcome(tab: BrowserTab, opener: Str?, other: Other, spot: (F64, F64), by_finger: Bool) -> Text {
   prepare(tab, opener, other)
-  front = css(if opener == "About" { "dialog" } else { "main" })
-  corner = tab.bounding_box(front)
+  front = if opener == "About" { "dialog" } else { "main" }
+  corner = tab.bounding_box(css(front))
   (x, y) = (spot.0 - corner.x, spot.1 - corner.y)
-  if by_finger { tab.finger_down(front, x, y, finger: 2) }
+  if by_finger { tab.finger_down(css(front), x, y, finger: 2) }
   if other == :lands_later { tab.finger_down(css(tank), 20.0, 200.0) }
   if other == :lifts_sooner { tab.finger_up() }
-  if by_finger {
-    tab.finger_up(finger: 2)
-  } else {
-    tab.point_at(front, x, y)
-    tab.pointer_down()
-    tab.pointer_up()
-  }
+  if by_finger { tab.finger_up(finger: 2) } else { tap(tab, (x, y), within: front) }
 
   shown = "{tab.screen()} {tab.count(css(".grip"))} grips"
   if other != :lifts_sooner { tab.finger_up() }
@@ -110,7 +105,7 @@ test "every button does for a finger just what it does for a mouse, wherever ano
     ("Knot", ".choice", :drags),
     ("About", "dialog", :drags),
   )
-  tab = open_device((700, 760), true)
+  tab = open_exhibit(window: (700, 760), has_touch: true)
   prepare(tab, opener, other)
   boxes = tab.bounding_boxes(css("{within} :is({buttons})"))
   if other != :lands_later { tab.finger_up() }

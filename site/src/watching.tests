@@ -1,9 +1,8 @@
 // Watching a struggle again, on the page.
-import test_tabs { BoundingBox, BrowserTab, becomes_true, css, open_blank_tab, wait }
+import test_tabs { BoundingBox, BrowserTab, becomes_true, css, wait }
 import ./page_helpers {
   chosen, comes_to, expect_on_screen, hands_on, headline, is_in_tank, is_on, listed_crossings, neck,
-  open_exhibit, open_phone, score, sideways, tank, tank_fills_window, tap, turn, upright,
-  upright_picture,
+  open_exhibit, score, sideways, tank, tank_fills_window, tap, turn, upright, upright_picture, wide,
 }
 
 with test_tabs
@@ -21,7 +20,7 @@ fn let_it_escape(tab: BrowserTab) {
 
 test "an escape plays again from its start, and Next goes through its headlines" {
   set_time_limit(3m)
-  tab = open_phone(upright)
+  tab = open_exhibit(window: upright)
   expect tab.is_disabled("Watch again")
   let_it_escape(tab)
   tab.click("Watch again")
@@ -71,7 +70,7 @@ test "an escape plays again from its start, and Next goes through its headlines"
 
 test "nothing that's pressed in a replay reaches the live tank, which Escape goes back to" {
   set_time_limit(2m)
-  tab = open_phone(upright)
+  tab = open_exhibit(window: upright)
   tab.click("Hold its head")
   wait(5s)
   tab.click("Pause")
@@ -146,7 +145,7 @@ test "a hand that's being dragged when a replay starts keeps hold" {
 
 test "a visitor can carry on from a half-tied knot, and try another grip" {
   set_time_limit(3m)
-  tab = open_phone(upright)
+  tab = open_exhibit(window: upright)
   let_it_escape(tab)
 
   // The second click mustn't reach Carry on from here, which has just appeared.
@@ -171,7 +170,7 @@ test "a visitor can carry on from a half-tied knot, and try another grip" {
 
 test "a hand that held then can be tapped away after carrying on, even from the very start" {
   set_time_limit(2m)
-  tab = open_phone(upright)
+  tab = open_exhibit(window: upright)
   for button in ["About", "Start over", "Hold its head"] { tab.click(button) }
   wait(2s)
   for button in ["Watch again", "Carry on from here", "Watch again"] { tab.click(button) }
@@ -183,7 +182,7 @@ test "a hand that held then can be tapped away after carrying on, even from the 
 
 test "a replay keeps its own tank's shape, and so does carrying on from it, until it's free" {
   set_time_limit(3m)
-  tab = open_phone(upright)
+  tab = open_exhibit(window: upright)
   let_it_escape(tab)
   turn(tab, sideways)
   expect tank_fills_window(tab)
@@ -206,10 +205,7 @@ test "a replay keeps its own tank's shape, and so does carrying on from it, unti
 
 test "every control fits, live and in a replay, and the picture and Watch again are the same in both" {
   set_time_limit(3m)
-  tab = open_blank_tab()
-  if each(false, true) { tab.add_touch_screen() }
-  tab.visit("/")
-  tab.set_frame_rate(20)
+  tab = open_exhibit(has_touch: each(false, true))
   tab.click("Hold its head")
   wait(2s)
   tab.click("Pause")
@@ -237,29 +233,22 @@ test "every control fits, live and in a replay, and the picture and Watch again 
   }
 }
 
-// Presses whatever is at this spot in the window.
-fn press_at(tab: BrowserTab, x: F64, y: F64) {
-  tab.point_at(css("main"), x, y)
-  tab.pointer_down()
-  tab.pointer_up()
-}
-
 test "a second press where Watch again was starts the replay over, even after a phone has turned" {
   set_time_limit(3m)
   (window, later) =
-    each(((1280, 800), (1280, 800)), (upright, upright), (sideways, sideways), (upright, sideways))
-  tab = open_phone(window)
+    each((wide, wide), (upright, upright), (sideways, sideways), (upright, sideways))
+  tab = open_exhibit(window: window)
   tab.click("Hold its head")
   expect comes_to(tab, "It got away")
   turn(tab, later)
   button = tab.bounding_box("Watch again")
-  (x, y) = (button.x + button.width / 2.0, button.y + button.height / 2.0)
-  press_at(tab, x, y)
+  spot = (button.x + button.width / 2.0, button.y + button.height / 2.0)
+  tap(tab, spot, within: "main")
   start = badge(tab).lower_ascii()
   expect start.starts_with("replay 0.0 of 10.") and tab.bounding_box("Watch again") == button
   wait(3s)
   expect position(tab).is_near(3.0, 0.1) and not tab.is_visible("Knot")
-  press_at(tab, x, y)
+  tap(tab, spot, within: "main")
   expect badge(tab).lower_ascii() == start
   tab.click("Back to the tank")
   expect headline(tab) == "It got away" and tab.bounding_box("Watch again") == button
@@ -268,7 +257,7 @@ test "a second press where Watch again was starts the replay over, even after a 
 
 test "About fits a phone during a replay, and Escape there leaves the replay be" {
   set_time_limit(2m)
-  tab = open_phone(upright)
+  tab = open_exhibit(window: upright)
   tab.click("Hold its head")
   wait(2s)
   for button in ["Watch again", "About"] { tab.click(button) }
@@ -278,10 +267,7 @@ test "About fits a phone during a replay, and Escape there leaves the replay be"
 }
 
 test "on an upright touch screen, no button covers any of the tank's foot" {
-  tab = open_blank_tab()
-  tab.add_touch_screen()
-  tab.visit("/")
-  turn(tab, upright)
+  tab = open_exhibit(window: upright, has_touch: true)
   picture = tab.bounding_box(css(tank))
   expect not tab.bounding_boxes(css(".controls .group")).any(group => group.overlaps(picture))
 }
