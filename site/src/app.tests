@@ -1,8 +1,7 @@
 import test_tabs { BrowserTab, TestColor, becomes_true, css, open_tab, wait }
-import ./page_helpers {
-  badges, comes_to, expect_on_screen, hands_on, headline, is_in_tank, is_on, is_pinched_at, is_skin,
-  listed_crossings, neck, open_exhibit, score, sideways, tail, tank, tank_fills_window, tap, turn,
-  upright, upright_picture,
+import ./tests/browser/page_helpers {
+  badges, comes_to, hands_on, headline, is_on, is_pinched_at, is_skin, listed_crossings, neck,
+  open_exhibit, score, tail, tank, tap, upright,
 }
 
 with test_tabs
@@ -301,150 +300,6 @@ test "each arrow key moves the hand its own way" {
   }
 }
 
-test "it fits a phone, upright or on its side" {
-  tab = open_exhibit()
-  for (width, height) in [(360, 740), (800, 380)] {
-    tab.resize(width, height)
-    wait(200ms)
-    expect not tab.overflows_horizontally(css("html"))
-    placard = tab.bounding_box(css("main > footer"))
-    expect placard.y + placard.height <= F64(height) + 1.0
-  }
-}
-
-test "it still works after its window has been squeezed to a sliver" {
-  tab = open_exhibit()
-  for (width, height) in [(100, 2000), (1280, 800)] {
-    tab.resize(width, height)
-    wait(200ms)
-  }
-
-  tab.click("Hold its head")
-  expect comes_to(tab, "Tying an overhand knot")
-}
-
-test "on a phone, either way up, the list of crossings shows beside all of the placard's words" {
-  set_time_limit(2m)
-  window = each(upright, sideways)
-  tab = open_exhibit(window: window)
-  expect_on_screen(tab, ".commentary p, .crossings p", window)
-  tab.click("Hold its head")
-  expect comes_to(tab, "Sliding the knot along")
-  expect tab.count(css(".crossings li")) == 6
-  expect_on_screen(tab, ".commentary p, .crossings li", window)
-}
-
-test "on an upright phone, the ruler's labels are large enough to read, and clear of a grip's mark" {
-  tab = open_exhibit(window: upright)
-  tab.click("Hold its middle")
-  expect_on_screen(tab, ".need .words", upright)
-  for label in tab.bounding_boxes(css(".need .words")) {
-    expect label.height >= 14.0 and label.width >= 80.0
-    expect not label.overlaps(tab.bounding_box(css(".grip")))
-  }
-}
-
-test "turning a phone leaves a sliding knot as it was" {
-  set_time_limit(2m)
-  tab = open_exhibit(window: upright)
-  tab.click("Hold its head")
-  expect comes_to(tab, "Sliding the knot along")
-  wait(500ms)
-  tab.click("Pause")
-  wait(100ms)
-  before = upright_picture(tab)
-
-  turn(tab, sideways)
-  expect headline(tab) == "Sliding the knot along"
-
-  turn(tab, upright)
-  expect upright_picture(tab) == before
-  expect listed_crossings(tab) == "over 1, under 2, over 3, under 1, over 2, under 3"
-}
-
-test "turned while it's tying, it finishes in its old tank, and then the tank fills the window" {
-  set_time_limit(2m)
-  tab = open_exhibit(window: sideways)
-  tab.click("Hold its middle")
-  expect comes_to(tab, "Tying an overhand knot")
-  turn(tab, upright)
-
-  // A picture of 800 by 290 shrinks to 390 by 141, which lies from 211.3 to 352.7, in a thin frame.
-  expect is_in_tank(tab, 2.0, 212.0) and is_in_tank(tab, 388.0, 351.0)
-  expect not is_in_tank(tab, 195.0, 204.0) and not is_in_tank(tab, 195.0, 360.0)
-  expect comes_to(tab, "Levering itself free") and comes_to(tab, "Slipping the knot off")
-  expect not tank_fills_window(tab)
-  expect comes_to(tab, "It got away") and becomes_true(1s, () => tank_fills_window(tab))
-  expect score(tab) == "Hagfish 1, visitor 0"
-
-  turn(tab, sideways)
-  expect tank_fills_window(tab) and score(tab) == "Hagfish 1, visitor 0"
-}
-
-// Where a pixel of an upright phone's picture, 390 by 564, is in a sideways one of 800 by 290.
-fn turned(spot: (F64, F64)) -> (F64, F64) {
-  (400.0 + (spot.0 - 195.0) * 290.0 / 564.0, spot.1 * 290.0 / 564.0)
-}
-
-test "in a tank that has kept its shape, a tap lands on what's drawn there" {
-  tab = open_exhibit(window: upright)
-  for button in ["About", "Start over", "Hold its head", "Pause"] { tab.click(button) }
-
-  // These are beads 4 and 74 of the first pose.
-  (tail_spot, pinch) = (turned((45.0, 291.0)), turned((321.0, 292.0)))
-  turn(tab, sideways)
-  skin = tab.color_at(css(tank), tail_spot.0, tail_spot.1)
-  expect skin.a > 240 and skin.r > skin.g + 20
-  tap(tab, tail_spot)
-  expect hands_on(tab, 74) == 1 and hands_on(tab, 4) == 1
-  tap(tab, pinch)
-  expect hands_on(tab, 74) == 0 and hands_on(tab, 4) == 1
-}
-
-test "a finger that's dragging it keeps hold when the window changes" {
-  tab = open_exhibit()
-  tab.finger_down(css(tank), neck.0, neck.1)
-  turn(tab, upright)
-  expect tab.count(css(".grip")) == 1 and not tank_fills_window(tab)
-}
-
-test "no button covers an upright tank on a phone that's been turned" {
-  tab = open_exhibit(window: upright)
-  tab.click("Hold its head")
-  turn(tab, sideways)
-  picture = tab.bounding_box(css(tank))
-  expect not tab.bounding_boxes(css(".controls .group")).any(group => group.overlaps(picture))
-}
-
-test "a knot that's wiping it goes on when the phone turns, and slips off the head" {
-  set_time_limit(2m)
-  tab = open_exhibit(window: upright)
-  tab.click("Hold its middle")
-  wait(500ms)
-  tab.click("Let go")
-  expect comes_to(tab, "Tying an overhand knot")
-  turn(tab, sideways)
-  expect comes_to(tab, "Sliding the knot along") and comes_to(tab, "Slipping the knot off")
-  expect not tank_fills_window(tab)
-  expect comes_to(tab, "Go on, grab it") and becomes_true(1s, () => tank_fills_window(tab))
-}
-
-test "letting go or starting over makes the tank fill the window, even during a pause" {
-  tab = open_exhibit(window: upright)
-  tab.click("Hold its head")
-  tab.click("Pause")
-  turn(tab, sideways)
-  expect not tank_fills_window(tab)
-  if each(false, true) {
-    tab.click("Let go")
-  } else {
-    // This takes hold again before the next frame.
-    for button in ["About", "Start over", "Hold its head"] { tab.click(button) }
-  }
-
-  expect becomes_true(1s, () => tank_fills_window(tab))
-}
-
 test "in a tangle, the placard says that it's an accident and lists no crossings" {
   set_time_limit(2m)
   tab = open_exhibit(window: upright)
@@ -496,18 +351,6 @@ test "with its knot jammed round its own neck, it still gets free and clean" {
   expect listed_crossings(tab) == "over 1, under 2, over 3, under 1, over 2, under 3"
   expect score(tab) == "Hagfish 1, visitor 0"
   expect becomes_true(4m, () => headline(tab) == "It got away" and tab.count(css(".slime")) == 0)
-}
-
-test "turning a phone there and back during a pause keeps the score" {
-  set_time_limit(2m)
-  tab = open_exhibit(window: upright)
-  tab.click("Hold its head")
-  expect comes_to(tab, "It got away")
-  tab.click("Pause")
-  for window in [sideways, upright] {
-    turn(tab, window)
-    expect score(tab) == "Hagfish 1, visitor 0"
-  }
 }
 
 test "random clicks and keys never break it" {

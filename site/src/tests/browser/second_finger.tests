@@ -35,6 +35,20 @@ test "a second finger pauses, slows and lets go, and the first keeps hold until 
   expect tab.count(css(".grip")) == 0
 }
 
+test "a second finger can choose while the first is dragging it" {
+  set_time_limit(2m)
+  tab = open_exhibit()
+  tab.finger_down(css(tank), neck.0, neck.1)
+  for target in ["Knot", "Figure-eight"] {
+    wait(400ms)
+    tab.finger_down(target, 20.0, 15.0, finger: 2)
+    tab.finger_up(finger: 2)
+  }
+
+  expect chosen(tab) == "Figure-eight" and tab.attribute("Knot", "aria-expanded") == "false"
+  expect comes_to(tab, "Tying a figure-eight knot") and tab.count(css(".grip")) == 1
+}
+
 test "a second finger chooses and replays after it has escaped from the first" {
   set_time_limit(2m)
   tab = holding_its_neck()

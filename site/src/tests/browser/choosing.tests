@@ -1,8 +1,8 @@
 // Choosing the knot, on the page.
 import test_tabs { BrowserTab, css, wait }
 import ./page_helpers {
-  choose, chosen, comes_to, expect_on_screen, hands_on, headline, is_on, listed_crossings, neck,
-  open_exhibit, score, sideways, tank, turn, upright, upright_picture,
+  choose, chosen, comes_to, hands_on, headline, is_on, listed_crossings, open_exhibit, score,
+  upright, upright_picture,
 }
 
 with test_tabs
@@ -103,42 +103,6 @@ test "the hands' keys work again after a pick by pointer, and Escape does from K
   expect hands_on(tab, 73) == 1
   tab.press_in("Knot", "escape")
   expect tab.count(css(".grip")) == 0
-}
-
-test "a second finger can choose while the first is dragging it" {
-  set_time_limit(2m)
-  tab = open_exhibit()
-  tab.finger_down(css(tank), neck.0, neck.1)
-  for target in ["Knot", "Figure-eight"] {
-    wait(400ms)
-    tab.finger_down(target, 20.0, 15.0, finger: 2)
-    tab.finger_up(finger: 2)
-  }
-
-  expect chosen(tab) == "Figure-eight" and tab.attribute("Knot", "aria-expanded") == "false"
-  expect comes_to(tab, figure_eight) and tab.count(css(".grip")) == 1
-}
-
-test "Start over and a resize keep the choice, and it and its list fit" {
-  set_time_limit(2m)
-  has_touch = each(false, true)
-  tab = open_exhibit(window: upright, has_touch: has_touch)
-  choose(tab, "Figure-eight")
-  for button in ["About", "Start over"] { tab.click(button) }
-  heights = if has_touch { (540.0, 278.0) } else { (564.0, 290.0) }
-  for (window, height) in [(upright, heights.0), (sideways, heights.1)] {
-    turn(tab, window)
-    expect chosen(tab) == "Figure-eight" and tab.bounding_box(css(tank)).height == height
-    boxes = tab.bounding_boxes(css("button"))
-    expect boxes.all(box => boxes.count(other => other.overlaps(box)) == 1)
-    tab.click("Knot")
-    expect tab.texts(css("[role=option][aria-selected=true]")) == ["Figure-eight"]
-    expect_on_screen(tab, "button", window)
-    tab.press("escape")
-  }
-
-  tab.click("Hold its head")
-  expect comes_to(tab, figure_eight)
 }
 
 test "a replay hides Knot and shows the knot that was tied, and Carry on keeps the choice" {

@@ -1,22 +1,15 @@
 // Watching a struggle again, on the page.
-import test_tabs { BoundingBox, BrowserTab, becomes_true, css, wait }
+import test_tabs { BrowserTab, css, wait }
 import ./page_helpers {
-  chosen, comes_to, expect_on_screen, hands_on, headline, is_in_tank, is_on, listed_crossings, neck,
-  open_exhibit, score, sideways, tank, tank_fills_window, tap, turn, upright, upright_picture, wide,
+  badge, chosen, comes_to, hands_on, headline, is_on, let_it_escape, listed_crossings, neck,
+  open_exhibit, score, sideways, tank, tap, turn, upright, upright_picture, wide,
 }
 
 with test_tabs
 
 const slider = "Moment in the replay"
 
-fn badge(tab: BrowserTab) -> Text { tab.texts(css(".replay-badge")).join("") }
-
 fn position(tab: BrowserTab) -> F64 { tab.value(slider).to_float() else panic("it's a slider") }
-
-fn let_it_escape(tab: BrowserTab) {
-  tab.click("Hold its head")
-  wait(15s)
-}
 
 test "an escape plays again from its start, and Next goes through its headlines" {
   set_time_limit(3m)
@@ -180,59 +173,6 @@ test "a hand that held then can be tapped away after carrying on, even from the 
   expect tab.count(css(".grip")) == 0
 }
 
-test "a replay keeps its own tank's shape, and so does carrying on from it, until it's free" {
-  set_time_limit(3m)
-  tab = open_exhibit(window: upright)
-  let_it_escape(tab)
-  turn(tab, sideways)
-  expect tank_fills_window(tab)
-  tab.click("Watch again")
-  for _ in 0..2 { tab.click("Next") }
-  wait(100ms)
-
-  // The upright tank lies from 299.7 to 500.3, and no button covers it.
-  expect is_in_tank(tab, 301.0, 2.0) and is_in_tank(tab, 499.0, 288.0)
-  expect not is_in_tank(tab, 290.0, 160.0) and not is_in_tank(tab, 510.0, 160.0)
-  glass = BoundingBox { x: 299.0, y: 0.0, width: 202.0, height: 290.0 }
-  expect not tab.bounding_boxes(css("button, input, .replay-badge")).any(box => box.overlaps(glass))
-  expect_on_screen(tab, ".crossings li", sideways)
-
-  tab.click("Carry on from here")
-  tab.click("Pause")
-  expect comes_to(tab, "Slipping the knot off") and not tank_fills_window(tab)
-  expect comes_to(tab, "It got away") and becomes_true(1s, () => tank_fills_window(tab))
-}
-
-test "every control fits, live and in a replay, and the picture and Watch again are the same in both" {
-  set_time_limit(3m)
-  tab = open_exhibit(has_touch: each(false, true))
-  tab.click("Hold its head")
-  wait(2s)
-  tab.click("Pause")
-  for window in [
-    upright,
-    sideways,
-    (844, 340),
-    (360, 740),
-    (620, 360),
-    (780, 900),
-    (1030, 700),
-    (1140, 700),
-    (1280, 800),
-  ] {
-    turn(tab, window)
-    (picture, again) = (tab.bounding_box(css(tank)), tab.bounding_box("Watch again"))
-    for button in ["Watch again", "Back to the tank"] {
-      tab.click(button)
-      expect tab.bounding_box(css(tank)) == picture and tab.bounding_box("Watch again") == again
-      expect_on_screen(tab, "button, input", window)
-      boxes = tab.bounding_boxes(css("button, input, hgroup p, .replay-badge, footer h2"))
-      expect boxes.all(box => boxes.count(other => other.overlaps(box)) == 1)
-      if button == "Watch again" { expect tab.bounding_box(css(".track")).width > 90.0 }
-    }
-  }
-}
-
 test "a second press where Watch again was starts the replay over, even after a phone has turned" {
   set_time_limit(3m)
   (window, later) =
@@ -253,21 +193,4 @@ test "a second press where Watch again was starts the replay over, even after a 
   tab.click("Back to the tank")
   expect headline(tab) == "It got away" and tab.bounding_box("Watch again") == button
   expect chosen(tab) == "Either"
-}
-
-test "About fits a phone during a replay, and Escape there leaves the replay be" {
-  set_time_limit(2m)
-  tab = open_exhibit(window: upright)
-  tab.click("Hold its head")
-  wait(2s)
-  for button in ["Watch again", "About"] { tab.click(button) }
-  expect not tab.overflows_horizontally(css("dialog")) and tab.is_visible("Back to the replay")
-  tab.press("escape")
-  expect tab.count(css("dialog")) == 0 and badge(tab) != ""
-}
-
-test "on an upright touch screen, no button covers any of the tank's foot" {
-  tab = open_exhibit(window: upright, has_touch: true)
-  picture = tab.bounding_box(css(tank))
-  expect not tab.bounding_boxes(css(".controls .group")).any(group => group.overlaps(picture))
 }

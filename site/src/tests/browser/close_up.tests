@@ -1,7 +1,7 @@
 // The close-up, on the page.
 import test_tabs { BoundingBox, BrowserTab, TestColor, css, wait }
 import ./page_helpers {
-  badges, comes_to, headline, is_on, is_skin, open_exhibit, sideways, tank, upright,
+  badge, badges, comes_to, headline, is_on, is_skin, open_exhibit, sideways, tank, upright,
 }
 
 with test_tabs

@@ -115,3 +115,10 @@ pub fn is_pinched_at(tab: BrowserTab, x: F64, y: F64) -> Bool {
   thumb = tab.color_at(css(tank), x + 3.0, y - 2.0)
   thumb.a == 255 and thumb.g > thumb.b + 50
 }
+
+pub fn badge(tab: BrowserTab) -> Text { tab.texts(css(".replay-badge")).join("") }
+
+pub fn let_it_escape(tab: BrowserTab) {
+  tab.click("Hold its head")
+  wait(15s)
+}
