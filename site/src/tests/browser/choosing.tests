@@ -1,4 +1,4 @@
-// Choosing the knot, on the page.
+// Choosing the knot with the Knot control.
 import test_tabs { BrowserTab, css, wait }
 import ./page_helpers {
   choose, chosen, comes_to, hands_on, headline, is_on, listed_crossings, open_exhibit, score,

@@ -122,3 +122,10 @@ pub fn let_it_escape(tab: BrowserTab) {
   tab.click("Hold its head")
   wait(15s)
 }
+
+// Drags the neck to a spot in open water, and keeps hold of it there.
+pub fn hold_in_the_open(tab: BrowserTab) {
+  tab.point_at(css(tank), neck.0, neck.1)
+  tab.pointer_down()
+  tab.point_at(css(tank), 700.0, 200.0)
+}

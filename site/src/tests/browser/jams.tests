@@ -1,0 +1,29 @@
+// What the page shows of a knot that jams.
+import test_tabs { becomes_true, css, wait }
+import ./page_helpers { comes_to, headline, listed_crossings, open_exhibit, score }
+
+with test_tabs
+
+test "with its knot jammed round its own neck, it still gets free and clean" {
+  set_time_limit(5m)
+  tab = open_exhibit(window: (800, 1000))
+
+  // At this rate, each frame is exactly the longest that the page plays.
+  tab.set_frame_rate(10)
+  wait(200ms)
+  for button in ["Pause", "About", "Start over", "Pause"] { tab.click(button) }
+  wait(100ms * 278)
+  for (button, left, down) in [("Hold its head", 1, 10), ("Hold its tail", 8, 7)] {
+    tab.click(button)
+    for _ in 0..left { tab.press("left") }
+    for _ in 0..down { tab.press("down") }
+  }
+
+  // The tank's time goes at half the rate of the test's.
+  expect becomes_true(1m, () => headline(tab) == "The knot has jammed")
+  expect comes_to(tab, "Wriggling out, knot and all") and tab.count(css(".grip")) == 2
+  expect comes_to(tab, "Working the knot loose") and tab.count(css(".grip")) == 0
+  expect listed_crossings(tab) == "over 1, under 2, over 3, under 1, over 2, under 3"
+  expect score(tab) == "Hagfish 1, visitor 0"
+  expect becomes_true(4m, () => headline(tab) == "It got away" and tab.count(css(".slime")) == 0)
+}
