@@ -82,20 +82,6 @@ test "About fits a phone during a replay, and Escape there leaves the replay be"
   expect tab.count(css("dialog")) == 0 and badge(tab) != ""
 }
 
-test "no button covers an upright tank on a phone that's been turned" {
-  tab = open_exhibit(window: upright)
-  tab.click("Hold its head")
-  turn(tab, sideways)
-  picture = tab.bounding_box(css(tank))
-  expect not tab.bounding_boxes(css(".controls .group")).any(group => group.overlaps(picture))
-}
-
-test "on an upright touch screen, no button covers any of the tank's foot" {
-  tab = open_exhibit(window: upright, has_touch: true)
-  picture = tab.bounding_box(css(tank))
-  expect not tab.bounding_boxes(css(".controls .group")).any(group => group.overlaps(picture))
-}
-
 fn is_body(tab: BrowserTab, x: F64, y: F64) -> Bool {
   color = tab.color_at(css(tank), x, y)
   color.a == 255 and color.r > color.g
@@ -150,6 +136,22 @@ fn where_it_rests(tab: BrowserTab) -> BoundingBox {
   BoundingBox { ..picture, y: picture.y + framing.origin.y - height, height }
 }
 
+fn expect_controls_clear(tab: BrowserTab, window: (Int, Int), has_touch: Bool) {
+  (width, height) = window
+  is_large = (width > 768 and height >= 736) or (width > 992 and height >= 560)
+  picture = tab.bounding_box(css(tank))
+  are_on_picture = tab.bounding_boxes(css(".controls .group")).any(group => group.overlaps(picture))
+  expect are_on_picture == (is_large and not has_touch)
+
+  // A browser gives a finger's tap to a button that it misses by up to this many pixels.
+  margin = if has_touch { 16.0 } else { 0.0 }
+  water = where_it_rests(tab)
+  clear = BoundingBox { ..water, height: water.height + margin }
+  controls = tab.bounding_boxes(css(".controls .group, button"))
+  expect not controls.any(control => control.overlaps(clear))
+  expect controls.all(control => control.y + control.height <= F64(height))
+}
+
 test "in a window of any size, no control is in the water where it rests" {
   set_time_limit(5m)
   has_touch = each(false, true)
@@ -164,17 +166,19 @@ test "in a window of any size, no control is in the water where it rests" {
     expect becomes_true(1m, () => tab.count(css(".knot")) == 0)
   }
 
-  // A browser gives a finger's tap to a button that it misses by up to this many pixels.
-  margin = if has_touch { 16.0 } else { 0.0 }
   tab.click("Pause")
   var rng = random.new(1), windows: List<(Int, Int)> = [sideways, (844, 340), (568, 320)]
+
+  // These have the thinnest sand that the controls ever lie on.
+  windows.extend([(769, 736), (993, 560)])
   for _ in 0..60 { windows.push((320 + rng.below(1100), 320 + rng.below(600))) }
-  for window in windows {
+  for window in windows + [upright] {
     turn(tab, window)
-    water = where_it_rests(tab)
-    clear = BoundingBox { ..water, height: water.height + margin }
-    controls = tab.bounding_boxes(css(".controls .group, button"))
-    expect not controls.any(control => control.overlaps(clear))
-    expect controls.all(control => control.y + control.height <= F64(window.1))
+    expect_controls_clear(tab, window, has_touch)
   }
+
+  // A tank that keeps its upright shape is no more covered than one that fills the window.
+  tab.click("Hold its head")
+  turn(tab, sideways)
+  expect_controls_clear(tab, sideways, has_touch)
 }
