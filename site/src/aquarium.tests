@@ -1,9 +1,8 @@
 import math
 import ./commentary
 import ./crossings
+import ./helpers { laptop }
 import ./physics { body_radius }
-
-fn laptop() -> Aquarium { Aquarium(Tank.shaped(1.9)) }
 
 test "a hagfish that's put down sinks, and lies draped over the rocks" {
   var aquarium = laptop()

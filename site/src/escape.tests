@@ -5,14 +5,12 @@ import ./body { Bead }
 import ./commentary
 import ./crossings
 import ./hagfish { Hand }
-import ./helpers { haul_over_the_rocks, meddle, tangle_of, time_to_haul }
+import ./helpers { frame, hauled_over_the_rocks, meddle, tangle_of }
 import ./instinct { Activity }
 import ./knots { Kind }
 import ./physics { tick }
 import ./tank { Tank }
 import ./vector { Vector, along }
-
-const frame = 1.0 / 30.0
 
 fn held_at(beads: [Bead], aspect: F64 = 2.0) -> Aquarium {
   var aquarium = Aquarium(Tank.shaped(aspect))
@@ -22,7 +20,7 @@ fn held_at(beads: [Bead], aspect: F64 = 2.0) -> Aquarium {
 
 // Plays a frame. The body has to be really knotted while it has a whole knot, and really untied as
 // soon as a knot has gone.
-fn play_frame(edit aquarium: Aquarium) {
+fn play_checking_tied(edit aquarium: Aquarium) {
   had_knot = aquarium.fish.knot is not none
   aquarium.advance(frame)
   if aquarium.fish.has_whole_knot() {
@@ -39,7 +37,7 @@ fn play_out(edit aquarium: Aquarium, within: F64 = 16.0) -> List<Activity> {
   while aquarium.is_struggling() {
     expect aquarium.seconds < deadline
     if story.last() != aquarium.activity() { story.push(aquarium.activity()) }
-    play_frame(edit aquarium)
+    play_checking_tied(edit aquarium)
   }
 
   story
@@ -49,7 +47,7 @@ fn play_until(edit aquarium: Aquarium, activity: Activity) {
   deadline = aquarium.seconds + 20.0
   while aquarium.activity() != activity {
     expect aquarium.seconds < deadline
-    play_frame(edit aquarium)
+    play_checking_tied(edit aquarium)
   }
 }
 
@@ -456,16 +454,9 @@ test "what the placard says of the room that it needs, and of a fancier knot, su
   expect commentary.caption(aquarium).detail.ends_with(hint)
 }
 
-fn hauled_into_a_stray_knot() -> Aquarium {
-  var aquarium = held_at([], aspect: 1.0)
-  aquarium.advance(time_to_haul)
-  haul_over_the_rocks(edit aquarium)
-  aquarium
-}
-
 test "it gets free even when its knot has jammed against a stray one, behind a rock" {
   set_time_limit(2m)
-  var aquarium = hauled_into_a_stray_knot()
+  var aquarium = hauled_over_the_rocks()
   var has_jammed = false
   while aquarium.fish.is_held() {
     expect aquarium.seconds < 75.0
@@ -483,7 +474,7 @@ fn headline_at(edit aquarium: Aquarium, seconds: F64) -> Text {
 
 test "the placard owns up to a stray knot, except while the hagfish has one of its own" {
   set_time_limit(2m)
-  var aquarium = hauled_into_a_stray_knot()
+  var aquarium = hauled_over_the_rocks()
   expect headline_at(edit aquarium, 30.0) == "Tying a figure-eight knot"
   expect headline_at(edit aquarium, 45.5) == "In a tangle" and aquarium.fish.is_held()
   expect commentary.caption(aquarium).detail.ends_with("strayed through a loop of itself.")

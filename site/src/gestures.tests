@@ -1,6 +1,5 @@
+import ./helpers { laptop }
 import ./tank { Tank }
-
-fn laptop() -> Aquarium { Aquarium(Tank.shaped(1.9)) }
 
 fn tap(edit gestures: Gestures, edit aquarium: Aquarium, place: Vector) {
   expect gestures.press(edit aquarium, 1, place, 0.0)

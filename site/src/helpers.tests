@@ -6,6 +6,11 @@ import ./tank { Tank }
 import ./true_knots
 import ./vector { Vector }
 
+// In seconds.
+pub const frame = 1.0 / 30.0
+
+pub fn laptop() -> Aquarium { Aquarium(Tank.shaped(1.9)) }
+
 pub fn body_shaped(kind: Kind, start: Int, height: F64 = 0.0) -> Body {
   var beads = true_knots.laid_out(kind, start)
   for edit bead in beads {
@@ -37,13 +42,14 @@ pub fn meddle(edit aquarium: Aquarium, edit rng: Rng) {
 
 // As the tail is hauled over the rocks of a square tank, it goes through a loop of the body. That
 // takes these very numbers, so if the physics changes, search for others that jam the knot.
-pub const time_to_haul = 13.468803338153444
-
-pub fn haul_over_the_rocks(edit aquarium: Aquarium) {
+pub fn hauled_over_the_rocks() -> Aquarium {
+  var aquarium = Aquarium(Tank.shaped(1.0))
+  aquarium.advance(13.468803338153444)
   aquarium.grab(0, 74)
   aquarium.aim(0, Vector { x: -103.92502729572978, y: 68.4166745021656 })
   aquarium.grab(1, 10)
   aquarium.aim(1, Vector { x: -317.0088676026847, y: -31.759014737432867 })
+  aquarium
 }
 
 // With these very numbers, it ties its knot into a stray one, and it jams both ways.

@@ -1,9 +1,7 @@
 import random
 import ./gestures { Gestures }
-import ./helpers { haul_over_the_rocks, held_low_by_the_rocks, meddle, time_to_haul }
+import ./helpers { frame, hauled_over_the_rocks, held_low_by_the_rocks, meddle }
 import ./tank { Tank }
-
-const frame = 1.0 / 30.0
 
 fn area(left: Int, top: Int, right: Int, bottom: Int) -> Area { Area { left, top, right, bottom } }
 
@@ -29,7 +27,7 @@ const sideways = Room {
   title: area(12, 6, 217, 57),
 }
 
-const laptop = Room {
+const wide = Room {
   width: 1280,
   height: 664,
   controls: [area(28, 93, 194, 120), area(1128, 20, 1252, 90), area(28, 628, 1252, 660)],
@@ -57,7 +55,7 @@ fn shows(inset: Inset, aquarium: Aquarium, place: Vector, radius: F64) -> Bool {
 fn spread(values: [F64]) -> F64 { (values.max() else 0.0) - (values.min() else 0.0) }
 
 // Plays a frame, and checks all that's promised of the inset at every moment.
-fn play_frame(edit aquarium: Aquarium, edit followed: Inset?, room: Room) {
+fn play_checking_inset(edit aquarium: Aquarium, edit followed: Inset?, room: Room) {
   aquarium.advance(frame)
   followed = follow(followed, aquarium, room)
   expect (followed is none) == (aquarium.fish.knot is none)
@@ -90,13 +88,13 @@ fn play_frame(edit aquarium: Aquarium, edit followed: Inset?, room: Room) {
 
 test "in a plain escape it shows the whole stretch and the fingers, and jumps once at most" {
   set_time_limit(3m)
-  (room, bead) = (each(upright, touch_screen, sideways, laptop), each(8, 44, 74))
+  (room, bead) = (each(upright, touch_screen, sideways, wide), each(8, 44, 74))
   var aquarium = held_in(room, bead), inset: Inset? = none
   for _ in 0..2 {
     var jumps = 0
     while aquarium.is_struggling() {
       (before, center) = (inset, aquarium.knot_center())
-      play_frame(edit aquarium, edit inset, room)
+      play_checking_inset(edit aquarium, edit inset, room)
       now = inset else continue
       if before is some(was) and was.distance_to(now) > now.side / 5 { jumps += 1 }
 
@@ -126,11 +124,11 @@ test "in a plain escape it shows the whole stretch and the fingers, and jumps on
 
 test "it follows a chosen figure-eight that's tied right up against the fingers" {
   set_time_limit(3m)
-  room = each(upright, touch_screen, sideways, laptop)
+  room = each(upright, touch_screen, sideways, wide)
   var aquarium = held_in(room, each(8, 44)), inset: Inset? = none
   aquarium.choose_knot(:figure_eight)
   while aquarium.is_struggling() {
-    play_frame(edit aquarium, edit inset, room)
+    play_checking_inset(edit aquarium, edit inset, room)
     (some(now), some(knot)) = (inset, aquarium.fish.knot) else continue
     for hand, glove in aquarium.gloves {
       if aquarium.fish.grips[hand] == knot.end() { expect shows(now, aquarium, glove.place, 0.0) }
@@ -140,27 +138,25 @@ test "it follows a chosen figure-eight that's tied right up against the fingers"
 
 test "however roughly the hagfish is handled, the inset has all of the knot and keeps clear" {
   set_time_limit(3m)
-  room = each(upright, touch_screen, sideways, laptop)
+  room = each(upright, touch_screen, sideways, wide)
   var rng = random.new(each(1, 2, 3))
   var aquarium = held_in(room, 74), inset: Inset? = none
   for step in 0..600 {
     if step % 15 == 0 { meddle(edit aquarium, edit rng) }
-    play_frame(edit aquarium, edit inset, room)
+    play_checking_inset(edit aquarium, edit inset, room)
   }
 }
 
 test "it follows a knot that has jammed both ways, until that's worked loose" {
   set_time_limit(2m)
   var aquarium = held_low_by_the_rocks(), inset: Inset? = none
-  while aquarium.is_struggling() { play_frame(edit aquarium, edit inset, laptop) }
+  while aquarium.is_struggling() { play_checking_inset(edit aquarium, edit inset, wide) }
 }
 
 test "a tangle has no close-up" {
   set_time_limit(2m)
-  var aquarium = Aquarium(Tank.shaped(1.0)), inset: Inset? = none
-  aquarium.advance(time_to_haul)
-  haul_over_the_rocks(edit aquarium)
-  while aquarium.seconds < 50.0 { play_frame(edit aquarium, edit inset, laptop) }
+  var aquarium = hauled_over_the_rocks(), inset: Inset? = none
+  while aquarium.seconds < 50.0 { play_checking_inset(edit aquarium, edit inset, wide) }
   expect aquarium.lookout.sees_tangle and inset is none
 }
 

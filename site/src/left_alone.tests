@@ -2,16 +2,14 @@
 import random
 import ./aquarium { Aquarium }
 import ./commentary
-import ./helpers { haul_over_the_rocks, held_low_by_the_rocks, meddle, tangle_of, time_to_haul }
+import ./helpers { frame, hauled_over_the_rocks, held_low_by_the_rocks, meddle, tangle_of }
 import ./knots { Kind }
-import ./tank { Tank }
 import ./vector { Vector }
 
-const frame = 1.0 / 30.0
 const two_minutes = 120.0
 
 // Plays a frame, and checks that whatever it does is a move of its own.
-fn play_frame(edit aquarium: Aquarium) {
+fn play_checking_moves(edit aquarium: Aquarium) {
   before = copy aquarium
   aquarium.advance(frame)
   expect aquarium.ticks > before.ticks
@@ -43,21 +41,19 @@ fn expect_free_and_clean(edit aquarium: Aquarium) {
   left_at = aquarium.seconds
   while aquarium.fish.is_held() {
     expect aquarium.seconds < left_at + two_minutes
-    play_frame(edit aquarium)
+    play_checking_moves(edit aquarium)
   }
 
   freed_at = aquarium.seconds
   while not is_clean(aquarium) {
     expect aquarium.seconds < freed_at + two_minutes
-    play_frame(edit aquarium)
+    play_checking_moves(edit aquarium)
   }
 }
 
 fn hauled_on_overhand() -> Aquarium {
-  var aquarium = Aquarium(Tank.shaped(1.0))
-  aquarium.advance(time_to_haul)
+  var aquarium = hauled_over_the_rocks()
   aquarium.choose_knot(:overhand)
-  haul_over_the_rocks(edit aquarium)
   aquarium
 }
 
@@ -72,7 +68,7 @@ test "with its knot jammed both ways it still gets free and clean, or just clean
   set_time_limit(3m)
   var aquarium = held_low_by_the_rocks()
   if each(false, true) {
-    for _ in 0..30 * 60 { play_frame(edit aquarium) }
+    for _ in 0..30 * 60 { play_checking_moves(edit aquarium) }
     for hand in 0..2 { aquarium.release(hand) }
   }
 
@@ -96,7 +92,7 @@ test "the placard follows a knot that jams both ways, whether the hands keep hol
       }
     }
 
-    play_frame(edit aquarium)
+    play_checking_moves(edit aquarium)
   }
 
   expect story[3..7] == [

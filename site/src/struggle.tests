@@ -1,10 +1,9 @@
 import random { Rng }
-import ./helpers { are_alike, meddle }
-import ./tank { Tank }
+import ./helpers { are_alike, laptop, meddle }
 import ./vector { Vector }
 
 fn held_by_the_head() -> Aquarium {
-  var aquarium = Aquarium(Tank.shaped(1.9))
+  var aquarium = laptop()
   aquarium.advance(0.3)
   aquarium.grab(0, 74)
   aquarium

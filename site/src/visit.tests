@@ -2,13 +2,12 @@ import random
 import ./body { Bead }
 import ./commentary
 import ./gestures { Gestures }
-import ./helpers { are_alike, haul_over_the_rocks, meddle, time_to_haul }
+import ./helpers { are_alike, frame, hauled_over_the_rocks, laptop, meddle }
 
-const frame = 1.0 / 30.0
 const head = 74
 const tail = 8
 
-fn laptop() -> Visit { Visit(Tank.shaped(1.9), :normal) }
+fn new_visit() -> Visit { Visit(laptop().tank, :normal) }
 
 // As the buttons do it.
 fn hold(edit visit: Visit, bead: Bead) {
@@ -37,7 +36,7 @@ fn wait_for(edit visit: Visit, words: Str) {
 }
 
 fn escaped() -> Visit {
-  var visit = laptop()
+  var visit = new_visit()
   hold(edit visit, head)
   wait(edit visit, 15.0)
   visit
@@ -68,7 +67,7 @@ const plain_escape: List<Text> = [
 ]
 
 test "there's nothing to watch until a struggle has had a knot" {
-  var visit = laptop()
+  var visit = new_visit()
   hold(edit visit, head)
   wait(edit visit, 1.0)
   visit.watch_again()
@@ -142,7 +141,7 @@ test "whatever is done during a replay, the live hagfish goes on as if there had
   pace: Pace,
 ) {
   set_time_limit(2m)
-  var unwatched = laptop()
+  var unwatched = new_visit()
   hold(edit unwatched, head)
   wait(edit unwatched, 2.0)
   unwatched.toggle_pace(pace)
@@ -183,7 +182,7 @@ test "a grab during a wiping knot begins a struggle that already has one" {
 }
 
 test "letting go and taking hold again begins a new struggle, even during a pause" {
-  var visit = laptop()
+  var visit = new_visit()
   hold(edit visit, head)
   wait(edit visit, 1.0)
   visit.toggle_pace(:paused)
@@ -232,7 +231,7 @@ test "carrying on from either end of an older struggle drops the one that had ju
 
 test "of a struggle that's kept going for 45 s, the replay has the last 30" {
   set_time_limit(2m)
-  var visit = laptop(), start = laptop().aquarium
+  var visit = new_visit(), start = laptop()
   for frames in 0..1350 {
     if not visit.aquarium.fish.is_held() { hold(edit visit, 20) }
     if frames == 450 { start = visit.aquarium }
@@ -249,9 +248,8 @@ test "of a struggle that's kept going for 45 s, the replay has the last 30" {
 
 test "a replay has a tangle just where the live placard had one, whichever way it's wound" {
   set_time_limit(3m)
-  var visit = Visit(Tank.shaped(1.0), :normal)
-  visit.advance(time_to_haul)
-  visit.handle((edit aquarium) => haul_over_the_rocks(edit aquarium))
+  var visit = new_visit()
+  visit.handle((edit aquarium) => { aquarium = hauled_over_the_rocks() })
   var seen = List<(Int, Text)>()
   while visit.aquarium.seconds < 50.0 {
     visit.advance(frame)
@@ -268,7 +266,7 @@ test "a replay has a tangle just where the live placard had one, whichever way i
 }
 
 test "a replay has what really happened, however the choice of knot changed meanwhile or since" {
-  var visit = laptop(), seen = List<Aquarium>()
+  var visit = new_visit(), seen = List<Aquarium>()
   hold(edit visit, 40)
 
   // It would start a knot at the 46th frame, but it's still making room at the 52nd.
@@ -305,7 +303,7 @@ test "carrying on goes by the knot that's chosen now, and not the one that was t
     (:overhand, :figure_eight, "Tying a figure-eight knot"),
     (:figure_eight, none, "Tying an overhand knot"),
   )
-  var visit = laptop()
+  var visit = new_visit()
   visit.choose_knot(was)
   hold(edit visit, head)
   wait(edit visit, 2.0)
