@@ -1,67 +1,23 @@
-// However it has been held, the hagfish gets free and clean once it's left alone.
+// However its knot jams, the hagfish gets free and clean once it's left alone.
 import random
-import ./aquarium { Aquarium }
-import ./commentary
-import ./helpers { frame, hauled_over_the_rocks, held_low_by_the_rocks, meddle, tangle_of }
-import ./knots { Kind }
-import ./vector { Vector }
+import ../../aquarium { Aquarium }
+import ../../commentary
+import ../../helpers { frame, hauled_over_the_rocks, held_low_by_the_rocks, meddle }
+import ../../knots { Kind }
+import ../../vector { Vector }
+import ./playing { expect_free_and_clean, hauled_on_overhand, play_checking_moves, two_minutes }
 
-const two_minutes = 120.0
-
-// Plays a frame, and checks that whatever it does is a move of its own.
-fn play_checking_moves(edit aquarium: Aquarium) {
-  before = copy aquarium
-  aquarium.advance(frame)
-  expect aquarium.ticks > before.ticks
-
-  // A heap that comes loose doesn't spring open. This is the body's thickness.
-  if before.activity().is_slithering() and aquarium.activity().is_slithering() {
-    for bead, place in aquarium.physics.places {
-      expect (place - before.physics.places[bead]).length() < 27.0
-    }
-  }
-
-  knot = aquarium.fish.knot else return
-  if knot.is_whole() {
-    expect commentary.knot_passes(aquarium) == knot.kind.passes()
-  }
-
-  if aquarium.chosen_kind is some(kind) and before.fish.knot is none { expect knot.kind == kind }
-}
-
-fn is_clean(aquarium: Aquarium) -> Bool {
-  not aquarium.is_struggling()
-    and not aquarium.fish.is_slimy()
-    and not aquarium.lookout.sees_tangle
-    and tangle_of(aquarium.physics.places) == :untied
-}
-
-// It has two minutes to get out of any hands, and two more to be rid of any knot, tangle and slime.
-fn expect_free_and_clean(edit aquarium: Aquarium) {
-  left_at = aquarium.seconds
-  while aquarium.fish.is_held() {
-    expect aquarium.seconds < left_at + two_minutes
-    play_checking_moves(edit aquarium)
-  }
-
-  freed_at = aquarium.seconds
-  while not is_clean(aquarium) {
-    expect aquarium.seconds < freed_at + two_minutes
-    play_checking_moves(edit aquarium)
-  }
-}
-
-fn hauled_on_overhand() -> Aquarium {
+test "it gets free even when its knot has jammed against a stray one, behind a rock" {
+  set_time_limit(2m)
   var aquarium = hauled_over_the_rocks()
-  aquarium.choose_knot(:overhand)
-  aquarium
-}
+  var has_jammed = false
+  while aquarium.fish.is_held() {
+    expect aquarium.seconds < 75.0
+    aquarium.advance(frame)
+    has_jammed = has_jammed or aquarium.activity() == :backing_off
+  }
 
-test "hauled over the rocks into a tight tangle, it gets rid of that and its slime" {
-  set_time_limit(3m)
-  var aquarium = hauled_on_overhand()
-  expect_free_and_clean(edit aquarium)
-  expect aquarium.escapes == 1
+  expect has_jammed and aquarium.escapes == 1
 }
 
 test "with its knot jammed both ways it still gets free and clean, or just clean if it's let go" {
