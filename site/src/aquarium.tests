@@ -1,7 +1,6 @@
 import math
-import ./commentary
 import ./crossings
-import ./helpers { laptop }
+import ./helpers { headline_of, laptop }
 import ./physics { body_radius }
 
 test "a hagfish that's put down sinks, and lies draped over the rocks" {
@@ -105,6 +104,6 @@ test "laid across itself in a plain loop and left, it's never said to be in a ta
   for _ in 0..50 {
     aquarium.advance(0.1)
     expect not crossings.find(aquarium.fish.body.beads, 0, bead_count).is_empty()
-    expect commentary.caption(aquarium).headline == "Limp, and covered in slime"
+    expect headline_of(aquarium) == "Limp, and covered in slime"
   }
 }

@@ -1,6 +1,7 @@
 import random { Rng }
 import ./aquarium { Aquarium }
 import ./body { Body, bead_count }
+import ./commentary
 import ./knots { Kind }
 import ./tank { Tank }
 import ./true_knots
@@ -29,6 +30,8 @@ pub fn are_alike(a: Aquarium, b: Aquarium) -> Bool {
     and (a.escapes, a.seconds, a.ticks) == (b.escapes, b.seconds, b.ticks)
     and a.chosen_kind == b.chosen_kind
 }
+
+pub fn headline_of(aquarium: Aquarium) -> Text { commentary.caption(aquarium).headline }
 
 pub fn meddle(edit aquarium: Aquarium, edit rng: Rng) {
   hand = rng.below(2)

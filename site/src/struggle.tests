@@ -1,5 +1,5 @@
 import random { Rng }
-import ./helpers { are_alike, laptop, meddle }
+import ./helpers { are_alike, headline_of, laptop, meddle }
 import ./vector { Vector }
 
 fn held_by_the_head() -> Aquarium {
@@ -8,8 +8,6 @@ fn held_by_the_head() -> Aquarium {
   aquarium.grab(0, 74)
   aquarium
 }
-
-fn headline_of(aquarium: Aquarium) -> Text { commentary.caption(aquarium).headline }
 
 // The plain way to record: keep every moment whole, from an aquarium that knows of no record.
 fn keep_every_moment(edit moments: List<Aquarium>, edit aquarium: Aquarium, seconds: F64) {

@@ -2,7 +2,7 @@ import random
 import ./body { Bead }
 import ./commentary
 import ./gestures { Gestures }
-import ./helpers { are_alike, frame, hauled_over_the_rocks, laptop, meddle }
+import ./helpers { are_alike, frame, hauled_over_the_rocks, headline_of, laptop, meddle }
 
 const head = 74
 const tail = 8
@@ -24,7 +24,7 @@ fn wait(edit visit: Visit, seconds: F64) {
   for _ in 0..(seconds / frame).round().to_int_clamped() { visit.advance(frame) }
 }
 
-fn headline(visit: Visit) -> Text { commentary.caption(visit.shown()).headline }
+fn headline(visit: Visit) -> Text { headline_of(visit.shown()) }
 
 fn wait_for(edit visit: Visit, words: Str) {
   for _ in 0..600 {

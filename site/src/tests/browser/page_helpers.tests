@@ -7,6 +7,8 @@ pub const tank = "#tank"
 pub const tail = (265.0, 290.0)
 pub const neck = (940.0, 290.0)
 
+pub const open_water = (640.0, 120.0)
+
 pub const wide = (1280, 800)
 
 // With a mouse, these have pictures of 390 by 564 and of 800 by 290.
@@ -116,7 +118,7 @@ pub fn is_pinched_at(tab: BrowserTab, x: F64, y: F64) -> Bool {
   thumb.a == 255 and thumb.g > thumb.b + 50
 }
 
-pub fn badge(tab: BrowserTab) -> Text { tab.texts(css(".replay-badge")).join("") }
+pub fn badge(tab: BrowserTab) -> Text { tab.texts(css(".replay-badge")).join("").lower_ascii() }
 
 pub fn let_it_escape(tab: BrowserTab) {
   tab.click("Hold its head")

@@ -1,6 +1,6 @@
 // Pause and Slow motion, and what ends each of them.
-import test_tabs { wait }
-import ./page_helpers { headline, is_on, open_exhibit }
+import test_tabs { css, wait }
+import ./page_helpers { headline, is_on, neck, open_exhibit, open_water, tap }
 
 with test_tabs
 
@@ -24,4 +24,28 @@ test "a pause stops it until it's grabbed, and slow motion takes four times as l
 test "for someone who wants less motion, it starts paused" {
   tab = open_exhibit(wants_less_motion: true)
   expect is_on(tab, "Pause")
+}
+
+test "a tap on the water leaves that pause on, and one on the body or on a hand ends a pause" {
+  tab = open_exhibit(wants_less_motion: true)
+  tap(tab, open_water)
+  expect is_on(tab, "Pause")
+  tap(tab, neck)
+  expect tab.count(css(".grip")) == 1 and not is_on(tab, "Pause")
+
+  tab.click("Pause")
+  expect is_on(tab, "Pause")
+  tap(tab, neck)
+  expect tab.count(css(".grip")) == 0 and not is_on(tab, "Pause")
+}
+
+test "a pause turns Slow motion off, and it stays off afterward" {
+  tab = open_exhibit()
+  for button in ["Slow motion", "Pause"] { tab.click(button) }
+  expect is_on(tab, "Pause") and not is_on(tab, "Slow motion")
+  tab.click("Pause")
+  expect not is_on(tab, "Pause") and not is_on(tab, "Slow motion")
+  tab.click("Hold its head")
+  wait(1.7s)
+  expect headline(tab) == "Tying an overhand knot"
 }

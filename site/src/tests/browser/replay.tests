@@ -17,7 +17,7 @@ test "an escape plays again from its start, and Next goes through its headlines"
   expect tab.is_disabled("Watch again")
   let_it_escape(tab)
   tab.click("Watch again")
-  expect headline(tab) == "Slime first" and badge(tab).lower_ascii() == "replay 0.0 of 10.0 s"
+  expect headline(tab) == "Slime first" and badge(tab) == "replay 0.0 of 10.0 s"
   marks = tab.bounding_boxes(css(".mark"))
   track = tab.bounding_box(css(".track"))
   expect marks.size == 5
@@ -56,7 +56,7 @@ test "an escape plays again from its start, and Next goes through its headlines"
   tab.click("Let go")
   expect comes_to(tab, "Sliding the knot along") and comes_to(tab, "It got away")
   tab.click("Watch again")
-  expect badge(tab).lower_ascii() == "replay 0.0 of 10.0 s"
+  expect badge(tab) == "replay 0.0 of 10.0 s"
   for button in ["About", "Start over"] { tab.click(button) }
   expect tab.is_disabled("Watch again") and badge(tab) == "" and headline(tab) == "Go on, grab it"
 }
@@ -167,7 +167,7 @@ test "a hand that held then can be tapped away after carrying on, even from the 
   for button in ["About", "Start over", "Hold its head"] { tab.click(button) }
   wait(2s)
   for button in ["Watch again", "Carry on from here", "Watch again"] { tab.click(button) }
-  expect badge(tab).lower_ascii() == "replay 0.0 of 0.0 s"
+  expect badge(tab) == "replay 0.0 of 0.0 s"
   tab.click("Back to the tank")
   tap(tab, (321.0, 292.0))
   expect tab.count(css(".grip")) == 0
@@ -184,13 +184,27 @@ test "a second press where Watch again was starts the replay over, even after a 
   button = tab.bounding_box("Watch again")
   spot = (button.x + button.width / 2.0, button.y + button.height / 2.0)
   tap(tab, spot, within: "main")
-  start = badge(tab).lower_ascii()
+  start = badge(tab)
   expect start.starts_with("replay 0.0 of 10.") and tab.bounding_box("Watch again") == button
   wait(3s)
   expect position(tab).is_near(3.0, 0.1) and not tab.is_visible("Knot")
   tap(tab, spot, within: "main")
-  expect badge(tab).lower_ascii() == start
+  expect badge(tab) == start
   tab.click("Back to the tank")
   expect headline(tab) == "It got away" and tab.bounding_box("Watch again") == button
   expect chosen(tab) == "Either"
+}
+
+test "a replay starts in slow motion if that's on, and Next turns it off just for the replay" {
+  set_time_limit(2m)
+  tab = open_exhibit()
+  let_it_escape(tab)
+  for button in ["Slow motion", "Watch again"] { tab.click(button) }
+  wait(2s)
+  expect badge(tab) == "replay 0.5 of 10.0 s" and is_on(tab, "Slow motion")
+  tab.click("Next")
+  expect badge(tab) == "replay 1.6 of 10.0 s"
+  expect is_on(tab, "Pause") and not is_on(tab, "Slow motion")
+  tab.click("Back to the tank")
+  expect is_on(tab, "Slow motion") and not is_on(tab, "Pause")
 }

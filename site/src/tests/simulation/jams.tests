@@ -2,10 +2,12 @@
 import random
 import ../../aquarium { Aquarium }
 import ../../commentary
-import ../../helpers { frame, hauled_over_the_rocks, held_low_by_the_rocks, meddle }
+import ../../helpers { frame, hauled_over_the_rocks, headline_of, held_low_by_the_rocks, meddle }
 import ../../knots { Kind }
 import ../../vector { Vector }
-import ./playing { expect_free_and_clean, hauled_on_overhand, play_checking_moves, two_minutes }
+import ./playing {
+  expect_free_and_clean, hauled_on_overhand, is_clean, play_checking_moves, two_minutes,
+}
 
 test "it gets free even when its knot has jammed against a stray one, behind a rock" {
   set_time_limit(2m)
@@ -38,7 +40,7 @@ test "the placard follows a knot that jams both ways, whether the hands keep hol
   var aquarium = held_low_by_the_rocks(), story = List<Text>()
   while aquarium.is_struggling() {
     expect aquarium.seconds < two_minutes
-    headline = commentary.caption(aquarium).headline
+    headline = headline_of(aquarium)
     if story.last() != headline { story.push(headline) }
     if headline == "Working the knot loose" { expect not aquarium.fish.is_held() }
     if headline == "Wriggling out, knot and all" {
@@ -59,6 +61,49 @@ test "the placard follows a knot that jams both ways, whether the hands keep hol
   ]
   expect_free_and_clean(edit aquarium)
   expect aquarium.escapes == if lets_go { 0 } else { 1 }
+}
+
+test "once a jammed knot is worked loose, it straightens out, untangles and wipes itself" {
+  set_time_limit(3m)
+  var aquarium = held_low_by_the_rocks(), story = List<Text>()
+  for _ in 0..30 * 60 {
+    play_checking_moves(edit aquarium)
+    if story.last() != headline_of(aquarium) { story.push(headline_of(aquarium)) }
+  }
+
+  loosening = story.find("Working the knot loose") else panic("it jams both ways")
+  expect story[loosening + 1..] == [
+    "The knot has jammed", "Straightening out", "In a tangle", "Straightening out", "It got away",
+    "Limp, and covered in slime", "Tying a figure-eight knot", "Sliding the knot along",
+    "Slipping the knot off", "It got away",
+  ]
+  expect is_clean(aquarium) and aquarium.escapes == 1
+}
+
+test "grabbed on either side of a knot that it's working loose, it wriggles out again at once" {
+  set_time_limit(2m)
+  var aquarium = held_low_by_the_rocks()
+  while headline_of(aquarium) != "Working the knot loose" {
+    expect aquarium.seconds < two_minutes
+    aquarium.advance(frame)
+  }
+
+  expect aquarium.escapes == 1
+
+  // Bead 2 is in the knot, so the fingers skid behind that.
+  (bead, held) = each((74, 74), (2, 0))
+  aquarium.grab(0, bead)
+  expect aquarium.fish.grips == [some(held), none]
+  deadline = aquarium.seconds + 1.0
+  while aquarium.fish.is_held() {
+    expect headline_of(aquarium) == "Wriggling out, knot and all"
+    expect commentary.knot_passes(aquarium) == Kind.overhand.passes()
+    play_checking_moves(edit aquarium)
+    expect aquarium.seconds < deadline
+  }
+
+  expect headline_of(aquarium) == "Working the knot loose" and aquarium.escapes == 2
+  expect commentary.knot_passes(aquarium) == Kind.overhand.passes()
 }
 
 // Few holds make a heap, so this starts from one that does, and departs from it part of the way in.

@@ -106,7 +106,7 @@ pub fn play_checking_moves(edit aquarium: Aquarium) {
 
 pub const two_minutes = 120.0
 
-fn is_clean(aquarium: Aquarium) -> Bool {
+pub fn is_clean(aquarium: Aquarium) -> Bool {
   not aquarium.is_struggling()
     and not aquarium.fish.is_slimy()
     and not aquarium.lookout.sees_tangle

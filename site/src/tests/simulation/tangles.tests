@@ -2,7 +2,7 @@
 import random
 import ../../aquarium { Aquarium }
 import ../../commentary
-import ../../helpers { frame, hauled_over_the_rocks, meddle, tangle_of }
+import ../../helpers { frame, hauled_over_the_rocks, headline_of, meddle, tangle_of }
 import ../../vector { Vector }
 import ./playing { expect_free_and_clean, hauled_on_overhand, held_at }
 
@@ -15,7 +15,7 @@ test "hauled over the rocks into a tight tangle, it gets rid of that and its sli
 
 fn headline_at(edit aquarium: Aquarium, seconds: F64) -> Text {
   while aquarium.seconds < seconds { aquarium.advance(frame) }
-  commentary.caption(aquarium).headline
+  headline_of(aquarium)
 }
 
 test "the placard owns up to a stray knot, except while the hagfish has one of its own" {
@@ -47,7 +47,7 @@ fn play_and_check_placard(seed: u64) -> Bool {
     has_knot = aquarium.fish.knot is not none
     is_tangled = not has_knot and tangle_of(aquarium.physics.places) == :tied
     (tangled, clear) = if is_tangled { (tangled + 1, 0) } else { (0, clear + 1) }
-    says_so = commentary.caption(aquarium).headline == "In a tangle"
+    says_so = headline_of(aquarium) == "In a tangle"
     if tangled > 15 { expect says_so }
     if clear > 15 or has_knot { expect not says_so }
     has_said_so = has_said_so or says_so
