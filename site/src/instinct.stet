@@ -1,6 +1,7 @@
 // What the hagfish decides to do, and when.
 import ./body { Bead, bead_count }
 import ./hagfish { Hagfish, Hand, Way, hand_count }
+import ./jam { Jam }
 import ./knots { Kind, Knot }
 import ./muscles
 import ./physics { tick }
@@ -23,15 +24,8 @@ const sliding_speed = 15.0
 const levering_speed = 12.0
 const squirming_speed = 12.0
 
-// A knot that has been stuck for this many seconds is sent back the way it came.
-const stubbornness = 1.5
-
 // A new knot in the same place would only jam again, so it first squirms for this many seconds.
 const shifting_time = 1.5
-
-// What jams a knot when no hand is on it is its own body, so it then untangles for this many
-// seconds, even if it isn't really tied.
-const untangling_time = 4.0
 
 pub type Activity =
   | resting
@@ -59,15 +53,10 @@ pub type Instinct {
   // The part of a bead by which it has squirmed, and which the rules haven't yet heard about.
   squirmed: F64 = 0.0,
   last_kind: Kind? = none,
-  has_jammed: Bool = false,
-  untangling_left: F64 = 0.0,
   // Where the knot starts, to a fraction of a bead.
   pub readonly phase: F64 = 0.0,
-  way: Way = :headward,
-  stuck_for: F64 = 0.0,
   levered_for: F64 = 0.0,
-  // Whether its latest knot has jammed both ways.
-  is_wedged: Bool = false,
+  jam: Jam = Jam(),
 }
 
 pub fn Instinct.new() -> Instinct { Instinct {} }
@@ -82,18 +71,18 @@ pub fn Instinct.activity(self, fish: Hagfish, is_tangled: Bool = false) -> Activ
 
   if fish.knot is some(knot) {
     if knot.is_given_up { return :giving_up }
-    if @is_wedged and knot.is_whole() {
+    if @jam.stage is :both_ways(_) and knot.is_whole() {
       return if fish.is_held() { :wriggling_out } else { :loosening }
     }
 
-    if @way == :tailward { return :backing_off }
+    if @jam.way() == :tailward { return :backing_off }
     if knot.is_half_tied() { return :tying }
     if fish.grips.any(grip => grip is some(bead) and bead == knot.end()) { return :levering }
     return if knot.end() < bead_count { :sliding } else { :slipping_off }
   }
 
   if not fish.is_held() {
-    if is_tangled or @untangling_left > 0.0 { return :untangling }
+    if is_tangled or @jam.needs_straightening() { return :untangling }
     return if @alone_for < swim_time { :swimming } else { :resting }
   }
 
@@ -101,7 +90,9 @@ pub fn Instinct.activity(self, fish: Hagfish, is_tangled: Bool = false) -> Activ
   if @is_shifting() { :shifting } else { :squirming }
 }
 
-fn Instinct.is_shifting(self) -> Bool { @has_jammed and @held_for < patience + shifting_time }
+fn Instinct.is_shifting(self) -> Bool {
+  @jam.needs_shifting() and @held_for < patience + shifting_time
+}
 
 pub fn Instinct.act(
   edit self,
@@ -145,9 +136,9 @@ pub fn Instinct.act(
 }
 
 fn Instinct.keep_time(edit self, fish: Hagfish, is_carried: Bool, is_tangled: Bool) {
-  if not fish.is_held() { (@held_for, @has_jammed) = (0.0, false) }
+  if not fish.is_held() { @held_for = 0.0 }
   if fish.knot is not none { return }
-  @untangling_left = max(@untangling_left - tick, 0.0)
+  @jam.wear_off(fish.is_held())
   if fish.is_held() {
     @held_for += if is_carried { 0.4 * tick } else { tick }
   } else if @activity(fish, is_tangled) != :untangling {
@@ -171,13 +162,15 @@ fn Instinct.start_knot(edit self, edit fish: Hagfish, chosen_kind: Kind?) -> Boo
 
   if not has_started { return false }
   knot = fish.knot else panic("a knot has just been started")
-  self = Instinct {
-    held_for: @held_for,
-    last_kind: knot.kind,
-    phase: F64(knot.start) - 0.5,
-    alone_for: swim_time,
-  }
+  @last_kind = knot.kind
+  @phase = F64(knot.start) - 0.5
 
+  // A new knot starts with no jam and no effort behind it, whatever became of the last.
+  @jam = Jam()
+  (@squirmed, @levered_for) = (0.0, 0.0)
+
+  // Unless it escapes, it rests afterward. Its next swim sets out to the right.
+  (@alone_for, @is_swimming_right) = (swim_time, true)
   true
 }
 
@@ -196,7 +189,7 @@ fn Instinct.squirm(edit self, edit fish: Hagfish) {
 }
 
 fn Instinct.work_knot(edit self, edit fish: Hagfish, knot: Knot) {
-  if knot.is_given_up { @way = :tailward }
+  way: Way = if knot.is_given_up { :tailward } else { @jam.way() }
 
   // The knot stops dead against a hand, and then gathers speed as the skin starts to slip.
   is_levering = @activity(fish) == :levering
@@ -207,28 +200,26 @@ fn Instinct.work_knot(edit self, edit fish: Hagfish, knot: Knot) {
     sliding_speed
   }
 
-  step = F64(@way.step)
+  step = F64(way.step)
   @phase += step * speed * tick
   if (@phase - F64(knot.start)) * step < 0.5 { return }
-  if fish.slide_knot(@way) {
-    // It takes a breather after a knot, unless it had to give that one up.
-    if fish.knot is none and not knot.is_given_up {
-      @held_for = 0.0
-      @has_jammed = @way == :tailward
-      if @has_jammed and not fish.is_held() { @untangling_left = untangling_time }
+  if fish.slide_knot(way) {
+    @jam.note_slide()
+    if fish.knot is none {
+      if knot.is_given_up {
+        @jam = Jam()
+      } else {
+        // It takes a breather after a knot, unless it had to give that one up.
+        @held_for = 0.0
+        @jam.note_knot_off(fish.is_held())
+      }
     }
 
-    @stuck_for = 0.0
     return
   }
 
   @phase = F64(knot.start) + 0.5 * step
-  @stuck_for += tick
-  if @stuck_for > stubbornness {
-    if @way == :tailward { @is_wedged = true }
-    @way = if @way == :headward { :tailward } else { :headward }
-    @stuck_for = 0.0
-  }
+  @jam.note_stuck()
 }
 
 // Where a hand that holds this bead is on the body. The rules move it a bead at a time, and this
@@ -261,9 +252,9 @@ pub fn Instinct.flex(
   seconds: F64,
 ) {
   if knot is some(held) {
-    // A knot that's jammed is loosened, which lets the body find its own shape again.
-    is_jammed = @stuck_for > 0.5 * stubbornness or activity == :wriggling_out
-    strength = if is_jammed { 0.02 } else { 1.0 }
+    // Slackening a knot that won't slide lets the body find its own shape again.
+    is_slack = @jam.is_sticking() or activity == :wriggling_out
+    strength = if is_slack { 0.02 } else { 1.0 }
     muscles.hold_knot(edit places, held.kind, @phase, strength)
   }
 

@@ -105,7 +105,8 @@ test "a whole knot that's sent back as jammed runs off the tail, and leaves the 
   var fish = Hagfish(body_shaped(kind, 0, height: 500.0))
   expect fish.start_knot(kind)
   while fish.knot?.start != 0 { expect fish.slide_knot(:headward) }
-  var physics = Physics(fish.body), instinct = Instinct { way: :tailward }
+  var physics = Physics(fish.body), instinct = Instinct()
+  while instinct.jam.stage != :one_way { instinct.jam.note_stuck() }
   expect tangle_of(physics.places) == :tied
 
   for ticks in 0..360 * 4 {
