@@ -227,7 +227,7 @@ fn Aquarium.struggle(edit self) {
 // is taut, it's pulled through the other hand too.
 fn Aquarium.take_up_slack(edit self, front_hand: Hand) {
   [some(first), some(second)] = @fish.grips else return
-  if @is_taut((first - second).abs()) { @fish.slip_through(front_hand) }
+  if @is_taut((first - second).abs()) { @fish.slip_grip_headward(front_hand) }
 }
 
 // Whether this many links, unstretched, are too few to reach between where the hands are pulling.

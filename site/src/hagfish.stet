@@ -151,8 +151,9 @@ pub fn Hagfish.release(edit self, hand: Hand) {
   @grips[hand] = none
 }
 
-// Lets one bead slip backward through a hand, which is left empty if that was the head.
-pub fn Hagfish.slip_through(edit self, hand: Hand) {
+// The body backs through a hand, so that the grip is a bead nearer the head. The hand is left empty
+// if it held the head.
+pub fn Hagfish.slip_grip_headward(edit self, hand: Hand) {
   claim @body == old @body and @knot == old @knot
   claim @grips[hand] == slipped((old @grips)[hand], @knot)
   claim @grips[1 - hand] == (old @grips)[1 - hand]
@@ -169,9 +170,9 @@ spec fn slipped(grip: Bead?, knot: Knot?) -> Bead? {
   if knot?.start == bead + 1 { bead } else { bead + 1 }
 }
 
-// Lets one bead slip forward through a hand that's behind the knot, and does nothing to any other.
-// The hand is left empty if that was the tip of the tail.
-pub fn Hagfish.slip_forward(edit self, hand: Hand) {
+// The body goes forward through a hand that's behind the knot, so that the grip is a bead nearer
+// the tail. The hand is left empty if it held the tip. This does nothing to any other hand.
+pub fn Hagfish.slip_grip_tailward(edit self, hand: Hand) {
   claim @body == old @body and @knot == old @knot
   claim @grips[1 - hand] == (old @grips)[1 - hand]
   claim if (old @grips)[hand] is some(bead) and @knot is some(knot) and bead < knot.start {

@@ -15,7 +15,7 @@ test "a knot is started only if the tail has room for that kind" {
   fish.grab(0, 70)
   fish.grab(1, 34)
   expect not fish.start_knot(:overhand)
-  fish.slip_through(1)
+  fish.slip_grip_headward(1)
   expect not fish.start_knot(:figure_eight)
   expect fish.start_knot(:overhand)
   expect not fish.start_knot(:overhand)
@@ -73,14 +73,14 @@ test "a knot can't be pulled back through a hand" {
   var fish = knotted()
   expect fish.slide_knot(:headward)
   fish.grab(0, 0)
-  fish.slip_through(0)
+  fish.slip_grip_headward(0)
   expect fish.grips[0] == 0
 }
 
 test "a hand that the head slips through is left empty" {
   var fish = Hagfish(straight_body())
   fish.grab(0, 80)
-  fish.slip_through(0)
+  fish.slip_grip_headward(0)
   expect not fish.is_held()
 }
 
@@ -120,7 +120,7 @@ test "handling wipes nothing, and a new knot wipes only the tip of the tail" {
   var fish = Hagfish(straight_body())
   for bead in 0..bead_count { fish.shed(bead, 70) }
   fish.grab(0, 20)
-  fish.slip_through(0)
+  fish.slip_grip_headward(0)
   fish.release(0)
   expect fish.coat.all(coat => coat == 70)
   expect fish.start_knot(:overhand)

@@ -61,7 +61,7 @@ pub type Instinct {
 
 pub fn Instinct.new() -> Instinct { Instinct {} }
 
-pub fn Instinct.activity(self, fish: Hagfish, is_tangled: Bool = false) -> Activity {
+pub fn Instinct.activity(self, fish: Hagfish, is_tangled: Bool) -> Activity {
   // Only a knot that's wholly tied is ever said to be levering.
   claim if result == :levering { fish.has_whole_knot() }
   claim (result == :giving_up) == (fish.knot is some(knot) and knot.is_given_up)
@@ -69,18 +69,7 @@ pub fn Instinct.activity(self, fish: Hagfish, is_tangled: Bool = false) -> Activ
   // Left alone, it never just lies in a tangle.
   claim if is_tangled and fish.knot is none and not fish.is_held() { result == :untangling }
 
-  if fish.knot is some(knot) {
-    if knot.is_given_up { return :giving_up }
-    if @jam.stage is :both_ways(_) and knot.is_whole() {
-      return if fish.is_held() { :wriggling_out } else { :loosening }
-    }
-
-    if @jam.way() == :tailward { return :backing_off }
-    if knot.is_half_tied() { return :tying }
-    if fish.grips.any(grip => grip is some(bead) and bead == knot.end()) { return :levering }
-    return if knot.end() < bead_count { :sliding } else { :slipping_off }
-  }
-
+  if fish.knot is some(knot) { return @activity_with_knot(fish, knot) }
   if not fish.is_held() {
     if is_tangled or @jam.needs_straightening() { return :untangling }
     return if @alone_for < swim_time { :swimming } else { :resting }
@@ -88,6 +77,18 @@ pub fn Instinct.activity(self, fish: Hagfish, is_tangled: Bool = false) -> Activ
 
   if @held_for < patience { return :startled }
   if @is_shifting() { :shifting } else { :squirming }
+}
+
+fn Instinct.activity_with_knot(self, fish: Hagfish, knot: Knot) -> Activity {
+  if knot.is_given_up { return :giving_up }
+  if @jam.stage is :both_ways(_) and knot.is_whole() {
+    return if fish.is_held() { :wriggling_out } else { :loosening }
+  }
+
+  if @jam.way() == :tailward { return :backing_off }
+  if knot.is_half_tied() { return :tying }
+  if fish.grips.any(grip => grip is some(bead) and bead == knot.end()) { return :levering }
+  if knot.end() < bead_count { :sliding } else { :slipping_off }
 }
 
 fn Instinct.is_shifting(self) -> Bool {
@@ -99,14 +100,15 @@ pub fn Instinct.act(
   edit fish: Hagfish,
   is_carried: Bool,
   chosen_kind: Kind?,
-  is_tangled: Bool = false,
+  is_tangled: Bool,
 ) {
   // By its own efforts, it moves only a hand that its knot reaches, or else the rearmost by a bead.
   // With a knot, it does that only if the knot has jammed both ways, and then away from the knot.
+  spec is_wriggling_out = old @activity(fish, is_tangled) == :wriggling_out
   claim every hand in 0..hand_count {
     fish.grips[hand] == (old fish.grips)[hand]
       or ((old fish.grips)[hand] is some(bead) and match fish.knot {
-        some(knot) if old @activity(fish) == :wriggling_out => bead == old fish.free_tail()
+        some(knot) if is_wriggling_out => bead == old fish.free_tail()
           and fish.grips[hand] == Bead.of(if bead < knot.start { bead - 1 } else { bead + 1 })
         some(knot) => old fish.knot is not none and knot.covers(bead)
         none => bead == old fish.free_tail() and fish.grips[hand] == Bead.of(bead + 1)
@@ -115,19 +117,10 @@ pub fn Instinct.act(
 
   was_held = fish.is_held()
   @keep_time(fish, is_carried, is_tangled)
-  if fish.knot is some(knot) {
-    if @activity(fish) == :wriggling_out { @squirm(edit fish) } else { @work_knot(edit fish, knot) }
-  }
+  if fish.knot is some(knot) { @act_with_knot(edit fish, knot) }
 
-  if fish.knot is none {
-    if @held_for >= patience {
-      if @is_shifting() or not @start_knot(edit fish, chosen_kind) { @squirm(edit fish) }
-    } else if @activity(fish, is_tangled) != :untangling
-        and @alone_for > swim_time + fussiness
-        and fish.is_slimy() {
-      _ = @start_knot(edit fish, chosen_kind)
-    }
-  }
+  // This may be in the very tick in which a knot has gone.
+  if fish.knot is none { @act_without_knot(edit fish, chosen_kind, is_tangled) }
 
   // It swims off after an escape, but stays where it's put if it's let go.
   if was_held {
@@ -144,6 +137,28 @@ fn Instinct.keep_time(edit self, fish: Hagfish, is_carried: Bool, is_tangled: Bo
   } else if @activity(fish, is_tangled) != :untangling {
     @alone_for = (@alone_for + tick).floor_mod(swim_time + rest_time)
   }
+}
+
+fn Instinct.act_with_knot(edit self, edit fish: Hagfish, knot: Knot) {
+  match @activity_with_knot(fish, knot) {
+    :wriggling_out => @squirm(edit fish)
+    :giving_up => @work_knot(edit fish, knot, :tailward, is_levering: false)
+    activity => @work_knot(edit fish, knot, @jam.way(), is_levering: activity == :levering)
+  }
+}
+
+fn Instinct.act_without_knot(edit self, edit fish: Hagfish, chosen_kind: Kind?, is_tangled: Bool) {
+  if @held_for >= patience {
+    if @is_shifting() or not @start_knot(edit fish, chosen_kind) { @squirm(edit fish) }
+  } else if @wants_wiping(fish, is_tangled) {
+    _ = @start_knot(edit fish, chosen_kind)
+  }
+}
+
+fn Instinct.wants_wiping(self, fish: Hagfish, is_tangled: Bool) -> Bool {
+  @activity(fish, is_tangled) != :untangling
+    and @alone_for > swim_time + fussiness
+    and fish.is_slimy()
 }
 
 // With none chosen, it ties a figure-eight after an overhand knot, if there's room for one.
@@ -184,50 +199,47 @@ fn Instinct.squirm(edit self, edit fish: Hagfish) {
   is_behind_knot = fish.knot is some(knot) and rearmost < knot.start
   for hand in 0..hand_count {
     if fish.grips[hand] != rearmost { continue }
-    if is_behind_knot { fish.slip_forward(hand) } else { fish.slip_through(hand) }
+    if is_behind_knot { fish.slip_grip_tailward(hand) } else { fish.slip_grip_headward(hand) }
   }
 }
 
-fn Instinct.work_knot(edit self, edit fish: Hagfish, knot: Knot) {
-  way: Way = if knot.is_given_up { :tailward } else { @jam.way() }
-
-  // The knot stops dead against a hand, and then gathers speed as the skin starts to slip.
-  is_levering = @activity(fish) == :levering
+// The knot's phase glides on, and once that's half a bead ahead, the rules are asked to slide it.
+fn Instinct.work_knot(edit self, edit fish: Hagfish, knot: Knot, way: Way, is_levering: Bool) {
   @levered_for = if is_levering { @levered_for + tick } else { 0.0 }
-  speed = if is_levering {
-    levering_speed * min(0.1 + @levered_for.powi(2), 1.0)
-  } else {
-    sliding_speed
-  }
-
+  speed = if is_levering { levering_speed_after(@levered_for) } else { sliding_speed }
   step = F64(way.step)
   @phase += step * speed * tick
   if (@phase - F64(knot.start)) * step < 0.5 { return }
   if fish.slide_knot(way) {
     @jam.note_slide()
-    if fish.knot is none {
-      if knot.is_given_up {
-        @jam = Jam()
-      } else {
-        // It takes a breather after a knot, unless it had to give that one up.
-        @held_for = 0.0
-        @jam.note_knot_off(fish.is_held())
-      }
-    }
-
-    return
+    if fish.knot is none { @finish_knot(knot, fish.is_held()) }
+  } else {
+    @phase = F64(knot.start) + 0.5 * step
+    @jam.note_stuck()
   }
+}
 
-  @phase = F64(knot.start) + 0.5 * step
-  @jam.note_stuck()
+// The knot stops dead against a hand, and then gathers speed as the skin starts to slip.
+fn levering_speed_after(seconds: F64) -> F64 { levering_speed * min(0.1 + seconds.powi(2), 1.0) }
+
+// It takes a breather after a knot. If it had to give that one up, it tries afresh at once.
+fn Instinct.finish_knot(edit self, knot: Knot, is_held: Bool) {
+  if knot.is_given_up {
+    @jam = Jam()
+  } else {
+    @held_for = 0.0
+    @jam.note_knot_off(is_held)
+  }
 }
 
 // Where a hand that holds this bead is on the body. The rules move it a bead at a time, and this
 // fills in between. A knot that's levering is pressed right up against the fingers.
 pub fn Instinct.spot_held(self, fish: Hagfish, bead: Bead) -> F64 {
-  if @activity(fish) == :wriggling_out { return F64(bead) }
-  if fish.knot is some(knot) and knot.is_whole() and knot.end() == bead {
-    return @phase + F64(knot.kind.size) - 0.8
+  if fish.knot is some(knot) {
+    is_against_knot = knot.is_whole() and knot.end() == bead
+    if is_against_knot and @activity_with_knot(fish, knot) != :wriggling_out {
+      return @phase + F64(knot.kind.size) - 0.8
+    }
   }
 
   if fish.knot is none and bead == fish.free_tail() { F64(bead) + @squirmed } else { F64(bead) }

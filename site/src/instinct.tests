@@ -7,8 +7,8 @@ test "a knot that won't form is backed off the tail, and tried again further alo
   var fish = Hagfish(straight_body()), instinct = Instinct(), story = List<Activity>()
   fish.grab(0, 40)
   for _ in 0..360 * 11 {
-    instinct.act(edit fish, false, none)
-    if story.last() != instinct.activity(fish) { story.push(instinct.activity(fish)) }
+    instinct.act(edit fish, false, none, false)
+    if story.last() != instinct.activity(fish, false) { story.push(instinct.activity(fish, false)) }
   }
 
   expect story == [:startled, :tying, :backing_off, :startled, :shifting, :tying]
@@ -18,11 +18,11 @@ test "a knot that won't form is backed off the tail, and tried again further alo
 test "a jam is forgotten once it's let go, so the next grip gets a knot where it is" {
   var fish = Hagfish(straight_body()), instinct = Instinct()
   fish.grab(0, 40)
-  while instinct.activity(fish) != :shifting { instinct.act(edit fish, false, none) }
+  while instinct.activity(fish, false) != :shifting { instinct.act(edit fish, false, none, false) }
   fish.release(0)
-  instinct.act(edit fish, false, none)
+  instinct.act(edit fish, false, none, false)
   fish.grab(0, 50)
-  while fish.knot is none { instinct.act(edit fish, false, none) }
+  while fish.knot is none { instinct.act(edit fish, false, none, false) }
   expect fish.grips[0] == 50
 }
 
@@ -61,7 +61,7 @@ test "it gets out of any hands within a minute, even if every knot that it tries
   var instinct = Instinct()
   for _ in 0..360 * 60 {
     if not fish.is_held() { break }
-    instinct.act(edit fish, false, chosen_kind)
+    instinct.act(edit fish, false, chosen_kind, false)
     if chosen_kind is some(kind) and fish.knot is some(knot) { expect knot.kind == kind }
   }
 
@@ -83,13 +83,13 @@ test "it gets out of any hands within a minute, wherever along it a whole knot s
       var seized = copy fish, its_instinct = copy instinct
       for hand in 0..=rng.below(2) { seized.grab(hand, rng.below(bead_count)) }
       for _ in 0..360 * 60 {
-        if seized.is_held() { its_instinct.act(edit seized, false, kind) }
+        if seized.is_held() { its_instinct.act(edit seized, false, kind, false) }
       }
 
       expect not seized.is_held()
     }
 
-    instinct.act(edit fish, false, kind)
+    instinct.act(edit fish, false, kind, false)
     sliding = copy fish.knot
     physics.advance(edit fish, tank, false, (edit next) => {
       instinct.flex(edit next, sliding, :sliding, tank, 0.0)
@@ -110,9 +110,9 @@ test "a whole knot that's sent back as jammed runs off the tail, and leaves the 
   expect tangle_of(physics.places) == :tied
 
   for ticks in 0..360 * 4 {
-    instinct.act(edit fish, false, none)
+    instinct.act(edit fish, false, none, false)
     knot = copy fish.knot else break
-    expect instinct.activity(fish) == :backing_off
+    expect instinct.activity(fish, false) == :backing_off
     physics.advance(edit fish, tank, false, (edit next) => {
       instinct.flex(edit next, knot, :backing_off, tank, F64(ticks) * tick)
     })
