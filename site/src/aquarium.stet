@@ -163,7 +163,7 @@ fn Aquarium.advance_one_tick(edit self) {
     @gloves[hand].follow(spot, @physics.places)
   }
 
-  @physics.advance(edit @fish, @tank, activity.is_slithering(), (edit next) => {
+  @physics.advance(edit @fish, @tank, activity.gait(), (edit next) => {
     @instinct.flex(edit next, knot, activity, @tank, @seconds)
     for hand in 0..hand_count {
       if grips[hand] is not none { @gloves[hand].pull(edit next) }

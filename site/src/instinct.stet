@@ -4,7 +4,7 @@ import ./hagfish { Hagfish, Hand, Way, hand_count }
 import ./jam { Jam }
 import ./knots { Kind, Knot }
 import ./muscles
-import ./physics { tick }
+import ./physics { Gait, tick }
 import ./tank { Tank }
 import ./vector { Vector }
 
@@ -43,7 +43,9 @@ pub type Activity =
   | loosening
   | untangling
 
-pub fn Activity.is_slithering(self) -> Bool { self is :loosening | :untangling }
+pub fn Activity.gait(self) -> Gait {
+  if self is :loosening | :untangling { :slithering } else { :ordinary }
+}
 
 pub type Instinct {
   held_for: F64 = 0.0,

@@ -91,7 +91,7 @@ test "it gets out of any hands within a minute, wherever along it a whole knot s
 
     instinct.act(edit fish, false, kind, false)
     sliding = copy fish.knot
-    physics.advance(edit fish, tank, false, (edit next) => {
+    physics.advance(edit fish, tank, :ordinary, (edit next) => {
       instinct.flex(edit next, sliding, :sliding, tank, 0.0)
     })
   }
@@ -113,7 +113,7 @@ test "a whole knot that's sent back as jammed runs off the tail, and leaves the 
     instinct.act(edit fish, false, none, false)
     knot = copy fish.knot else break
     expect instinct.activity(fish, false) == :backing_off
-    physics.advance(edit fish, tank, false, (edit next) => {
+    physics.advance(edit fish, tank, :ordinary, (edit next) => {
       instinct.flex(edit next, knot, :backing_off, tank, F64(ticks) * tick)
     })
   }

@@ -90,7 +90,7 @@ pub fn play_checking_moves(edit aquarium: Aquarium) {
   expect aquarium.ticks > before.ticks
 
   // A heap that comes loose doesn't spring open. This is the body's thickness.
-  if before.activity().is_slithering() and aquarium.activity().is_slithering() {
+  if before.activity().gait() == :slithering and aquarium.activity().gait() == :slithering {
     for bead, place in aquarium.physics.places {
       expect (place - before.physics.places[bead]).length() < 27.0
     }
