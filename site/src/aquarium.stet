@@ -44,15 +44,15 @@ pub type Aquarium {
     @fish.body == old @fish.body
   }
   // Nothing that the visitor does with a hand wipes off any slime.
-  claim every method except [advance, advance_while, advance_one_tick, struggle, refit] {
+  claim every method except [advance, advance_while, advance_one_tick, follow_instinct, refit] {
     @fish.coat == old @fish.coat
   }
   // A knot is moved or ended only by the hagfish itself.
-  claim every method except [advance, advance_while, advance_one_tick, struggle] {
+  claim every method except [advance, advance_while, advance_one_tick, follow_instinct] {
     @fish.knot?.kind == old @fish.knot?.kind and @fish.knot?.start == old @fish.knot?.start
   }
-  // Only its own struggles change the score.
-  claim every method except [advance, advance_while, advance_one_tick, struggle] {
+  // Only its own efforts change the score.
+  claim every method except [advance, advance_while, advance_one_tick, follow_instinct] {
     @escapes == old @escapes
   }
   // Neither time, a hand nor a resize changes which knot is chosen.
@@ -114,7 +114,7 @@ pub fn Aquarium.refit(edit self, tank: Tank) {
     @tank == tank or identical(@tank, tank)
   }
 
-  if @fish.is_held() or @fish.knot is not none or tank == @tank { return }
+  if @is_held_or_knotted() or tank == @tank { return }
   is_crushed =
     @physics.places.any(place => (tank.nearest_water(place, body_radius) - place).length() > 30.0)
   if @seconds == 0.0 or is_crushed {
@@ -155,7 +155,7 @@ fn Aquarium.advance_one_tick(edit self) {
   claim physics.are_two_moves(old @fish.body, @fish.body)
   claim if @fish.knot is not none { not @lookout.sees_tangle }
 
-  @struggle()
+  @follow_instinct()
   @instinct.steer(@physics.places[bead_count - 1], @tank)
   (grips, knot, activity) = (copy @fish.grips, copy @fish.knot, @activity())
   for hand in 0..hand_count {
@@ -192,14 +192,15 @@ pub fn Aquarium.knot_center(self) -> Vector? {
   center
 }
 
-// Whether it's held or has a knot of its own.
-pub fn Aquarium.is_struggling(self) -> Bool { @fish.is_held() or @fish.knot is not none }
+// Only a knot of its own counts, and not a tangle.
+pub fn Aquarium.is_held_or_knotted(self) -> Bool { @fish.is_held() or @fish.knot is not none }
 
 fn Aquarium.is_carried(self) -> Bool {
   @fish.grips.any(grip => grip is some(bead) and @physics.velocities[bead].flat().length() > 120.0)
 }
 
-fn Aquarium.struggle(edit self) {
+// Lets the hagfish's instinct act for a tick, even at rest, and counts any escape.
+fn Aquarium.follow_instinct(edit self) {
   // As it backs through the rear hand, it's pulled through the front one just when it's taut.
   claim every hand in 0..hand_count {
     if (old @fish.grips)[hand] is some(rear)

@@ -92,7 +92,7 @@ test "in a plain escape it shows the whole stretch and the fingers, and jumps on
   var aquarium = held_in(room, bead), inset: Inset? = none
   for _ in 0..2 {
     var jumps = 0
-    while aquarium.is_struggling() {
+    while aquarium.is_held_or_knotted() {
       (before, center) = (inset, aquarium.knot_center())
       play_checking_inset(edit aquarium, edit inset, room)
       now = inset else continue
@@ -127,7 +127,7 @@ test "it follows a chosen figure-eight that's tied right up against the fingers"
   room = each(upright, touch_screen, sideways, wide)
   var aquarium = held_in(room, each(8, 44)), inset: Inset? = none
   aquarium.choose_knot(:figure_eight)
-  while aquarium.is_struggling() {
+  while aquarium.is_held_or_knotted() {
     play_checking_inset(edit aquarium, edit inset, room)
     (some(now), some(knot)) = (inset, aquarium.fish.knot) else continue
     for hand, glove in aquarium.gloves {
@@ -150,7 +150,7 @@ test "however roughly the hagfish is handled, the inset has all of the knot and 
 test "it follows a knot that has jammed both ways, until that's worked loose" {
   set_time_limit(2m)
   var aquarium = held_low_by_the_rocks(), inset: Inset? = none
-  while aquarium.is_struggling() { play_checking_inset(edit aquarium, edit inset, wide) }
+  while aquarium.is_held_or_knotted() { play_checking_inset(edit aquarium, edit inset, wide) }
 }
 
 test "a tangle has no close-up" {

@@ -46,7 +46,7 @@ pub fn Struggle.new(grabbed: Aquarium) -> Struggle {
 
 pub fn Struggle.last_tick(self) -> Int { @latest.ticks }
 
-pub fn Struggle.is_over(self) -> Bool { not @latest.is_struggling() }
+pub fn Struggle.is_over(self) -> Bool { not @latest.is_held_or_knotted() }
 
 // The ticks at which the headline changes, in order.
 pub fn Struggle.marks(self) -> List<Int> {
@@ -82,7 +82,7 @@ pub fn Struggle.advance(edit self, edit aquarium: Aquarium, seconds: F64) {
   aquarium.advance_while(seconds, moment => {
     if not @is_over() {
       @note_headline(moment)
-      if not moment.is_struggling() { @latest = moment }
+      if not moment.is_held_or_knotted() { @latest = moment }
     }
 
     true

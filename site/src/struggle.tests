@@ -12,7 +12,7 @@ fn held_by_the_head() -> Aquarium {
 // The plain way to record: keep every moment whole, from an aquarium that knows of no record.
 fn keep_every_moment(edit moments: List<Aquarium>, edit aquarium: Aquarium, seconds: F64) {
   aquarium.advance_while(seconds, moment => {
-    if moments.last()?.is_struggling() else true { moments.push(moment) }
+    if moments.last()?.is_held_or_knotted() else true { moments.push(moment) }
     true
   })
 }
@@ -55,7 +55,7 @@ test "whichever way it's wound, each moment is the very aquarium that there was 
     expect are_alike(live, plain)
   }
 
-  if moments.last()?.is_struggling() else true { moments.push(plain) }
+  if moments.last()?.is_held_or_knotted() else true { moments.push(plain) }
   expect moments.size > 5 * 360
   expect (struggle.first_tick, struggle.last_tick())
     == (moments[0].ticks, moments[moments.size - 1].ticks)

@@ -23,7 +23,7 @@ pub fn paint(pen: Pen, aquarium: Aquarium, shows_numbers: Bool) {
 
   begin(pen, aquarium.tank)
   paint_marine_snow(pen, aquarium.tank, aquarium.seconds)
-  paint_struggle(pen, aquarium, shows_numbers, whole_view)
+  paint_hagfish_and_hands(pen, aquarium, shows_numbers, whole_view)
 }
 
 // Fills a square canvas with this view of the knot.
@@ -38,10 +38,10 @@ pub fn paint_close_up(pen: Pen, aquarium: Aquarium, shows_numbers: Bool, view: V
   }
 
   begin_view(pen, view)
-  paint_struggle(pen, aquarium, shows_numbers, view)
+  paint_hagfish_and_hands(pen, aquarium, shows_numbers, view)
 }
 
-fn paint_struggle(pen: Pen, aquarium: Aquarium, shows_numbers: Bool, view: View) {
+fn paint_hagfish_and_hands(pen: Pen, aquarium: Aquarium, shows_numbers: Bool, view: View) {
   for hand in 0..hand_count {
     glove.paint_fingers(pen, hand, aquarium.gloves[hand], aquarium.fish.grips[hand] is none)
   }

@@ -18,7 +18,7 @@ test "held by the neck, it ties a knot, slides it up, levers itself free and unt
 // What stands in for the list of crossings whenever that's empty, until the hagfish is free.
 fn words_for_no_crossings(edit aquarium: Aquarium) -> List<Text> {
   var said = List<Text>()
-  while aquarium.is_struggling() {
+  while aquarium.is_held_or_knotted() {
     words: Text = commentary.why_no_passes(aquarium)
     if commentary.knot_passes(aquarium).is_empty() and said.last() != words { said.push(words) }
     aquarium.advance(frame)

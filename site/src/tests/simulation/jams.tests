@@ -38,7 +38,7 @@ test "the placard follows a knot that jams both ways, whether the hands keep hol
   set_time_limit(3m)
   lets_go = each(false, true)
   var aquarium = held_low_by_the_rocks(), story = List<Text>()
-  while aquarium.is_struggling() {
+  while aquarium.is_held_or_knotted() {
     expect aquarium.seconds < two_minutes
     headline = headline_of(aquarium)
     if story.last() != headline { story.push(headline) }

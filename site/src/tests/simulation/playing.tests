@@ -35,7 +35,7 @@ fn play_checking_tied(edit aquarium: Aquarium) {
 pub fn play_out(edit aquarium: Aquarium, within: F64 = 16.0) -> List<Activity> {
   var story = List<Activity>()
   deadline = aquarium.seconds + within
-  while aquarium.is_struggling() {
+  while aquarium.is_held_or_knotted() {
     expect aquarium.seconds < deadline
     if story.last() != aquarium.activity() { story.push(aquarium.activity()) }
     play_checking_tied(edit aquarium)
@@ -107,7 +107,7 @@ pub fn play_checking_moves(edit aquarium: Aquarium) {
 pub const two_minutes = 120.0
 
 pub fn is_clean(aquarium: Aquarium) -> Bool {
-  not aquarium.is_struggling()
+  not aquarium.is_held_or_knotted()
     and not aquarium.fish.is_slimy()
     and not aquarium.lookout.sees_tangle
     and tangle_of(aquarium.physics.places) == :untied

@@ -15,7 +15,7 @@ test "however the window changes, an escape or a wiping goes just as if it hadn'
   }
 
   var resized = copy calm
-  while calm.is_struggling() {
+  while calm.is_held_or_knotted() {
     expect calm.seconds < 30.0
     resized.refit(Tank.shaped((6.0 * (rng.float() - 0.5)).exp()))
     calm.advance(frame)
