@@ -81,9 +81,7 @@ pub fn Visit.refit(edit self, tank: Tank) {
 pub fn Visit.handle(edit self, act: fn(edit Aquarium)) {
   if @replay is not none { return }
   act(edit @aquarium)
-  if edit @knotless is some(struggle) {
-    struggle.note_handling(@aquarium)
-  } else if edit @remembered is some(struggle) and not struggle.is_over() {
+  if edit running_struggle(edit self) is some(struggle) {
     struggle.note_handling(@aquarium)
   } else if @aquarium.fish.is_held() {
     @knotless = Struggle(@aquarium)
@@ -109,14 +107,19 @@ pub fn Visit.advance(edit self, seconds: F64) {
   tank_seconds = seconds * @pace().rate
   if @replay is not none {
     @play_on(tank_seconds)
-  } else if edit @knotless is some(struggle) {
+  } else if edit running_struggle(edit self) is some(struggle) {
     struggle.advance(edit @aquarium, tank_seconds)
     @judge_knotless()
-  } else if edit @remembered is some(struggle) and not struggle.is_over() {
-    struggle.advance(edit @aquarium, tank_seconds)
   } else {
     @aquarium.advance(tank_seconds)
   }
+}
+
+// The struggle that's being recorded now, if one is. It isn't a method, since a claim about every
+// method can't cover one that lends a place. Those claims cover its callers.
+fn running_struggle(visit: Visit) -> edit Struggle? {
+  if visit.knotless is not none { return visit.knotless }
+  if visit.remembered?.is_over() == false { visit.remembered } else { none }
 }
 
 fn Visit.judge_knotless(edit self) {
