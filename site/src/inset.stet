@@ -76,7 +76,8 @@ pub fn follow(previous: Inset?, aquarium: Aquarium, room: Room) -> Inset? {
   if kept is some(inset) and (inset.side == full or not knot.is_whole()) { return inset }
 
   // The knot's route is roughly along the body, as that lies now.
-  route = aquarium.physics.places[max(knot.start, 0)..].map(place => framing.pixel_at(place))
+  (from, _) = knot.span_on_body()
+  route = aquarium.physics.places[from..].map(place => framing.pixel_at(place))
   best_spot(full, scale, room, obstacles, route)
     else kept
     else best_spot(tight, scale, room, obstacles, route)
@@ -86,8 +87,8 @@ fn pixels(length: F64) -> Int { length.floor().to_int_clamped(-1_000_000, 1_000_
 
 // Where the knot and the pinches are.
 fn busy_areas(aquarium: Aquarium, knot: Knot, framing: Framing) -> List<Area> {
-  places = aquarium.physics.places
-  stretch = places[max(knot.start, 0)..min(knot.end(), places.size)]
+  (from, to) = knot.span_on_body()
+  stretch = aquarium.physics.places[from..to]
   var areas: List<Area> = [area_round(stretch, body_radius, framing)]
   for hand, glove in aquarium.gloves {
     if aquarium.fish.grips[hand] is not none {

@@ -49,6 +49,14 @@ pub proof fn covers_its_size(knot: Knot) {
   claim knot.is_whole() == not (knot.covers(-1) or knot.covers(bead_count))
 }
 
+// The start and end of the part that's on the body, which leaves out any that hangs off an end.
+pub fn Knot.span_on_body(self) -> (Int, Int) {
+  claim 0 <= result.0 < result.1 <= bead_count
+  claim every bead in 0..bead_count { @covers(bead) == (result.0 <= bead < result.1) }
+
+  (max(@start, 0), min(@end(), bead_count))
+}
+
 fn path_through(points: [(Int, Int, Int)]) -> List<Vector> {
   points.map(((x, y, z)) => Vector { x: F64(x), y: F64(y), z: F64(z) })
 }

@@ -1,5 +1,4 @@
 // The hagfish laid out straight, to show where the hands, the knot and the slime are along it.
-import ./body { bead_count }
 import ./commentary { centimeters }
 import ./exhibit
 import ./knots { Kind }
@@ -33,15 +32,8 @@ pub view Ruler() {
       <path class="body" d="M0 0Q0-1.5 6-1.5H78a3 1.5 0 0 1 0 3H6Q0 1.5 0 0"/>
       <circle class="eye" cx="78.5" cy="-0.4" r="0.45"/>
       if @knot is some(tied) {
-        from = max(tied.start, 0)
-        <rect
-          class="knot"
-          x={from}
-          y="-2.6"
-          width={min(tied.end(), bead_count) - from}
-          height="5.2"
-          rx="2.6"
-        />
+        (from, to) = tied.span_on_body()
+        <rect class="knot" x={from} y="-2.6" width={to - from} height="5.2" rx="2.6"/>
       }
       for hand, grip in @grips key hand {
         if grip is some(bead) {

@@ -11,7 +11,7 @@ pub fn color_of(number: Int) -> Literal { colors[(number - 1) % colors.size] }
 
 pub fn paint(pen: Pen, fish: Hagfish, places: [Vector], view: View) {
   knot = fish.knot else return
-  (from, to) = (max(knot.start, 0), min(knot.end(), places.size))
+  (from, to) = knot.span_on_body()
   var center = Vector {}
   for place in places[from..to] { center += place.flat() / F64(to - from) }
 
