@@ -1,40 +1,98 @@
 # A Hagfish in the Hand
 
-Grab a hagfish anywhere. It slimes you, ties a knot in its tail, slides the knot up to your fingers
-and levers itself free. The animal is a soft body in three dimensions, drawn on a 2D canvas, and its
-knots are real ones: the list of crossings under the tank is read from the body at every frame.
+This is an aquarium exhibit that shows how a hagfish escapes by knotting itself. Grab it anywhere, and it
+slimes you, ties a knot in its tail, slides the knot up to your fingers and levers itself free. The animal
+is a soft body in three dimensions, drawn on a web page's 2D canvas. Its knots are real ones, and the list
+of crossings under the tank is read from the body at every frame.
 
-It's written in Stet, whose pages are experimental. It has only been tried in Chromium.
+## Running it
 
-    stet run --watch       # serves it at http://127.0.0.1:8080
+The exhibit is written in Stet, whose pages are experimental, and it has only been tried in Chromium. Run
+this command in the project's folder, and open http://127.0.0.1:8080.
+
+    stet run
+
+Press the **Head** button under the tank, and a gloved hand takes hold. The placard says "Slime first",
+then "Tying an overhand knot", and then "Sliding the knot along". The crossings beside it now read:
+
+    over 1, under 2, over 3, under 1, over 2, under 3
+
+They stay the same through "Levering itself free", and come undone during "Slipping the knot off". About
+ten seconds after you pressed, the placard says "It got away", and the score is "Hagfish 1, visitor 0".
+
+## What's proved, in brief
+
+It's proved that the line down the middle of the body never passes through itself, that a whole knot keeps
+its crossings as it slides, and that a knot starts only on a free stretch that's long enough. It's also
+proved that only the knot wipes off slime, that the hagfish starts only the kind of knot that's chosen, and
+that a resize or watching a replay never changes the live knot, the grips or the score.
+
+It's only tested that the hagfish gets anywhere: that it ties a knot, slides it along, wipes itself and
+gets free, within the two minutes that it has for that. The page itself is only tested too. That's the
+buttons, keys and gestures, the placard's words, what's painted, and whether each of those is connected to
+the proved code. [Where each proof stops](#where-each-proof-stops) has the detail.
+
     stet prove             # proves the rules
     stet test --scripts    # needs Chromium for the page's tests, and Python for the script
 
-## Using it
+## The visitor's rules
+
+SPEC.md is a short brief, so most of what follows is a choice that it left open. Here a "knot" is one that
+the hagfish tied, and not a tangle. A knot is *half tied* until all of it is on the body, and then *whole*
+until it starts to slip off an end. "Free" means that no hand is on it.
+
+### Taking hold
 
 - **Drag** the hagfish to carry it, and let go to drape it over the rocks.
 - **Tap** it, and a hand keeps hold. Drag that hand about, or tap it to let go.
 - Take a **second grip**, with another drag or another finger, to stretch it.
-- Every **button** takes a tap, once, wherever another finger is. A finger that's dragging keeps its hold,
-  unless the button ends or changes that. A second finger that stays on a button for over a second, or
-  slides 20 pixels, doesn't press it.
 - With a **keyboard**, the buttons take hold, and the arrow keys move the latest hand. Shift with Left or
   Right slides it along the body, and Shift with Up switches hands. Backspace lets go with that hand, and
   Escape with both.
-- **Pause** and **Slow motion** let you follow the knot, and **Numbers** labels its crossings.
-- **Knot** chooses which knot it ties.
-- **Watch again** replays the latest struggle, and **Close-up** magnifies the knot.
+- A grab on the knot itself skids to one side of it.
+- Where the gloves overlap, a press goes to the one whose pinch or palm is nearer. Where the body lies
+  across a glove, a press takes hold of the body, except at the pinch.
 
-No control covers a hagfish that's lying on the sand or the rocks. The buttons are below the picture,
-except in a large window with no touch screen, where they lie on the strip of sand beneath it.
+### The buttons
 
-## Choosing the knot
+- **Pause** and **Slow motion** let you follow the knot, and **Numbers** labels its crossings. A pause
+  turns Slow motion off.
+- If the device asks for less motion, the page starts paused. Taking hold ends a pause, and so does a press
+  on a hand, even to tap it away.
+- Every button takes a tap, once, wherever another finger is. A finger that's dragging keeps its hold,
+  unless the button ends or changes that. A second finger that stays on a button for over a second, or
+  slides 20 pixels, doesn't press it.
+- No control covers a hagfish that's lying on the sand or the rocks. The buttons are below the picture,
+  except in a large window with no touch screen, where they lie on the strip of sand beneath it.
 
-- The page starts on **Either**. Then the hagfish ties an overhand knot, except that after an overhand
-  knot it ties a figure-eight if it has the 35 cm for one. That goes by its last knot, even one that was
-  chosen or that it gave up.
+### How it gets free
+
+- The knot always starts at the tail. An overhand knot needs 26 cm of the 60 cm body, and a figure-eight
+  needs 35 cm. Held too near the tail, the hagfish first backs through your fingers until it has room.
+- It counts as an escape only when both hands are empty.
+- If it's put down slimy, it soon ties a knot just to wipe itself.
+
+**A half-tied knot** is given up if a hand takes hold of the stretch of tail that it needs, or of the loop
+itself. The loop runs back off the tip of the tail, the hand stays where it is, and the placard says that
+the hand took the knot's room. Then the hagfish ties a knot that fits, or backs through the fingers until
+one does. A knot that's given up stays so, even if the hand lets go. The hagfish then tries again at once,
+unless it has only just been picked up. A grab that leaves just enough room doesn't disturb the tying.
+
+**A taut body** is pulled through both hands. When the hagfish backs through the hand that's nearer its
+tail, whether by squirming or by levering, the body between the hands gets shorter. Once that's too short,
+unstretched, to reach between the places that the hands are pulling to, it's taut. Each bead that goes
+through the rear hand then pulls one through the front hand too, so the head can leave that hand with no
+knot. While there's slack, the front hand stays where it is. To see it, press **Head**, and **Tail** two
+seconds later.
+
+### Choosing the knot
+
+- **Knot** chooses which knot it ties, and the page starts on **Either**. Then the hagfish ties an overhand
+  knot, except that after an overhand knot it ties a figure-eight if it has room for one. That goes by its
+  last knot, even one that was chosen or that it gave up.
 - With **Overhand** or **Figure-eight** chosen, every knot that it starts is of that kind, including one
-  that's just to wipe itself. A knot that it has already started goes on as it is.
+  that's just to wipe itself or that follows one it gave up. A knot that it has already started goes on as
+  it is.
 - With too little free tail for a chosen figure-eight, it never makes do with an overhand knot. It backs
   through the fingers until it has 35 cm, and the placard gives that figure.
 - Choosing doesn't take hold, move a hand, let go or end a pause. Start over, a resize and Carry on from
@@ -43,50 +101,28 @@ except in a large window with no touch screen, where they lie on the strip of sa
   has the focus, the only key that reaches the hands is Escape, and not even that while the list is open.
 - A replay hides the control, and shows the knots that were tied then, whatever is chosen now.
 
-## Watching again
+### A knot that jams
 
-- A **struggle** runs from a grab until the hagfish is next free with no knot of its own. The page
-  remembers the latest one that has had a knot, finished or not, and of a longer one the last 30 s of the
-  tank's time. Start over forgets it, and a resize never does.
-- **Watch again** plays it from its start and stops at its end. The body, gloves, slime and placard are as
-  they were then, in the tank that they had, and the score is the live one. The button stays just where
-  it was, so a second press on that spot starts the replay over.
-- The **slider** and the arrow keys wind it and pause it: Left and Right by a tenth of a second, and Down
-  and Up by a second. The slider has a mark at each change of headline. **Previous** and **Next** go to
-  the nearest mark that way, or else to that end, and pause. Pause, Slow motion and Numbers work too.
-- Meanwhile the live tank stands still, and no press, key or resize reaches it. A hand that was being
-  dragged keeps hold. **Back to the tank**, or Escape, returns to it as it was left, at the pace that it
-  had.
-- **Carry on from here** makes the moment shown the live one, paused, with the hands that held then and
-  the score and the choice of knot as they are now. The remembered struggle goes on from there, and what
-  had followed is forgotten.
+Left alone, the hagfish is out of any hands within two minutes, and rid of any knot, tangle and slime
+within two more, whichever knot is chosen.
 
-## The close-up
+- A knot that's stuck for 1.5 s is backed off the tail, and counts as half tied again once it hangs off
+  the tip.
+- If it's held, the hagfish then backs through the rear hand for 1.5 s before it tries again. That's
+  usually about 13 cm, but it has been seen to back as far as 25 cm before its next knot.
+- If no hand is on it as a knot that had jammed leaves its tail, it slithers for 4 s even if it isn't
+  tangled. The headline is then "Straightening out".
+- A knot that sticks on the way back too has **jammed both ways**. The hagfish then leaves it where it is
+  and squirms out of the hands, "Wriggling out, knot and all". It leaves a hand that's ahead of the knot by
+  the head, and one that's behind it by the tail. That counts as an escape.
+- With no hand on it, it's "Working the knot loose". It tries each way in turn until the knot is off an
+  end, and the knot keeps its crossings until then. Grabbed meanwhile, it wriggles out again at once.
 
-- While the hagfish has a knot of its own, live or in a replay, an inset follows that knot, with the
-  slime, any fingers that it presses on, and the numbers if they're on.
-- It's drawn at twice the tank's scale or more. A whole knot fits inside it, and is at least 100 pixels
-  across.
-- It keeps clear of the knot, the pinches and the buttons. It stays put for as long as it can, then edges
-  aside or shrinks a little, and jumps to another spot only when it's cornered. A press on it goes to the
-  tank beneath.
-- Where there's no other room, it covers the title, or shows just the knot's loops.
+No heap has been seen to outlast its two minutes, but nothing rules one out. Of 4,450 simulated holds,
+mostly near ones that jam, 316 jammed both ways and 887 tangled. The slowest took 51 s to get free, and the
+slowest to get clean took 45 s after that.
 
-## When the window changes
-
-- While the hagfish is held, or has a knot of its own (whole or not), no change of the window's size
-  alters its shape, its knot, its slime, the grips or the score. That goes for a pause too.
-- Meanwhile the tank keeps its old shape. It's shown whole, centered, undistorted and as large as fits,
-  in a frame on a dark wall, and a press lands on what's under the pointer.
-- As soon as it's free with no knot of its own, the tank fills the window again. If the new glass or
-  rocks would crush it, it then starts afresh and keeps just the score and the choice of knot.
-- A replay is framed in the same way, and the live tank hears of the change only when the replay ends.
-- **Start over** always gives a tank that fills the window.
-
-If the browser's graphics process restarts, the whole picture comes back as soon as the browser has
-recovered, with the visit as it was. That goes for a pause and a replay too.
-
-## Tangles
+### Tangles
 
 Swinging it, or hauling it over the rocks, can throw a stray knot into the body. That's shown and not
 prevented. While it's held, the hagfish takes no notice.
@@ -100,40 +136,98 @@ prevented. While it's held, the hagfish takes no notice.
   own. These times are the tank's, so they stretch in slow motion and stop during a pause.
 - Once no hand is on it, it slithers head first through the loops until the tangle has gone, and the
   placard says so. It doesn't rest or wipe itself meanwhile.
-- When a knot that had jammed leaves its tail with no hand on it, it slithers for 4 s even if it isn't
-  tangled. The headline is then "Straightening out".
 - A tangle isn't a knot of its own, so it doesn't keep the tank's shape. If no hand holds the hagfish, a
   resize that starts it afresh ends the tangle too.
 
-## A knot that jams
+### Watching again
 
-Left alone, the hagfish is out of any hands within two minutes, and rid of any knot, tangle and slime
-within two more, whichever knot is chosen.
+- A **struggle** runs from a grab until the hagfish is next free with no knot of its own. The page
+  remembers the latest one that has had a knot, finished or not, and of a longer one the last 30 s of the
+  tank's time. Start over forgets it, and a resize never does.
+- **Watch again** plays it from its start and stops at its end. The body, gloves, slime and placard are as
+  they were then, in the tank that they had, and the score is the live one. The button stays just where
+  it was, so a second press on that spot starts the replay over.
+- A replay starts playing even if the live tank is paused, and in slow motion if that's on.
+- The **slider** and the arrow keys wind it and pause it: Left and Right by a tenth of a second, and Down
+  and Up by a second. The slider has a mark at each change of headline. **Previous** and **Next** go to
+  the nearest mark that way, or else to that end, and pause. Like any pause, these turn Slow motion off.
+- Pause, Slow motion and Numbers work in a replay too.
+- Meanwhile the live tank stands still, and no press, key or resize reaches it. A hand that was being
+  dragged is left holding, as if by a tap. **Back to the tank**, or Escape, returns to it as it was left,
+  at the pace that it had.
+- **Carry on from here** makes the moment shown the live one, paused, with the hands that held then and
+  the score as it is now. The remembered struggle goes on from there, and what had followed is forgotten.
+  Carrying on from before its first knot leaves the struggle remembered, even if it then ends with none.
 
-- A knot that's stuck for 1.5 s is backed off the tail, and counts as half tied again once it hangs off
-  the tip. The hagfish then backs through the rear hand before it tries again.
-- If it sticks on the way back too, it has **jammed both ways**. The hagfish then leaves the knot where it
-  is and squirms out of the hands, "Wriggling out, knot and all". It leaves a hand that's ahead of the
-  knot by the head, and one that's behind it by the tail. That counts as an escape.
-- With no hand on it, it's "Working the knot loose". It tries each way in turn until the knot is off an
-  end, and the knot keeps its crossings until then. Grabbed meanwhile, it wriggles out again at once.
+### The close-up
 
-## The rules
+- **Close-up** magnifies the knot. While the hagfish has a knot of its own, live or in a replay, an inset
+  follows that knot, with the slime, any fingers that it presses on, and the numbers if they're on.
+- It's drawn at twice the tank's scale or more. A whole knot fits inside it, and is at least 100 pixels
+  across.
+- It keeps clear of the knot, the pinches and the buttons. It stays put for as long as it can, then edges
+  aside or shrinks a little, and jumps to another spot only when it's cornered. A press on it goes to the
+  tank beneath.
+- Where there's no other room, it covers the title, or shows just the knot's loops.
+
+### When the window changes
+
+- While the hagfish is held, or has a knot of its own (whole or not), no change of the window's size
+  alters its shape, its knot, its slime, the grips or the score. That goes for a pause too.
+- Meanwhile the tank keeps its old shape. It's shown whole, centered, undistorted and as large as fits,
+  in a frame on a dark wall, and a press lands on what's under the pointer.
+- As soon as it's free with no knot of its own, the tank fills the window again. If the new glass or
+  rocks would crush it, it then starts afresh, and keeps just the score and the choice of knot.
+- A replay is framed in the same way, and the live tank hears of the change only when the replay ends.
+- **Start over** always gives a tank that fills the window.
+
+### The picture
+
+- Where two strands are exactly level in the picture, as on the sand, the one nearer the head counts as
+  a hair lower.
+- A strand's shadow falls only on other strands.
+- If the browser's graphics process restarts, the whole picture comes back as soon as the browser has
+  recovered, with the visit as it was. That goes for a pause and a replay too.
+
+## Known faults
+
+- During a pause, the placard can go on saying "No room for a knot" after another choice of knot, or
+  sliding a hand, has made room.
+- In slow motion at 120 frames a second or more, a grab on a resting hagfish sometimes skips "Slime first"
+  and starts the knot at once.
+- If a tall window is made wide and large during a struggle, the tank that it keeps has thinner sand. The
+  buttons can then overlap a held or knotted hagfish that's lying there, until the struggle ends.
+- When a figure-eight is tied right up against the fingers, their tips can be half out of the close-up
+  for a frame.
+- A replay on a touch screen can need a window 365 pixels wide. In a narrower one, the ends of About and
+  Back to the tank are cut off.
+- A crossing's number can be off the edge of the tank when the knot is against the glass. It still shows
+  in the close-up.
+- Carrying on from a replay's very start and letting go leaves a replay of 0.0 s, in place of the escape.
+  No glove is drawn at that first moment, though a hand holds.
+- The hagfish can tie a knot of its own round another strand, so that the whole is a slipknot. The page
+  lists that as an ordinary knot. That was seen in 4 of 1,990 drags, for 2 to 3 s.
+
+## Limits of the design
+
+- The crossings of a knot that hangs off an end are listed, but no rule checks them.
+- Two crossings at exactly the same spot are listed in the order of their links.
+- In a picture more than about 13 times as wide as it's tall, or 6 times as tall as it's wide, the body
+  meets an unseen wall.
+- There's no close-up while the picture has no clear square for even the knot's loops, which takes about
+  160 pixels on a phone. On a touch screen of 375 by 553, a figure-eight's whole replay can go without.
+- If a phone interrupts a touch as it turns, a finger that's dragging lets go, as it does after any
+  interrupted touch. The knot goes on, and a hand that a tap or a button left there keeps hold.
+
+## Where each proof stops
 
 The body is a string of 81 beads. The physics and the animal's instincts only propose changes.
 `body.stet` and `hagfish.stet` check each one as the page runs, and refuse any that would break a rule.
 The proofs show that nothing gets past those checks.
 
-These gaps apply throughout:
-
-- **It isn't proved that the hagfish gets anywhere.** That it ties a knot, slides it along, wipes itself
-  and gets free is only tested, and so are the two minutes that it has for that.
-- **The page itself is only tested.** That's the buttons, keys and gestures, the placard's words, what's
-  painted, and whether each of those is connected to the proved code.
-- **"Knot" means one that the hagfish tied,** and not a tangle. It's *half tied* until all of it is on the
-  body, and then *whole* until it starts to slip off an end.
-- **A fresh start and Carry on from here replace the whole animal.** So they can move the body, or add or
-  remove a knot or slime, all at once.
+No proof says that the hagfish gets anywhere, or covers the page itself. A fresh start and Carry on from
+here also replace the whole animal, so they can move the body, or add or remove a knot or slime, all at
+once. Those gaps apply throughout, and the tables give the others.
 
 ### The body and its knot
 
@@ -142,7 +236,7 @@ These gaps apply throughout:
 | The body never passes through itself. | The line down its middle never touches itself, even partway through a move (`passing.stet`). | The flesh is soft, so two strands may squash into each other a little under a hard pull. |
 | The page shows that body. | The painter is given the body's own shape, and the slime that's on its skin. | The threads in the water are only tested. |
 | A sliding knot keeps its crossings until it slips off an end. | A whole knot always reads as the overs and unders of its kind. It keeps its kind, moves a bead at a time and leaves only by an end. Taking hold, moving a hand and letting go never move it. The reading finds every place where the knot's strands cut across each other, and none where they miss. | Which strand is on top, the list's order and numbers, and strands that only just touch are only tested. Nothing checks a knot that hangs off an end, or the rest of the body, which may lie across the knot or go through it. |
-| Each knot is a true knot. | Each kind's crossings pass Fox's coloring test, which is knot theory's way to show that a knot can't be pulled straight. Its shape has just those crossings, anywhere on a straight body (`true_knots.stet`). | That the moving body is really tied, and untied afterward, is only tested, and has rare exceptions (see Tangles and Limits). |
+| Each knot is a true knot. | Each kind's crossings pass Fox's coloring test, which is knot theory's way to show that a knot can't be pulled straight. Its shape has just those crossings, anywhere on a straight body (`true_knots.stet`). | That the moving body is really tied, and untied afterward, is only tested, and has rare exceptions (see Tangles and Known faults). |
 | A knot starts only on a free stretch that's long enough. | A knot appears only at the tip of the tail. An attempt succeeds exactly when there's no other knot, and no hand on the stretch that it needs. | When it makes an attempt is only tested. |
 | A half-tied knot is given up if a hand takes its room. | Such a grab always makes it give up, and no other grab does. The knot can then always slide back off the tail, and never toward the head. | |
 | The knot presses on a hand, and only a whole knot levers. | No hand is ever inside the knot, or stops a whole one from sliding. A whole knot pushes the hand that it reaches a bead at a time, and leaves the other alone. It empties a hand only at an end of the body. A knot that isn't whole never pushes a hand or counts as levering. | That the knot lies against the fingers in the picture is only tested. |
@@ -172,7 +266,7 @@ These gaps apply throughout:
 | The close-up shows the same overs and unders as the tank. | Each of the two is painted from the body of the moment that it's handed. | That the page hands both the same moment isn't proved. |
 | The close-up magnifies the knot, and keeps clear. | There's none without a knot. Any spot that's picked for it is inside the picture, has twice the tank's scale or more, and is clear of the boxes round the buttons, the knot and the pinches (`inset.stet`). | That it finds a spot at all, that those boxes are right, that the knot fits and is 100 pixels across, and how seldom it jumps are only tested. |
 
-### How the rest is tested
+## How the rest is tested
 
 The tests have the hagfish get free from one hand or two, at several places, after rough handling at
 random, when every knot jams and is backed off the tail, and when a whole knot seizes up at any bead.
@@ -195,6 +289,26 @@ On the page, the controls are checked to be clear of a resting hagfish in window
 each button is tapped with another finger down. `test/graphics_restart.py` restarts Chromium's graphics
 process, on a GPU that's drawn in software. Touch is emulated, and no real phone has been tried.
 
+## The code
+
+All of it is in `site/src`.
+
+| Part | Files |
+|-|-|
+| The rules | `point`, `body`, `passing`, `crossings`, `knots`, `true_knots`, `hagfish` |
+| The simulation | `vector`, `tank`, `physics`, `muscles`, `instinct`, `jam`, `hands`, `slime`, `tangle`, `lookout`, `aquarium` |
+| The replay and the close-up | `struggle`, `visit`, `inset` |
+| The visitor | `gestures`, `taps`, `commentary`, and `exhibit`, which has the page's state |
+| The page | `app`, `stage`, `controls`, `knot_choice`, `replay_controls`, `keys`, `placard`, `ruler`, `about`, and `draw/` for the canvas |
+
+The tests are in three places, and only those in `tests/browser` open a browser.
+
+| Where | What's tested |
+|-|-|
+| `tests/browser/` | The page, with a file for each subject, such as `layout`, `resizing` and `jams`. They share `page_helpers`. |
+| `tests/simulation/` | The whole simulation with no page, with a file for each subject, such as `half_tied_knot`, `taut_body` and `jams`. They share `playing`. |
+| `NAME.tests`, beside `NAME.stet` | That module, with the use of its private parts. `helpers.tests` has what these and the simulation's tests share. |
+
 ### What a record keeps
 
 The same aquarium always moves on in the same way. So a record keeps a whole one five times a second, and
@@ -203,89 +317,7 @@ were pulling. It gets to any tick by playing those frames again, which keeps slo
 30 s takes about 15 MB. Anything new that affects the aquarium has to be inside it, or in the
 record's frames.
 
-### A half-tied knot
-
-A knot is half tied from when it starts until all of it is on the body. If a hand takes hold of the
-stretch of tail that it needs (26 cm for an overhand knot, 35 cm for a figure-eight), or of the loop
-itself, the hagfish gives it up. The loop runs back off the tip of the tail, the hand stays where it
-is, and the placard says that the hand took the knot's room. Then the hagfish ties a knot that fits, or
-backs through the fingers until one does. If a knot is chosen, it has to be that one. A grab that leaves
-just enough room doesn't disturb the tying.
-
-### A taut body
-
-When the hagfish backs through the hand that's nearer its tail, whether by squirming or by levering,
-the body between the hands gets shorter. Once that's too short, unstretched, to reach between the
-places that the hands are pulling to, it's taut. Each bead that goes through the rear hand then pulls
-one through the front hand too, so the head can leave that hand with no knot. While there's slack, the
-front hand stays where it is. It counts as an escape only when both hands are empty. To see it, press
-**Head**, and **Tail** two seconds later.
-
-## Limits
-
-- No heap has been seen to outlast its two minutes, but nothing rules one out. Of 4,450 simulated holds,
-  mostly near ones that jam, 316 jammed both ways and 887 tangled. The slowest took 51 s to get free, and
-  the slowest to get clean took 45 s after that.
-- It can tie a knot of its own round another strand, so that the whole is a slipknot. The page lists
-  that as an ordinary knot. That was seen in 4 of 1,990 drags, for 2 to 3 s.
-- The crossings of a knot that hangs off an end are listed, but no rule checks them.
-- Two crossings at exactly the same spot are listed in the order of their links.
-- In a picture more than about 13 times as wide as it's tall, or 6 times as tall as it's wide, the body
-  meets an unseen wall.
-- There's no close-up while the picture has no clear square for even the knot's loops, which takes about
-  160 pixels on a phone. On a touch screen of 375 by 553, a figure-eight's whole replay can go without.
-- A replay on a touch screen can need a window 365 pixels wide. In a narrower one, the ends of About and
-  Back to the tank are cut off.
-- A crossing's number can be off the edge of the tank when the knot is against the glass. It still shows
-  in the close-up.
-- During a pause, the placard can go on saying "No room for a knot" after another choice of knot, or
-  sliding a hand, has made room.
-- In slow motion at 120 frames a second or more, a grab on a resting hagfish sometimes skips "Slime first"
-  and starts the knot at once.
-- If a tall window is made wide and large during a struggle, the tank that it keeps has thinner sand. The
-  buttons can then overlap a held or knotted hagfish that's lying there, until the struggle ends.
-- When a figure-eight is tied right up against the fingers, their tips can be half out of the close-up
-  for a frame.
-- If a phone interrupts a touch as it turns, a finger that's dragging lets go, as it does after any
-  interrupted touch. The knot goes on, and a hand that a tap or a button left there keeps hold.
-
-## Choices that the brief left open
-
-- "Free" means that no hand is on it. An overhand knot needs 26 cm of the 60 cm body.
-- The knot always starts at the tail. Held too near that, the hagfish first backs through your fingers
-  until it has room.
-- A knot that's given up stays so, even if the hand lets go. The hagfish then tries again at once,
-  unless it has only just been picked up.
-- Where the gloves overlap, a press goes to the one whose pinch or palm is nearer. Where the body lies
-  across a glove, a press takes hold of the body, except at the pinch.
-- A grab on the knot itself skids to one side of it.
-- After a jam, it backs through the rear hand for 1.5 s, which is usually about 13 cm. It has been seen
-  to back as far as 25 cm before its next knot.
-- Where two strands are exactly level in the picture, as on the sand, the one nearer the head counts as
-  a hair lower.
-- If it's put down slimy, it soon ties a knot just to wipe itself.
-- If the device asks for less motion, the page starts paused. Taking hold ends a pause, and so does a press
-  on a hand, even to tap it away.
-- A pause turns Slow motion off, and so do Previous, Next and the slider.
-- A replay starts playing even if the live tank is paused, and in slow motion if that's on. Watch again
-  starts it over.
-- Carrying on from before its first knot leaves a struggle remembered, even if it then ends with none.
-- Carrying on from a replay's very start and letting go leaves a replay of 0.0 s, in place of the escape.
-  No glove is drawn at that first moment, though a hand holds.
-- A hand that was being dragged when a replay began is left holding, as if by a tap.
-- A strand's shadow falls only on other strands.
-
-## The code
-
-All of it is in `site/src`, with its tests.
-
-| Part | Files |
-|-|-|
-| The rules | `point`, `body`, `passing`, `crossings`, `knots`, `true_knots`, `hagfish` |
-| The simulation | `vector`, `tank`, `physics`, `muscles`, `instinct`, `hands`, `slime`, `tangle`, `lookout`, `aquarium` |
-| The replay and the close-up | `struggle`, `visit`, `inset` |
-| The visitor | `gestures`, `taps`, `commentary`, and `exhibit`, which has the page's state |
-| The page | `app`, `stage`, `controls`, `knot_choice`, `replay_controls`, `keys`, `placard`, `ruler`, `about`, and `draw/` for the canvas |
+### Stet's own parts
 
 The page uses Stet's look, icons, dialog, menus and shortcuts. It leaves out extra/gestures, which merges
 all fingers into one pan or pinch where each needs a grip of its own here. Every button has its words
