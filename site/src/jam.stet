@@ -16,8 +16,8 @@ pub type Stage =
   | one_way
   // It stuck on the way back too, and each way is tried in turn.
   | both_ways(trying: Way)
-  // The knot has left by the tail. Until it's let go, the hagfish has to shift along before the
-  // next.
+  // The knot has left by the tail. Unless it's let go first, the hagfish has to shift along in the
+  // hand before its next knot.
   | backed_off(must_shift: Bool, straightening_left: F64)
 
 // `stuck_for` is the seconds since the knot last slid or was turned back.

@@ -1,4 +1,5 @@
 // However its knot jams, the hagfish gets free and clean once it's left alone.
+// instinct.tests tries the same rule with no physics, where any knot can be made to jam.
 import random
 import ../../aquarium { Aquarium }
 import ../../commentary
